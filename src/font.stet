@@ -1,7 +1,9 @@
 // The program's own stroke lettering. Lengths are in font units: thousandths of the type size.
+import ./accents
 import ./strokes { Segment }
 
 pub const pen_width = 72
+const pen_reach = pen_width / 2
 pub const space_width = 270
 
 // Every glyph's ink stays within this much above and below the baseline.
@@ -15,7 +17,38 @@ pub data Glyph { width: Size, path: List<Segment> }
 const drawings: Str = embed "glyphs.txt"
 const glyphs: Map<Char, Glyph> = all_glyphs()
 
+// The first and last codes of the blocks of Unicode that have accented Latin letters.
+const accented_blocks: List<(u32, u32)> = [(0xc0, 0x24f), (0x1e00, 0x1eff)]
+
 fn all_glyphs() -> Map<Char, Glyph> {
+  var all = drawn_glyphs()
+  for (first, last) in accented_blocks {
+    for code in first..=last {
+      character = Char.of(code) else panic("these blocks hold only characters")
+      if not all.has(character) and accented(character, all) is some(made) { all[character] = made }
+    }
+  }
+
+  all
+}
+
+// Returns none unless the character is a known letter with known marks, and they fit on a line.
+fn accented(character: Char, known: Map<Char, Glyph>) -> Glyph? {
+  (base, marks) = try accents.split(character)
+  letter = try known.get(base)
+  path = accents.add(letter.path, marks, ascent - pen_reach)
+  ink = strokes.bounds(path)
+  if ink.bottom - pen_reach < -descent { return none }
+
+  // A mark may be wider than its letter.
+  overhang = max(pen_reach - ink.left, 0)
+  Glyph {
+    width: overhang + max(letter.width, ink.right + pen_reach),
+    path: strokes.shifted(path, overhang, 0),
+  }
+}
+
+fn drawn_glyphs() -> Map<Char, Glyph> {
   var all = Map<Char, Glyph>()
   all[' '] = Glyph { width: space_width, path: [] }
   for line in drawings.lines() {

@@ -103,3 +103,74 @@ _ 4 4 M0,-13 L44,-13
 | 13 13 M0,71 L0,-19
 } 7 7 M0,71 h10,61 L10,39 v20,28 h10,17 L10,-5 v0,-15
 ~ 8 8 M0,26 C4,37,12,36,19,30 C26,24,34,23,38,34
+
+// Letters that accents.stet can't put together from the ones above.
+Æ 4 8 M0,0 L34,66 L73,66 M38,66 L38,0 L74,0 M38,34 L69,34 M10,20 L38,20
+æ 8 8 M3,40 C6,45,11,47,18,47 h33,33 L33,16 M33,25 L18,25 h0,12 v14,-1 h33,16 M33,25 L68,25 v51,47 h33,23 v52,-1 C58,-1,63,1,66,6
+Œ 9 8 M74,66 L29,66 h0,33 v29,0 L75,0 M39,66 L39,0 M39,34 L70,34
+œ 8 8 M19,47 h0,23 v19,-1 h37,23 v19,47 M37,24 L72,24 v55,47 h37,23 v56,-1 C62,-1,67,1,70,6
+Ø 9 9 M29,67 h0,33 v29,-1 h58,33 v29,67 M2,-3 L56,69
+ø 8 8 M20,47 h0,23 v20,-1 h40,23 v20,47 M1,-4 L39,50
+Ð 5 9 M8,0 L8,66 L26,66 h56,33 v26,0 L8,0 M0,34 L26,34
+Đ 5 9 M8,0 L8,66 L26,66 h56,33 v26,0 L8,0 M0,34 L26,34
+ð 8 8 M39,22 v20,44 h0,22 v20,-1 h39,22 C39,43,29,59,12,68 M11,54 L34,66
+đ 8 5 M37,68 L37,0 M37,23 v19,47 h0,23 v19,-1 h37,23 M23,59 L45,59
+Þ 12 7 M0,0 L0,66 M0,52 L21,52 h40,33 v21,15 L0,15
+þ 11 8 M0,68 L0,-20 M0,23 v18,47 h37,23 v18,-1 h0,23
+ß 11 7 M0,0 L0,52 v16,68 h31,54 C31,44,19,43,19,35 C19,26,39,26,39,12 v24,-1 C19,-1,15,0,12,3
+ẞ 12 7 M0,0 L0,44 v22,67 C31,67,38,64,43,58 L24,38 h48,19 v29,-1 C23,-1,19,0,16,3
+Ł 5 5 M8,66 L8,0 L45,0 M0,26 L24,43
+ł 5 5 M9,68 L9,9 v18,0 M0,29 L19,43
+Ħ 5 5 M7,0 L7,66 M53,0 L53,66 M7,32 L53,32 M0,51 L60,51
+ħ 5 10 M7,68 L7,0 M7,28 v25,47 h40,31 L40,0 M0,59 L22,59
+Ŧ 5 5 M0,66 L48,66 M24,66 L24,0 M11,34 L37,34
+ŧ 6 6 M8,60 L8,11 v19,0 L24,0 M0,46 L23,46 M0,28 L21,28
+Ŋ 12 12 M0,0 L0,66 L46,0 M46,66 L46,-6 v32,-20
+ŋ 11 10 M0,46 L0,0 M0,28 v18,47 h33,31 L33,-10 v23,-20
+Ə 9 9 M6,56 C11,63,18,67,28,67 h56,33 v28,-1 h0,32 L56,32
+ə 8 8 M37,22 L0,22 v18,-1 h37,23 v17,47 C10,47,5,45,2,40
+ı 11 11 M0,46 L0,0
+ȷ 4 11 M10,46 L10,-10 v0,-20
+ď 8 4 M37,68 L37,0 M37,23 v19,47 h0,23 v19,-1 h37,23 M52,69 L49,54
+ť 6 5 M8,60 L8,11 v19,0 L24,0 M0,46 L23,46 M26,73 L23,59
+ľ 11 4 M0,68 L0,9 v9,0 M15,69 L12,54
+Ľ 12 5 M0,66 L0,0 L37,0 M22,67 L19,51
+ģ 8 11 M37,46 L37,-2 v19,-20 C12,-20,6,-18,3,-13 M37,24 v19,47 h0,24 v19,1 h37,24 M22,71 L17,59
+ỵ 6 6 M0,46 L19,0 M37,46 L15,-11 C13,-17,9,-20,3,-20 o31,-14
+
+// Punctuation and signs from word processors and addresses.
+‘ 9 9 o1,56 M0,56 C0,62,2,66,5,70
+’ 9 9 o4,67 M5,67 C5,61,3,57,0,53
+ʻ 9 9 o1,56 M0,56 C0,62,2,66,5,70
+ʼ 9 9 o4,67 M5,67 C5,61,3,57,0,53
+‚ 8 11 o4,1 M5,1 C5,-5,3,-9,0,-13
+“ 9 9 o1,56 M0,56 C0,62,2,66,5,70 o17,56 M16,56 C16,62,18,66,21,70
+” 9 9 o4,67 M5,67 C5,61,3,57,0,53 o20,67 M21,67 C21,61,19,57,16,53
+„ 8 11 o4,1 M5,1 C5,-5,3,-9,0,-13 o20,1 M21,1 C21,-5,19,-9,16,-13
+« 8 9 M13,40 L0,24 L13,8 M30,40 L17,24 L30,8
+» 9 8 M0,40 L13,24 L0,8 M17,40 L30,24 L17,8
+´ 9 9 M10,69 L0,57
+‐ 9 9 M0,26 L19,26
+‑ 9 9 M0,26 L19,26
+– 8 8 M0,26 L38,26
+— 8 8 M0,26 L80,26
+… 11 11 o0,1 o24,1 o48,1
+· 11 11 o0,30
+• 11 11 M3,33 h0,30 v3,27 h6,30 v3,33
+¡ 13 13 M0,-20 L0,27 o0,45
+¿ 8 8 M33,-9 C31,-16,25,-21,16,-21 h0,-6 C0,9,17,8,17,26 o17,45
+° 9 9 M11,67 h0,56 v11,45 h22,56 v11,67
+º 9 9 M12,67 h0,54 v12,41 h24,54 v12,67 M1,29 L23,29
+ª 9 9 M23,54 v12,67 h0,54 v12,41 h23,54 M23,67 L23,41 M1,29 L23,29
+№ 12 8 M0,0 L0,66 L40,0 L40,66 M67,50 h55,37 v67,24 h79,37 v67,50 M56,11 L78,11
+½ 8 8 M0,60 L10,67 L10,33 M48,66 L12,0 M45,26 C46,31,50,34,55,34 h65,25 C65,17,52,11,44,0 L66,0
+¼ 8 8 M0,60 L10,67 L10,33 M48,66 L12,0 M61,0 L61,34 L41,9 L67,9
+¾ 8 8 M1,63 C7,70,20,68,20,59 v10,51 h21,42 C21,32,6,30,0,38 M56,66 L20,0 M68,0 L68,34 L48,9 L74,9
+× 10 10 M0,46 L32,14 M32,46 L0,14
+€ 6 7 M51,60 C47,65,42,67,35,67 h8,33 v35,-1 C42,-1,47,1,51,6 M0,41 L36,41 M0,26 L33,26
+£ 8 8 M39,57 C37,63,32,67,25,67 h10,50 L10,18 C10,10,7,4,1,0 L41,0 M0,34 L28,34
+¥ 6 6 M0,66 L22,33 L44,66 M22,33 L22,0 M5,31 L39,31 M5,16 L39,16
+¢ 8 7 M35,45 C32,50,27,53,20,53 h0,30 v20,7 C27,7,32,10,35,15 M20,64 L20,-4
+© 8 8 M35,68 h0,33 v35,-2 h70,33 v35,68 M47,44 C45,48,41,50,36,50 h21,33 v36,16 C41,16,45,18,47,22
+® 8 8 M35,68 h0,33 v35,-2 h70,33 v35,68 M24,16 L24,50 L37,50 h47,41 v37,32 L24,32 M37,32 L47,16
+™ 7 10 M0,66 L22,66 M11,66 L11,40 M33,40 L33,66 L46,46 L59,66 L59,40

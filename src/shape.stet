@@ -15,6 +15,11 @@ pub spec fn Shape.contains(self, x: Int, y: Int) -> Bool {
   x <= @half_width and y <= @half_height and past_x * past_x + past_y * past_y <= @radius * @radius
 }
 
+pub proof fn has_no_holes(shape: Shape, x: Int, y: Int, far_x: Int, far_y: Int) {
+  require x <= far_x and y <= far_y and shape.contains(far_x, far_y)
+  claim shape.contains(x, y)
+}
+
 // How far the shape reaches to each side, at `y` above or below its center.
 pub fn Shape.reach_at(self, y: Length) -> Length {
   require y <= @half_height

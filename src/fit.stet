@@ -1,0 +1,163 @@
+// Finds the largest type size at which words fit a shape. The lines are centered from top to
+// bottom, and each takes up a band that's `font.line_height` tall.
+import ./font { line_height }
+import ./shape { Shape }
+import ./wrap { Word }
+
+type Tenths = Decimal(1)
+pub type Points = Tenths where 1 <= it <= 1000
+
+// From the largest to the smallest.
+pub type Sizes = List<Points>
+  where every at in 0..it.size {
+    every later in at + 1..it.size { it[later] < it[at] }
+  }
+
+pub type Align = left | center | right
+
+// The space for the text, and how the lines sit in it.
+pub data Frame { area: Shape, align: Align }
+
+// A font unit is a thousandth of the size, and a point is 25,400 / 72 micrometers. These two round
+// against the text, so that it's never taken to fit when it doesn't.
+pub fn to_micrometers(font_units: Int, size: Points) -> Int {
+  (font_units * size.units * 127).ceil_div(3600)
+}
+
+fn to_font_units(micrometers: shape.Length, size: Points) -> Size {
+  micrometers * 3600 / (size.units * 127)
+}
+
+fn max_lines(area: Shape, size: Points) -> Size {
+  to_font_units(area.half_height, size) / (line_height / 2)
+}
+
+// The distance from the center to the further edge of a line's band.
+fn outer_edge(line: Size, count: Size) -> Int {
+  max(count - 2 * line, 2 * (line + 1) - count) * (line_height / 2)
+}
+
+// How far that line may run to each side of the center, in font units.
+fn reach(area: Shape, size: Points, line: Size, count: Size) -> Size {
+  require line < count <= max_lines(area, size)
+
+  // That's as far as the line's corners are inside the shape, and no less.
+  spec y = to_micrometers(outer_edge(line, count), size)
+  claim area.contains(to_micrometers(result, size), y)
+  claim not area.contains(to_micrometers(result + 1, size), y)
+
+  to_font_units(area.reach_at(to_micrometers(outer_edge(line, count), size)), size)
+}
+
+// Lines that are flush left or right share one straight edge, which is where the narrowest of them
+// has to begin. That's the first.
+fn Frame.flush_edge(self, size: Points, count: Size) -> Size { reach(@area, size, 0, count) }
+
+fn Frame.room(self, size: Points, line: Size, count: Size) -> Int {
+  own = reach(@area, size, line, count)
+  match @align {
+    :center => 2 * own
+    :left | :right => @flush_edge(size, count) + own
+  }
+}
+
+fn Frame.rooms(self, size: Points, count: Size) -> List<Int> {
+  List.filled_by(count, line => @room(size, line, count))
+}
+
+// Where a line of that width begins, in font units to the right of the center.
+pub fn Frame.line_start(self, size: Points, count: Size, width: Size) -> Int {
+  match @align {
+    :left => -@flush_edge(size, count)
+    :center => -(width / 2)
+    :right => @flush_edge(size, count) - width
+  }
+}
+
+// Where a line's baseline is, in font units below the center.
+pub fn baseline(line: Size, count: Size) -> Int {
+  line * line_height - count * (line_height / 2) + font.ascent
+}
+
+// A line that's no wider than its room is put where all four of its corners are inside the shape.
+pub proof fn stays_inside(frame: Frame, size: Points, line: Size, count: Size, width: Size) {
+  require line < count <= max_lines(frame.area, size) and width <= frame.room(size, line, count)
+
+  spec left = frame.line_start(size, count, width)
+  spec top = baseline(line, count) - font.ascent
+  spec x = max(left.abs(), (left + width).abs())
+  spec y = max(top.abs(), (top + line_height).abs())
+  claim frame.area.contains(to_micrometers(x, size), to_micrometers(y, size))
+
+  prove y == outer_edge(line, count)
+  first_is_narrowest(frame.area, size, line, count)
+  spec limit = reach(frame.area, size, line, count)
+  prove x <= limit
+  no_holes(frame.area, size, x, y, limit, y)
+}
+
+proof fn first_is_narrowest(area: Shape, size: Points, line: Size, count: Size) {
+  require line < count <= max_lines(area, size)
+
+  spec first = reach(area, size, 0, count)
+  spec own = reach(area, size, line, count)
+  claim first <= own
+
+  if own < first {
+    no_holes(area, size, own + 1, outer_edge(line, count), first, outer_edge(0, count))
+  }
+}
+
+// A point that's nearer the center than one inside the shape is inside it too.
+proof fn no_holes(area: Shape, size: Points, x: Int, y: Int, far_x: Int, far_y: Int) {
+  require x <= far_x and y <= far_y
+  require area.contains(to_micrometers(far_x, size), to_micrometers(far_y, size))
+  claim area.contains(to_micrometers(x, size), to_micrometers(y, size))
+
+  shape.has_no_holes(
+    area,
+    to_micrometers(x, size),
+    to_micrometers(y, size),
+    to_micrometers(far_x, size),
+    to_micrometers(far_y, size),
+  )
+}
+
+// Whether the words fit at that size, if the lines are broken there.
+spec fn Frame.fits(self, words: [Word], size: Points, breaks: [Size]) -> Bool {
+  count = breaks.size - 1
+  0 <= count <= max_lines(@area, size) and wrap.is_wrapping(words, @rooms(size, count), breaks)
+}
+
+// Wraps the words in as few lines as they fit in.
+fn Frame.wrap_at(self, words: [Word], size: Points) -> List<Size>? {
+  claim if result is some(breaks) { @fits(words, size, breaks) }
+  claim if result is none {
+    every breaks: List<Size> { not @fits(words, size, breaks) }
+  }
+
+  for count in 0..min(max_lines(@area, size), words.size) + 1 {
+    if wrap.wrap(words, @rooms(size, count)) is some(breaks) { return breaks }
+  }
+
+  none
+}
+
+pub data Fit { size: Points, breaks: List<Size> }
+
+pub fn Frame.largest_fit(self, words: [Word], sizes: Sizes) -> Fit? {
+  claim if result is some(fit) { sizes.has(fit.size) and @fits(words, fit.size, fit.breaks) }
+
+  // However the lines were broken, no larger size would fit. If the answer is none, no size would.
+  claim every size in sizes {
+    every breaks: List<Size> {
+      if @fits(words, size, breaks) { result is some(fit) and fit.size >= size }
+    }
+  }
+
+  for size in sizes {
+    if @wrap_at(words, size) is some(breaks) { return Fit { size, breaks } }
+  }
+
+  none
+}

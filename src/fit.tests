@@ -1,0 +1,40 @@
+// At 72 points, 1,000 font units are an inch.
+const inch = 25_400
+
+fn box(half_width: shape.Length, half_height: shape.Length) -> Frame {
+  Frame { area: Shape { half_width, half_height, radius: 0 }, align: :left }
+}
+
+fn disc(radius: shape.Length, align: Align = :center) -> Frame {
+  Frame { area: Shape { half_width: radius, half_height: radius, radius }, align }
+}
+
+fn words_of(widths: [Size]) -> List<Word> {
+  widths.map(width => Word { width, starts_line: false })
+}
+
+test "a word that exactly fills the width keeps its size, and a wider one shrinks" {
+  frame = box(inch, inch)
+  expect frame.largest_fit(words_of([2000]), [72, 71]) == Fit { size: 72, breaks: [0, 1] }
+  expect frame.largest_fit(words_of([2001]), [72, 71]) == Fit { size: 71, breaks: [0, 1] }
+  expect frame.largest_fit(words_of([2001]), [72]) is none
+}
+
+test "text wraps before it shrinks, if there's the height for it" {
+  words = words_of([1500, 1500])
+  two_lines = inch * 12 / 10
+  expect box(inch, two_lines).largest_fit(words, [72, 36]) == Fit { size: 72, breaks: [0, 1, 2] }
+  expect box(inch, two_lines - 1).largest_fit(words, [72, 36]) == Fit { size: 36, breaks: [0, 2] }
+}
+
+test "a circle's lines are chords" {
+  // The bands' outer edges are 0.6 and 1.8 inches from the center of a circle 6 inches across.
+  expect disc(3 * inch).rooms(72, 3) == [4800, 5878, 4800]
+  expect disc(3 * inch, :left).rooms(72, 3) == [4800, 5339, 4800]
+}
+
+test "lines are placed around the center" {
+  expect [0, 1].map(line => baseline(line, 2)) == [-270, 930]
+  expect Align.all.map(align => Frame { ..box(inch, inch), align }.line_start(72, 1, 600))
+    == [-1000, -300, 400]
+}

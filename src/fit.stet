@@ -4,7 +4,7 @@ import ./font { line_height }
 import ./shape { Shape }
 import ./wrap { Word }
 
-type Tenths = Decimal(1)
+pub type Tenths = Decimal(1)
 pub type Points = Tenths where 1 <= it <= 1000
 
 // From the largest to the smallest.

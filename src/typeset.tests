@@ -1,0 +1,125 @@
+import ./shape { Shape }
+
+const address_label = Frame {
+  area: Shape { half_width: 30_000, half_height: 17_000, radius: 0 },
+  align: :left,
+}
+
+test "a long line wraps, and an empty one leaves no gap" {
+  block = set(["Ann Lee", "", "The Old Schoolhouse, Upper Church Lane"], address_label, [14, 8])
+  expect block.size == 14
+  expect block.lines.map(line => line.text)
+    == ["Ann Lee", "The Old Schoolhouse,", "Upper Church Lane"]
+  expect block.lines.map(line => line.baseline) == [-870, 330, 1530]
+}
+
+test "a label that can't be set whole says why" {
+  long_word = "W".repeat(30)
+  expect set(["a {long_word}"], address_label, [14, 8]) fails :word_too_wide(_, 8)
+  expect set(List.filled(11, "a"), address_label, [14, 8]) fails :too_much_text(8)
+  expect set(["a"], address_label, [100]) fails :too_much_text(100)
+  expect set(["Tokyo 東京"], address_label, [14]) fails :no_lettering('東')
+  expect set(["", " "], address_label, [14]) fails :blank
+}
+
+// The model below tries every way of breaking the lines, and measures in millimeters with floats.
+// It shares only the lettering with the program.
+
+table Sample | text: Str {
+  initial    | "B"
+  short      | "Mr"
+  medium     | "Quince"
+  long       | "Marmalade"
+  longest    | "Featherstonehaugh"
+}
+
+// Each word says whether the layout starts a new line with it.
+type Passage = List<(Sample, Bool)> where 1 <= it.size <= 7
+type Millimeters = Int where 4 <= it <= 30
+type Outline = rectangle(half_width: Millimeters, half_height: Millimeters) | circle(Millimeters)
+
+const model_sizes: Sizes = [24, 20, 18, 16, 14, 12.5, 11, 10, 9, 8, 7, 6]
+
+// Whether the point is at least `margin` inside the outline.
+fn Outline.has(self, x: F64, y: F64, margin: F64) -> Bool {
+  match self {
+    :rectangle(across, down) => x.abs() <= F64(across) - margin and y.abs() <= F64(down) - margin
+    :circle(radius) => x.hypot(y) <= F64(radius) - margin
+  }
+}
+
+fn Outline.frame(self, align: fit.Align) -> Frame {
+  area = match self {
+    :rectangle(across, down) => Shape {
+      half_width: across * 1000,
+      half_height: down * 1000,
+      radius: 0,
+    }
+    :circle(radius) => Shape {
+      half_width: radius * 1000,
+      half_height: radius * 1000,
+      radius: radius * 1000,
+    }
+  }
+
+  Frame { area, align }
+}
+
+fn millimeters(font_units: Int, size: Points) -> F64 {
+  F64(font_units) / 1000.0 * F64(size.units) / 10.0 * 25.4 / 72.0
+}
+
+// Bit n of `extra_breaks` also starts a line with word n.
+fn broken(passage: Passage, extra_breaks: Int) -> List<Text> {
+  var lines = List<Text>()
+  for at, (word, starts_line) in passage {
+    if at == 0 or starts_line or ((extra_breaks >> at) & 1) == 1 {
+      lines.push(word.text)
+    } else {
+      lines[lines.size - 1].add(" {word.text}")
+    }
+  }
+
+  lines
+}
+
+fn fits_centered(lines: [Text], outline: Outline, size: Points, margin: F64) -> Bool {
+  height = millimeters(1200, size)
+  lines.size.all_below(at => {
+    x = millimeters(font.width(lines[at]), size) / 2.0
+    top = height * (F64(at) - F64(lines.size) / 2.0)
+    outline.has(x, top, margin) and outline.has(x, top + height, margin)
+  })
+}
+
+// The program rounds to whole font units, each under 0.01 mm at these sizes. So it may turn down a
+// size that fits by less than two of those.
+test "no way of breaking the lines fits at a larger size" (passage: Passage, outline: Outline) {
+  chosen: Points? = set(broken(passage, 0), outline.frame(:center), model_sizes).size catch _ {
+    none
+  }
+
+  for size in model_sizes {
+    if chosen is some(taken) and size <= taken { break }
+    for breaks in 0..1 << passage.size {
+      expect not fits_centered(broken(passage, breaks), outline, size, 0.02)
+    }
+  }
+}
+
+test "every word is set, in order, inside the outline" (
+  passage: Passage,
+  outline: Outline,
+  align: fit.Align,
+) {
+  lines = broken(passage, 0)
+  block = set(lines, outline.frame(align), model_sizes) catch _ { return }
+  expect block.lines.map(line => line.text).join(" ") == lines.join(" ")
+  for line in block.lines {
+    for x in [line.left, line.left + font.width(line.text)] {
+      for y in [line.baseline - font.ascent, line.baseline + font.descent] {
+        expect outline.has(millimeters(x, block.size), millimeters(y, block.size), 0.0)
+      }
+    }
+  }
+}

@@ -50,7 +50,7 @@ fn accented(character: Char, known: Map<Char, Glyph>) -> Glyph? {
 
 fn drawn_glyphs() -> Map<Char, Glyph> {
   var all = Map<Char, Glyph>()
-  all[' '] = Glyph { width: space_width, path: [] }
+  for space in [' ', '\u{a0}'] { all[space] = Glyph { width: space_width, path: [] } }
   for line in drawings.lines() {
     if line.is_blank() or line.starts_with("//") { continue }
     words = line.words().list()

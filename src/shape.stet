@@ -29,6 +29,8 @@ pub fn Shape.reach_at(self, y: Length) -> Length {
   @half_width - @radius + (@radius * @radius - into_corner * into_corner).isqrt()
 }
 
+pub fn Shape.is_circle(self) -> Bool { @radius == @half_width == @half_height }
+
 // What's left inside a border of that width, or none if that's nothing.
 pub fn Shape.inset(self, border: Length) -> Shape? {
   if border >= @half_width or border >= @half_height { return none }

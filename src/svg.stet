@@ -1,0 +1,75 @@
+// Draws lettering and pages as SVG, at true size. A page's coordinates are millimeters.
+import markup
+import ./font
+import ./sheet { Point, Sheet }
+import ./strokes
+import ./typeset { Block }
+
+type Millimeters = Decimal(3)
+
+pub fn millimeters(micrometers: Int) -> Text {
+  Millimeters.units(micrometers).text().without_trailing_zeros()
+}
+
+// Builds the data of a path. Each step is relative to the one before, which keeps the numbers
+// short.
+type Pen { at: strokes.Point = strokes.Point { x: 0, y: 0 }, data: Text = "" }
+
+// `origin` is the left end of the glyph's baseline. A glyph's y runs up, and a page's runs down.
+fn Pen.step(edit self, command: Str, origin: strokes.Point, points: [strokes.Point]) {
+  from = @at
+  @data.add(command)
+  for index, point in points {
+    @at = strokes.Point { x: origin.x + point.x, y: origin.y - point.y }
+    if index > 0 { @data.push(' ') }
+    @data.add_int(@at.x - from.x)
+    @data.push(' ')
+    @data.add_int(@at.y - from.y)
+  }
+}
+
+fn path_data(line: typeset.Line) -> Text {
+  var pen = Pen {}, origin = strokes.Point { x: line.left, y: line.baseline }
+  for character in line.text.chars {
+    glyph = font.glyph(character)
+    for segment in glyph.path {
+      match segment {
+        :move(to) => pen.step("m", origin, [to])
+        :line(to) => pen.step("l", origin, [to])
+        :curve(first, second, to) => pen.step("c", origin, [first, second, to])
+      }
+    }
+
+    origin.x += glyph.width
+  }
+
+  pen.data
+}
+
+// Each line is a path, whose title lets a person search the page or have it read aloud.
+pub fn lettering(block: Block, center: Point) -> Html {
+  scale = F64(block.size.units) * 25.4 / 720_000.0
+  transform =
+    "translate({millimeters(center.x)} {millimeters(center.y)}) scale({scale.to_fixed(9)})"
+  var paths = List<Html>()
+  for line in block.lines {
+    paths.push("<path d='{path_data(line)}'><title>{line.text}</title></path>\n")
+  }
+
+  "<g transform='{transform}' stroke-width='{font.pen_width}'>\n{paths}</g>\n"
+}
+
+// The style stops a browser from adding margins of its own when it prints the page. An Html can't
+// have one inside an svg, so the wrapper is plain text, and only numbers go into it.
+pub fn page(paper: Sheet, drawings: [Html]) -> Text {
+  width = millimeters(paper.across.page)
+  height = millimeters(paper.down.page)
+  """
+    <svg xmlns='http://www.w3.org/2000/svg' width='{width}mm' height='{height}mm' viewBox='0 0 {width} {height}'>
+    <style>@page \{ size: {width}mm {height}mm; margin: 0 }</style>
+    <g fill='none' stroke='black' stroke-linecap='round' stroke-linejoin='round'>
+    {Html.join(drawings).xml()}</g>
+    </svg>
+
+    """
+}

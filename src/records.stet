@@ -5,6 +5,12 @@ import unicode
 // `row` is the number that a spreadsheet shows beside the record.
 pub data Record { row: Size, cells: List<Text> }
 
+// Names the record in a message, by its row and the start of its first cell.
+pub fn Record.description(self) -> Text {
+  name = unicode.words(@cells.first() else "").join(" ")
+  if name.is_empty() { "row {@row}" } else { "row {@row} ({unicode.truncate(name, 30)})" }
+}
+
 pub data Table { columns: List<Text>, records: List<Record> }
 
 pub type Error = no_header | no_column(Text, known: List<Text>) | two_columns(Text)

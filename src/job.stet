@@ -1,18 +1,46 @@
 // A print run: the records' labels, laid out on a stack of sheets. Page n is printed on sheet n.
 import markup
+import ./correction { Correction }
 import ./merge { Outcome }
 import ./plan { Cell }
-import ./sheet { Sheet }
+import ./sheet { Point, Sheet }
 import ./svg
 import ./typeset { Block }
 import ./used
 
-pub type Job { sheet: Sheet, outcomes: List<Outcome>, cells: List<Cell> }
+pub type Job { sheet: Sheet, aim: Correction, outcomes: List<Outcome>, cells: List<Cell> }
+
+// Both are counted from 1.
+pub data OffThePage { sheet: Int, position: Int }
+
+OffThePage is Shown {
+  fn text(self) -> Text {
+    "the correction would push text off the page, at position {@position} of sheet {@sheet}. "
+      + "Give the layout more padding"
+  }
+}
 
 // `gone` has the positions of the partly used sheets, one sheet after another.
-pub fn Job.new(sheet: Sheet, take outcomes: List<Outcome>, gone: [Bool]) -> Job {
+pub fn Job.new(sheet: Sheet, aim: Correction, take outcomes: List<Outcome>, gone: [Bool]) -> Job {
   order = plan.print_order(outcomes.map(outcome => outcome.copies()))
-  Job { sheet, outcomes, cells: plan.place(order, gone, sheet.positions()) }
+  per_sheet = sheet.positions()
+  job = Job { sheet, aim, outcomes, cells: plan.place(order, gone, per_sheet) }
+  for at, cell in job.cells {
+    if cell is :label(record) and not job.is_on_page(job.block(record), at % per_sheet) {
+      fail OffThePage { sheet: at / per_sheet + 1, position: at % per_sheet + 1 }
+    }
+  }
+
+  job
+}
+
+// What's drawn outside the page is cut off, even if the printer would have put it on the paper.
+fn Job.is_on_page(self, block: Block, position: Size) -> Bool {
+  center = @sheet.center(position)
+  block.corners().all(((right, down)) => {
+    (x, y) = @aim.apply(Point { x: center.x + right, y: center.y + down })
+    0.0 <= x <= F64(@sheet.across.page) and 0.0 <= y <= F64(@sheet.down.page)
+  })
 }
 
 pub fn Job.page_count(self) -> Size { @cells.size / @sheet.positions() }
@@ -34,7 +62,7 @@ pub fn Job.draw(self, page: Size) -> Text {
     }
   }
 
-  svg.page(@sheet, drawings)
+  svg.page(@sheet, @aim, drawings)
 }
 
 pub fn Job.describe(self, page: Size) -> Text {

@@ -2,6 +2,7 @@
 import cli
 import io
 import system
+import ./correction { Correction }
 import ./job { Job }
 import ./layout
 import ./merge { Outcome }
@@ -22,6 +23,7 @@ data Print {
   used: List<Text>,  // positions already gone, as in 1-5,9 or none. Give it once for each sheet
   copies: plan.Copies = 1,  // labels for each record
   copies_column: Text?,  // a column that says how many labels each record gets
+  measured: Text?,  // the test page's four distances in millimeters, to correct the printer
   skip_problems: Bool,  // print the rest even if some records can't be printed
   replace: Bool,  // remove an earlier run's pages from the folder
 }
@@ -60,6 +62,11 @@ fn read_list(file: cli.File) -> records.Table {
   records.parse(text) catch e { fail Failure.bad_input("{file.text()}: {e}") }
 }
 
+fn read_correction(measured: Text?, paper: Sheet) -> Correction {
+  readings = measured else return correction.unchanged
+  correction.parse(readings, paper) catch e { fail Failure.bad_input("--measured: {e}") }
+}
+
 // Reports each record that can't be printed, and returns how many there are.
 fn report_problems(list: records.Table, outcomes: [Outcome]) -> Size {
   for at, outcome in outcomes {
@@ -91,6 +98,7 @@ fn print(list_file: cli.File, options: Print) {
     fail Failure.bad_input("--used: {e}")
   }
 
+  aim = read_correction(options.measured, paper)
   wanted = read_layout(options.layout)
   list = read_list(list_file)
   quantity = merge.Quantity { usual: options.copies, column: options.copies_column }
@@ -106,7 +114,8 @@ fn print(list_file: cli.File, options: Print) {
     )
   }
 
-  save_pages(Job(paper, outcomes, gone), options)
+  run = Job(paper, aim, outcomes, gone) catch e { fail Failure.bad_input("{e}") }
+  save_pages(run, options)
   if problems > 0 {
     fail Failure.bad_records("{unprintable}, and the pages have only the rest")
   }

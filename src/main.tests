@@ -17,7 +17,7 @@ fn with_list(list: Str, scene: fn()) {
 // What's on a page, as in "30 20: Ann" for a label with one line.
 fn labels_on(page: Str) -> List<Text> {
   drawn = read_file("out/{page}.svg") else panic("the page was written")
-  drawn.split_text("translate(").list()[1..].map(label => {
+  drawn.split_text("\n<g transform='translate(").list()[2..].map(label => {
     lines = label.split_text("<title>").list()[1..].map(title => title.cut('<').0)
     "{label.cut(')').0}: {lines.join("/")}"
   })
@@ -94,6 +94,20 @@ test "every record that won't fit is reported, and the rest are printed only on 
     expect (skipping.exit_code, skipping.stderr)
       == (1, "{problems} and the pages have only the rest\n")
     expect labels_on("page-001") == ["30 20: Ann", "70 20: Bo"]
+  })
+}
+
+test "a correction moves the page, unless that would cut text off" with scenarios {
+  with_list("Name\nAnn", () => {
+    expect run_command("{print_list} --measured 33,20,33,20") == refusal(
+      "the correction would push text off the page, at position 1 of sheet 1. Give the layout more padding"
+    )
+    expect read_file("out/page-001.svg") is none
+
+    expect run_command("{print_list} --measured 33,20,33,20 --used 1").exit_code == 0
+    expect read_file("out/page-001.svg")
+        ?.contains("translate(20 50) rotate(0.00000) translate(-33 -50)")
+      == true
   })
 }
 

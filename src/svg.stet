@@ -1,5 +1,6 @@
 // Draws lettering and pages as SVG, at true size. A page's coordinates are millimeters.
 import markup
+import ./correction { Correction }
 import ./font
 import ./sheet { Point, Sheet }
 import ./strokes
@@ -59,15 +60,21 @@ pub fn lettering(block: Block, center: Point) -> Html {
   "<g transform='{transform}' stroke-width='{font.pen_width}'>\n{paths}</g>\n"
 }
 
+fn transform_of(aim: Correction) -> Text {
+  "translate({millimeters(aim.to.x)} {millimeters(aim.to.y)}) "
+    + "rotate({aim.angle.to_degrees().to_fixed(5)}) "
+    + "translate({millimeters(-aim.from.x)} {millimeters(-aim.from.y)})"
+}
+
 // The style stops a browser from adding margins of its own when it prints the page. An Html can't
 // have one inside an svg, so the wrapper is plain text, and only numbers go into it.
-pub fn page(paper: Sheet, drawings: [Html]) -> Text {
+pub fn page(paper: Sheet, aim: Correction, drawings: [Html]) -> Text {
   width = millimeters(paper.across.page)
   height = millimeters(paper.down.page)
   """
     <svg xmlns='http://www.w3.org/2000/svg' width='{width}mm' height='{height}mm' viewBox='0 0 {width} {height}'>
     <style>@page \{ size: {width}mm {height}mm; margin: 0 }</style>
-    <g fill='none' stroke='black' stroke-linecap='round' stroke-linejoin='round'>
+    <g transform='{transform_of(aim)}' fill='none' stroke='black' stroke-linecap='round' stroke-linejoin='round'>
     {Html.join(drawings).xml()}</g>
     </svg>
 

@@ -8,6 +8,25 @@ pub data Line { text: Text, left: Int, baseline: Int }
 
 pub data Block { size: Points, lines: List<Line> }
 
+// The corners of the box around each line, in micrometers from the label's center.
+pub fn Block.corners(self) -> List<(Int, Int)> {
+  var corners = List<(Int, Int)>()
+  for line in @lines {
+    for x in [line.left, line.left + font.width(line.text)] {
+      for y in [line.baseline - font.ascent, line.baseline + font.descent] {
+        corners.push(
+          (
+            x.sign() * fit.to_micrometers(x.abs(), @size),
+            y.sign() * fit.to_micrometers(y.abs(), @size),
+          )
+        )
+      }
+    }
+  }
+
+  corners
+}
+
 // Why a label can't be set whole.
 pub type Problem =
   | blank

@@ -1,0 +1,82 @@
+// Cancels a printer's error, from where it put the two crosses of the test page. The crosses are
+// near the top and bottom of the left edge, so that every measurement is a short one.
+import ./sheet { Point, Sheet }
+
+type Millimeters = Decimal(3)
+type Reading = Millimeters where 0 <= it <= 10_000
+
+// How far each cross is meant to be from its two edges. It's less only on very small paper.
+pub fn cross_inset(paper: Sheet) -> Int { min(20_000, min(paper.across.page, paper.down.page) / 4) }
+
+pub fn crosses(paper: Sheet) -> (Point, Point) {
+  inset = cross_inset(paper)
+  (Point { x: inset, y: inset }, Point { x: inset, y: paper.down.page - inset })
+}
+
+// Turns the page's drawing around `from`, and then moves that point to `to`. The angle is in
+// radians, clockwise.
+pub data Correction { from: Point, to: Point, angle: F64 }
+
+pub const unchanged = Correction {
+  from: Point { x: 0, y: 0 },
+  to: Point { x: 0, y: 0 },
+  angle: 0.0,
+}
+
+pub type Error = not_four_readings | scaled(percent: F64)
+
+Error is Shown {
+  fn text(self) -> Text {
+    match self {
+      :not_four_readings =>
+        "expected the test page's A, B, C and D in millimeters, as in 21,19.5,22.5,20.5"
+      :scaled(percent) => {
+        "the crosses are {percent.to_fixed(1)}% as far apart as they should be. "
+          + "Print the test page at 100%, and measure it again"
+      }
+    }
+  }
+}
+
+// In micrometers.
+fn parse_reading(text: Str) -> Int {
+  number = Millimeters.read(text.trim()) else fail Error.not_four_readings
+  reading = Reading.of(number) else fail Error.not_four_readings
+  reading.units
+}
+
+fn middle(a: Point, b: Point) -> Point { Point { x: (a.x + b.x) / 2, y: (a.y + b.y) / 2 } }
+
+// The readings are the top cross's distances from the left and top edges, and then the bottom
+// cross's from the left and bottom edges.
+pub fn parse(readings: Str, paper: Sheet) -> Correction {
+  [a, b, c, d] =
+    readings.split(',').list().map(text => parse_reading(text)) else fail Error.not_four_readings
+  top = Point { x: a, y: b }
+  bottom = Point { x: c, y: paper.down.page - d }
+  (meant_top, meant_bottom) = crosses(paper)
+
+  // Shifting and turning can't mend a page that was scaled to fit. A smaller difference is the
+  // ruler's, and is shared between the two ends.
+  across = F64(bottom.x - top.x)
+  down = F64(bottom.y - top.y)
+  meant = F64(meant_bottom.y - meant_top.y)
+  found = across.hypot(down)
+  if (found - meant).abs() > max(meant / 100.0, 1000.0) { fail Error.scaled(100.0 * found / meant) }
+
+  Correction {
+    from: middle(top, bottom),
+    to: middle(meant_top, meant_bottom),
+    angle: across.atan2(down),
+  }
+}
+
+// Where to draw, in micrometers, so that the printer's ink lands on the point.
+pub fn Correction.apply(self, point: Point) -> (F64, F64) {
+  x = F64(point.x - @from.x)
+  y = F64(point.y - @from.y)
+  (
+    F64(@to.x) + x * @angle.cos() - y * @angle.sin(),
+    F64(@to.y) + x * @angle.sin() + y * @angle.cos(),
+  )
+}

@@ -1,0 +1,45 @@
+const a4_sheet: Str = embed "../examples/a4-21.json"
+
+test "a straight printer needs no correction" {
+  expect parse("20,20,20,20", sheet.parse(a4_sheet)).apply(Point { x: 5, y: 7 }) == (5.0, 7.0)
+}
+
+test "a printer that's 2 mm right and 1 mm high is aimed left and low" {
+  expect parse("22, 19, 22, 21", sheet.parse(a4_sheet)).apply(Point { x: 50_000, y: 50_000 })
+    == (48_000.0, 51_000.0)
+}
+
+test "readings that can't be right are refused" {
+  paper = sheet.parse(a4_sheet)
+  expect parse(
+    each("", "20,20,20", "20,20,20,20,20", "20,20,20,x", "20,20,-1,20"),
+    paper,
+  ) fails :not_four_readings
+  expect parse(each("23.4,25.1,23.4,25.1", "210,20,21,20", "20,20,20,277"), paper) fails :scaled(_)
+}
+
+type Shift = Int where -8000 <= it <= 8000
+type Milliradians = Int where -30 <= it <= 30
+type Across = Int where 0 <= it <= 210_000
+type Down = Int where 0 <= it <= 297_000
+
+// It turns the page around its top left corner, which isn't the point that the correction uses.
+data CrookedPrinter { right: Shift, down: Shift, turn: Milliradians }
+
+fn CrookedPrinter.print(self, x: F64, y: F64) -> (F64, F64) {
+  angle = y.atan2(x) + F64(@turn) / 1000.0
+  (x.hypot(y) * angle.cos() + F64(@right), x.hypot(y) * angle.sin() + F64(@down))
+}
+
+test "a crooked printer's ink lands within 0.01 mm of where it's wanted" (
+  printer: CrookedPrinter,
+  x: Across,
+  y: Down,
+) {
+  top = printer.print(20_000.0, 20_000.0)
+  bottom = printer.print(20_000.0, 277_000.0)
+  readings = [top.0, top.1, bottom.0, 297_000.0 - bottom.1].map(each => (each / 1000.0).to_fixed(3))
+  aim = parse(readings.join(","), sheet.parse(a4_sheet)).apply(Point { x, y })
+  ink = printer.print(aim.0, aim.1)
+  expect (ink.0 - F64(x)).hypot(ink.1 - F64(y)) < 10.0
+}

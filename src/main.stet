@@ -10,11 +10,13 @@ import ./pages
 import ./plan
 import ./records
 import ./sheet { Sheet }
+import ./test_page
 import ./used
 
 // Merges a list onto sheets of sticky labels, and writes the pages as SVG.
 type Command =
   | print(list: cli.File, Print)  // put a CSV list's records on labels
+  | test_page(TestPage)           // draw the page that the printer's error is measured from
 
 data Print {
   layout: cli.File,  // what goes on each label
@@ -28,7 +30,14 @@ data Print {
   replace: Bool,  // remove an earlier run's pages from the folder
 }
 
+data TestPage {
+  sheet: cli.File,  // the sheet's measurements
+  out: cli.File?,   // the SVG file to write, in place of standard output
+  measured: Text?,  // draw it with this correction, to check that it works
+}
+
 Command is cli.Cli
+TestPage is cli.Cli { out as "-o --out FILE", measured as "--measured A,B,C,D" }
 
 Print is cli.Cli {
   out as "-o --out FOLDER", used as "--used POSITIONS", copies_column as "--copies-column NAME"
@@ -62,8 +71,8 @@ fn read_list(file: cli.File) -> records.Table {
   records.parse(text) catch e { fail Failure.bad_input("{file.text()}: {e}") }
 }
 
-fn read_correction(measured: Text?, paper: Sheet) -> Correction {
-  readings = measured else return correction.unchanged
+fn read_correction(measured: Text?, paper: Sheet) -> Correction? {
+  readings = try measured
   correction.parse(readings, paper) catch e { fail Failure.bad_input("--measured: {e}") }
 }
 
@@ -98,7 +107,7 @@ fn print(list_file: cli.File, options: Print) {
     fail Failure.bad_input("--used: {e}")
   }
 
-  aim = read_correction(options.measured, paper)
+  aim = read_correction(options.measured, paper) else correction.unchanged
   wanted = read_layout(options.layout)
   list = read_list(list_file)
   quantity = merge.Quantity { usual: options.copies, column: options.copies_column }
@@ -121,6 +130,20 @@ fn print(list_file: cli.File, options: Print) {
   }
 }
 
+fn write_test_page(options: TestPage) {
+  paper = read_sheet(options.sheet)
+  page = test_page.draw(paper, read_correction(options.measured, paper))
+  {
+    if options.out is some(out) and io.is_same_file(out.path(), options.sheet.path()) {
+      fail Failure.bad_input("--out is the file with the sheet's measurements")
+    }
+
+    io.save_or_print(options.out?.path(), add => add(page))
+  } catch io.Error(cause) {
+    fail Failure.write_failed(cause.unquoted())
+  }
+}
+
 // Prints the message on standard error, with any control characters escaped.
 fn complain(message: Str) { Log.line("labels: {system.unquoted_line(message)}") }
 
@@ -129,6 +152,7 @@ fn main() -> u8 {
   {
     match command {
       :print(list, options) => print(list, options)
+      :test_page(options) => write_test_page(options)
     }
   } catch failure {
     (exit_code, message) = match failure {

@@ -157,3 +157,14 @@ test "a mistake in the input says where it is" with scenarios {
       == refusal("sheet: the columns run off the right edge of the page")
   })
 }
+
+test "the test page is printed or saved, but never over the sheet's measurements" with scenarios {
+  with_list("", () => {
+    printed = run_command("test-page --sheet sheet").stdout
+    expect printed.contains("TEST PAGE")
+    expect run_command("test-page --sheet sheet --out test.svg") == CommandResult {}
+    expect read_file("test.svg") == printed
+    expect run_command("test-page --sheet sheet --out ./sheet")
+      == refusal("--out is the file with the sheet's measurements")
+  })
+}

@@ -2,6 +2,7 @@
 import markup
 import ./correction { Correction }
 import ./font
+import ./shape { Shape }
 import ./sheet { Point, Sheet }
 import ./strokes
 import ./typeset { Block }
@@ -59,6 +60,31 @@ pub fn lettering(block: Block, center: Point) -> Html {
 
   "<g transform='{transform}' stroke-width='{font.pen_width}'>\n{paths}</g>\n"
 }
+
+pub table Fill | color: Str {
+  clear        | "none"
+  white        | "white"
+}
+
+pub fn outline(shape: Shape, center: Point, fill: Fill = :clear) -> Html {
+  x = millimeters(center.x - shape.half_width)
+  y = millimeters(center.y - shape.half_height)
+  width = millimeters(2 * shape.half_width)
+  height = millimeters(2 * shape.half_height)
+  """
+    <rect x='{x}' y='{y}' width='{width}' height='{height}' rx='{millimeters(shape.radius)}'
+      fill='{fill.color}' stroke='#999' stroke-width='0.15'></rect>
+
+    """
+}
+
+// A line that's thin enough to measure from.
+pub fn rule(from: Point, to: Point) -> Html {
+  data = "M{millimeters(from.x)} {millimeters(from.y)}L{millimeters(to.x)} {millimeters(to.y)}"
+  "<path d='{data}' stroke-width='0.15'></path>\n"
+}
+
+pub fn faint(drawing: Html) -> Html { "<g stroke='#999'>\n{drawing}</g>\n" }
 
 fn transform_of(aim: Correction) -> Text {
   "translate({millimeters(aim.to.x)} {millimeters(aim.to.y)}) "

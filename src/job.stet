@@ -54,12 +54,20 @@ fn Job.block(self, record: Int) -> read Block {
   block
 }
 
-pub fn Job.draw(self, page: Size) -> Text {
+// A preview also shows the sheet itself, so it's for the screen or for plain paper.
+pub type Kind = page | preview
+
+pub fn Job.draw(self, page: Size, kind: Kind) -> Text {
   var drawings = List<Html>()
   for position, cell in @cells_on(page) {
-    if cell is :label(record) {
-      drawings.push(svg.lettering(@block(record), @sheet.center(position)))
+    center = @sheet.center(position)
+    if kind is :preview {
+      drawings.push(
+        svg.outline(@sheet.shape, center, fill: if cell is :gone { :gray } else { :clear })
+      )
     }
+
+    if cell is :label(record) { drawings.push(svg.lettering(@block(record), center)) }
   }
 
   svg.page(@sheet, @aim, drawings)

@@ -26,6 +26,7 @@ data Print {
   copies: plan.Copies = 1,  // labels for each record
   copies_column: Text?,  // a column that says how many labels each record gets
   measured: Text?,  // the test page's four distances in millimeters, to correct the printer
+  preview: Bool,  // write previews, which also show the outlines and the used positions
   skip_problems: Bool,  // print the rest even if some records can't be printed
   replace: Bool,  // remove an earlier run's pages from the folder
 }
@@ -87,7 +88,14 @@ fn report_problems(list: records.Table, outcomes: [Outcome]) -> Size {
 
 fn save_pages(run: Job, options: Print) {
   count = run.page_count()
-  pages.save(options.out.path(), count, options.replace, page => run.draw(page)) catch e {
+  kind: job.Kind = if options.preview { :preview } else { :page }
+  pages.save(
+    options.out.path(),
+    kind,
+    count,
+    options.replace,
+    page => run.draw(page, kind),
+  ) catch e {
     fail match e {
       pages.AlreadyThere(earlier) => Failure.bad_input("{earlier}")
       io.Error(cause) => Failure.write_failed("the pages weren't all saved: {cause.unquoted()}")
@@ -95,7 +103,7 @@ fn save_pages(run: Job, options: Print) {
   }
 
   for page in 0..count {
-    Console.print("{pages.name(page, count)}: {run.describe(page)}")
+    Console.print("{pages.name(kind, page, count)}: {run.describe(page)}")
   }
 
   for line in run.summary() { Console.print(line) }

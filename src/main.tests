@@ -1,5 +1,6 @@
 // These tests run the real main on a simulated machine.
 import server/scenarios { CommandResult, check_concurrent, read_file, run_command, write_file }
+import ./svg
 
 // Six labels in two columns, whose centers are at x = 30 and 70, and y = 20, 50 and 80.
 const small_sheet = `
@@ -122,6 +123,17 @@ test "an earlier run's pages are removed only on request, and other files never"
     expect labels_on("page-001").size == 1
     expect read_file("out/page-002.svg") is none
     expect read_file("out/notes.svg") == "mine"
+  })
+}
+
+test "a preview shows the sheet, and leaves the real pages alone" with scenarios {
+  with_list("Name\nAnn", () => {
+    expect run_command("{print_list} --used 1-2").exit_code == 0
+    expect run_command("{print_list} --used 1-2 --preview --replace").exit_code == 0
+    expect labels_on("preview-001") == labels_on("page-001")
+    expect read_file("out/preview-001.svg")?.count("<rect") == 6
+    expect read_file("out/preview-001.svg")?.count(svg.Fill.gray.color) == 2
+    expect read_file("out/page-001.svg")?.count("<rect") == 0
   })
 }
 

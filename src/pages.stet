@@ -1,5 +1,6 @@
 // Saves a run's pages in a folder. This is the only code that removes files.
 import io
+import ./job { Kind }
 
 pub data AlreadyThere { name: Text }
 
@@ -10,29 +11,30 @@ AlreadyThere is Shown {
 }
 
 // The numbers all have the same width, so that the files sort in the order that they're printed.
-pub fn name(page: Size, count: Size) -> Text {
-  "page-{(page + 1).zero_pad(max("{count}".size, 3))}.svg"
+pub fn name(kind: Kind, page: Size, count: Size) -> Text {
+  "{kind.name}-{(page + 1).zero_pad(max("{count}".size, 3))}.svg"
 }
 
-fn is_page(file: Str) -> Bool {
-  number = file.strip_prefix("page-")?.strip_suffix(".svg") else return false
+fn is_page(kind: Kind, file: Str) -> Bool {
+  number = file.strip_prefix("{kind.name}-")?.strip_suffix(".svg") else return false
   number.size >= 3 and number.bytes.all(byte => byte.is_digit())
 }
 
 // An earlier run's pages are never left among the new ones, where they'd be printed again.
-pub fn save(path: Path, count: Size, may_replace: Bool, draw: fn(Size) -> Text) {
-  claim before io.Folder.remove(_, file, _) { may_replace and is_page(file) }
+pub fn save(path: Path, kind: Kind, count: Size, may_replace: Bool, draw: fn(Size) -> Text) {
+  claim before io.Folder.remove(_, file, _) { may_replace and is_page(kind, file) }
 
   folder = io.Folder.open_or_create(path)
   _lock = folder.lock()
   for file in folder.list_names() {
-    if not is_page(file) { continue }
+    if not is_page(kind, file) { continue }
     if not may_replace { fail AlreadyThere { name: file } }
     folder.remove(file)
   }
 
-  for page in 0..count { folder.save(name(page, count), draw(page)) }
+  for page in 0..count { folder.save(name(kind, page, count), draw(page)) }
 }
 
-expect name(0, 2) == "page-001.svg" and name(8, 1000) == "page-0009.svg"
-expect is_page(name(0, 2)) and not is_page(each("page-1.svg", "page-one.svg", "page-001.svg.bak"))
+expect name(:page, 0, 2) == "page-001.svg" and name(:preview, 8, 1000) == "preview-0009.svg"
+expect is_page(:page, name(:page, 0, 2))
+expect not is_page(:page, each("page-1.svg", "page-one.svg", "page-001.svg.bak", "preview-001.svg"))

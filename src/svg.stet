@@ -64,6 +64,7 @@ pub fn lettering(block: Block, center: Point) -> Html {
 pub table Fill | color: Str {
   clear        | "none"
   white        | "white"
+  gray         | "#e4e4e4"
 }
 
 pub fn outline(shape: Shape, center: Point, fill: Fill = :clear) -> Html {

@@ -29,6 +29,10 @@ fn to_font_units(micrometers: shape.Length, size: Points) -> Size {
 }
 
 fn max_lines(area: Shape, size: Points) -> Size {
+  // That many lines are no taller than the shape, and one more would be.
+  claim to_micrometers(result * (line_height / 2), size) <= area.half_height
+  claim to_micrometers((result + 1) * (line_height / 2), size) > area.half_height
+
   to_font_units(area.half_height, size) / (line_height / 2)
 }
 

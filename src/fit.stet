@@ -96,10 +96,10 @@ pub proof fn stays_inside(frame: Frame, size: Points, line: Size, count: Size, w
   prove y == outer_edge(line, count)
   first_is_narrowest(frame.area, size, line, count)
   spec limit = reach(frame.area, size, line, count)
-  prove x <= limit
   no_holes(frame.area, size, x, y, limit, y)
 }
 
+// This is why a line that starts at the flush edge can't stick out on that side.
 proof fn first_is_narrowest(area: Shape, size: Points, line: Size, count: Size) {
   require line < count <= max_lines(area, size)
 

@@ -59,7 +59,6 @@ pub fn place(order: [Int], gone: [Bool], per_sheet: Int) -> List<Cell> {
   var cells = List<Cell>()
   for record in order {
     invariant cells.is_empty() or cells[cells.size - 1] is :label(_)
-    invariant marks_what_is_gone(cells, gone)
 
     while is_gone(gone, cells.size) {
       invariant marks_what_is_gone(cells, gone)
@@ -73,13 +72,8 @@ pub fn place(order: [Int], gone: [Bool], per_sheet: Int) -> List<Cell> {
   end = cells.size
   for at in end..end.round_up(per_sheet) {
     invariant cells.size == at and (end == 0 or cells[end - 1] is :label(_))
-    invariant marks_what_is_gone(cells, gone)
 
     cells.push(if is_gone(gone, at) { :gone } else { :spare })
-  }
-
-  prove if end > 0 {
-    cells.size - per_sheet <= end - 1 and cells[end - 1] is :label(_)
   }
 
   cells

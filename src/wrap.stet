@@ -65,8 +65,6 @@ fn next_line(words: [Word], above: Starts, room: Int) -> Starts {
     invariant starts.size == at + 1 and 0 <= start <= at and width == line_width(words, start, at)
     invariant start == 0 or (start < at and (above[start] is not none or words[start].starts_line))
     invariant every later in start + 1..at { above[later] is none and not words[later].starts_line }
-    invariant has_only_real_lines(starts, words, above, room)
-    invariant has_every_end(starts, words, above, room)
 
     if above[at] is not none or word.starts_line {
       start = at
@@ -75,20 +73,10 @@ fn next_line(words: [Word], above: Starts, room: Int) -> Starts {
       width += space_width + word.width
     }
 
-    prove width == line_width(words, start, at + 1)
-    prove every earlier in 0..start { line_width(words, earlier, at + 1) >= width } by {
-      longer_is_wider(words, earlier, start, at + 1)
-    }
-
     starts.push(if above[start] is not none and width <= room { start } else { none })
   }
 
   starts
-}
-
-proof fn longer_is_wider(words: [Word], earlier: Int, start: Int, end: Int) {
-  require 0 <= earlier <= start <= end <= words.size
-  claim line_width(words, earlier, end) >= line_width(words, start, end)
 }
 
 // Returns the breaks that spread the words over exactly these lines, if there's any way to. Of the

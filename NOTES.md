@@ -16,3 +16,21 @@
    reported.
 6. An empty line leaves no gap.
 7. Once I've given my measurements of the test page, my crooked printer puts the text on the labels.
+
+## Other rules
+- Lines break only at spaces, and never at a hyphen or a no-break space. Of the ways that fit at the
+  chosen size, the one with the fewest lines is taken, with its top lines filled first.
+- All of a label's lines have one size, and are 1.2 times that size apart.
+- The allowed sizes step down from the largest, and always include the smallest.
+- Runs of spaces become one, and invisible characters such as a soft hyphen are dropped.
+- Column names match whatever their case. A name that two columns share can't be used.
+- A row with nothing in it isn't a record. A record is reported if its label would be blank, if its
+  count isn't a whole number, or if it has more or fewer cells than the header.
+- A record that gets 0 labels doesn't have to fit.
+- A sheet that has no labels left still gets a page, a blank one, so that pages and sheets stay in step.
+- Measurements that put the crosses more than 1% (and 1 mm) too near or too far apart are refused,
+  since the page was scaled or a number was mistyped. Scaling isn't corrected.
+- On paper with a side under 80 mm, the crosses are a quarter of that side from the edges.
+- Numbers are checked against generous ranges, to catch slips: up to 1,000,000 labels for a record,
+  10 meters for a length, 1,000 rows or columns, and sizes from 1 to 1,000 points in tenths.
+- If saving fails partway, the pages that were saved stay in the folder, and the run says so.

@@ -41,7 +41,10 @@ Command is cli.Cli
 TestPage is cli.Cli { out as "-o --out FILE", measured as "--measured A,B,C,D" }
 
 Print is cli.Cli {
-  out as "-o --out FOLDER", used as "--used POSITIONS", copies_column as "--copies-column NAME"
+  out as "-o --out FOLDER",
+  used as "--used POSITIONS",
+  copies_column as "--copies-column NAME",
+  measured as "--measured A,B,C,D"
 }
 
 // The ways that a run can fail. Each one holds the message for the user.

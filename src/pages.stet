@@ -23,6 +23,13 @@ fn is_page(kind: Kind, file: Str) -> Bool {
 // An earlier run's pages are never left among the new ones, where they'd be printed again.
 pub fn save(path: Path, kind: Kind, count: Size, may_replace: Bool, draw: fn(Size) -> Text) {
   claim before io.Folder.remove(_, file, _) { may_replace and is_page(kind, file) }
+  claim never uses files except [
+    io.Folder.open_or_create,
+    io.Folder.lock,
+    io.Folder.list_names,
+    io.Folder.remove,
+    io.Folder.save,
+  ]
 
   folder = io.Folder.open_or_create(path)
   _lock = folder.lock()

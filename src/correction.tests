@@ -43,3 +43,49 @@ test "a crooked printer's ink lands within 0.01 mm of where it's wanted" (
   ink = printer.print(aim.0, aim.1)
   expect (ink.0 - F64(x)).hypot(ink.1 - F64(y)) < 10.0
 }
+
+fn paper_of(width: Int, height: Int) -> Sheet {
+  sheet.parse(
+    `{"page": {"width": WIDTH, "height": HEIGHT}, "label": {"shape": "round", "diameter": 1}, "columns": 1, "rows": 1, "left_margin": 0, "top_margin": 0}`
+      .replace("WIDTH", "{width}")
+      .replace("HEIGHT", "{height}")
+  )
+}
+
+test "the crosses may be 1% too near or too far apart, and no more" {
+  // They're meant to be 257 mm apart, so that's 2.57 mm.
+  paper = paper_of(210, 297)
+  expect parse(each("20,20,20,22.57", "20,20,20,17.43", "20,21,20,21.57"), paper) succeeds
+  expect parse(each("20,20,20,22.571", "20,20,20,17.429", "20,21,20,21.571"), paper) fails :scaled(
+    _
+  )
+
+  // The distance is measured along the slant, which is 259.57 mm when C is 36.44 mm beyond A.
+  expect parse("20,20,56.4,20", paper) succeeds
+  expect parse("20,20,56.5,20", paper) fails :scaled(_)
+}
+
+test "on short paper, the crosses may still be 1 mm off" {
+  paper = paper_of(100, 100)
+  expect parse(each("20,20,20,21", "20,20,20,19"), paper) succeeds
+  expect parse(each("20,20,20,21.001", "20,20,20,18.999"), paper) fails :scaled(_)
+}
+
+test "a page that was scaled to fit is refused with its scale" {
+  _ = parse("23.4,25.14,23.4,25.14", paper_of(210, 297)) catch problem {
+    expect "{problem}".starts_with("the crosses are 96.0% as far apart as they should be.")
+    return
+  }
+
+  expect false
+}
+
+test "a ruler's error is shared between the two ends of the page" {
+  expect parse("20,20,20,22", paper_of(210, 297)).apply(Point { x: 0, y: 0 }) == (0.0, 1000.0)
+}
+
+test "on paper with a side under 80 mm, the crosses are a quarter of that side from the edges" {
+  expect [(81, 297), (80, 297), (79, 297), (297, 60)].map(((w, h)) => cross_inset(paper_of(w, h)))
+    == [20_000, 20_000, 19_750, 15_000]
+  expect parse("15,15,15,15", paper_of(60, 90)).apply(Point { x: 5, y: 7 }) == (5.0, 7.0)
+}

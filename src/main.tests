@@ -180,3 +180,27 @@ test "the test page is printed or saved, but never over the sheet's measurements
       == refusal("--out is the file with the sheet's measurements")
   })
 }
+
+// The transform of a page's outermost group, which moves all that's drawn.
+fn correction_of(page: Str) -> Text { page.split_text("<g transform='").list()[1].cut('\'').0 }
+
+test "a corrected test page is moved just as the labels' pages are" with scenarios {
+  with_list("Name\nAnn", () => {
+    measured = "--measured 21,19.5,22.5,20.5"
+    checked = run_command("test-page --sheet sheet {measured}").stdout
+    expect correction_of(checked) == "translate(20 50) rotate(1.43210) translate(-21.75 -49.5)"
+    expect checked.contains("CORRECTED TEST PAGE")
+
+    expect run_command("{print_list} {measured}").exit_code == 0
+    expect read_file("out/page-001.svg").map(page => correction_of(page)) == correction_of(checked)
+  })
+}
+
+test "neither command takes measurements that can't be right" with scenarios {
+  with_list("Name\nAnn", () => {
+    command = each("test-page --sheet sheet", print_list)
+    expect run_command("{command} --measured 20,20,20") == refusal(
+      "--measured: expected the test page's A, B, C and D in millimeters, as in 21,19.5,22.5,20.5"
+    )
+  })
+}

@@ -17,3 +17,29 @@ test "paper of any size gets a test page" {
   file = `{"page": {S}, "label": {"shape": "rectangle", S}, "columns": 1, "rows": 1, "left_margin": 0, "top_margin": 0}`
   expect draw(sheet.parse(file.replace("S", square)), none).ends_with("</svg>\n")
 }
+
+// Where the caption that says just this is centered, as in "10 23.333".
+fn place_of(caption: Str, page: Str) -> Text {
+  above = page.cut_text("<title>{caption}</title>").0
+  (above.split_text("<g transform='translate(").list().last() else "").cut(')').0
+}
+
+test "each letter is beside the arm that --measured takes it for" {
+  page = draw(sheet.parse(a4_sheet), none)
+  expect ["A", "B", "C", "D"].map(letter => place_of(letter, page))
+    == ["10 23.333", "23.333 10", "10 273.667", "23.333 287"]
+}
+
+test "each position has its label's outline, and the number that --used knows it by" {
+  page = draw(sheet.parse(a4_sheet), none)
+  expect ["1", "2", "4", "21"].map(number => place_of(number, page))
+    == ["39 34.2", "105 34.2", "39 72.3", "171 262.8"]
+  corner = each("x='7.25' y='15.15'", "x='73.25' y='15.15'", "x='139.25' y='243.75'")
+  expect page.contains("<rect {corner} width='63.5' height='38.1' rx='2'")
+}
+
+test "on small paper, the page says where its crosses are meant to be" {
+  file = `{"page": {"width": 60, "height": 90}, "label": {"shape": "round", "diameter": 50}, "columns": 1, "rows": 1, "left_margin": 5, "top_margin": 20}`
+  page = draw(sheet.parse(file), each(none, some(correction.unchanged)))
+  expect page.contains(each("15 mm.<", "M0 15L18.75 15", "M15 90L15 71.25"))
+}

@@ -1,8 +1,8 @@
 #!/usr/bin/env python3
 """Plays the office assistant and his crooked printer, knowing nothing but the SVG files.
 
-It prints the test page, measures the crosses, prints labels with those measurements, and checks
-that all of the ink lands on the right labels.
+It prints the test page, measures the crosses, checks those measurements on a corrected test page,
+prints labels with them, and checks that all of the ink lands on the right labels.
 """
 import cmath
 import csv
@@ -58,8 +58,8 @@ def points_along(path):
         yield pen
 
 
-def measure_test_page(sheet_file, printer, height):
-    run("test-page", "--sheet", sheet_file, "--out", "test.svg")
+def measure_test_page(sheet_file, printer, height, *options):
+    run("test-page", "--sheet", sheet_file, "--out", "test.svg", *options)
     drawing = xml.parse("test.svg").getroot().find(SVG + "g")
     a, b = inner_transform(drawing, printer)
     rules = [numbers(path.get("d")) for path in drawing.findall(SVG + "path")]
@@ -87,7 +87,10 @@ def check(name, align, chance):
     per_sheet = sheet["columns"] * sheet["rows"]
     turn = cmath.rect(1, math.radians(chance.uniform(-0.5, 0.5)))
     printer = (turn, complex(chance.uniform(-2, 2), chance.uniform(-2, 2)))
-    measured = measure_test_page(sheet_file, printer, sheet["page"]["height"] * scale)
+    height = sheet["page"]["height"] * scale
+    measured = measure_test_page(sheet_file, printer, height)
+    corrected = measure_test_page(sheet_file, printer, height, "--measured", measured)
+    assert all(abs(mm - 20) <= TOLERANCE for mm in numbers(corrected)), f"{name}: {corrected}"
 
     words = "Ågot jy Ễ & Wm. Quayside O’Brien (rear) 12½ Łódź Çç Featherstonehaugh".split()
     texts = [" ".join(chance.choices(words, k=chance.randint(1, 9))) for _ in range(25)]

@@ -1,6 +1,7 @@
 import ./layout
 import ./records
 import ./fit
+import ./font
 
 const sample_list: Str = embed "../examples/addresses.csv"
 const sample_layout: Str = embed "../examples/address-layout.json"
@@ -53,4 +54,43 @@ test "text that fills a label that fills the page isn't taken to be off the page
     wanted.replace("WAY", align.name),
     measurements.replace("S", square),
   ) is not none
+}
+
+// Four labels, whose centers are at x = 25 and 75, and y = 30 and 90. The page isn't square, so
+// that its two sides can't be mixed up.
+const four_labels = `
+  {"page": {"width": 100, "height": 120}, "columns": 2, "rows": 2,
+  "label": {"shape": "rectangle", "width": 50, "height": 60}, "left_margin": 0, "top_margin": 0}
+  `
+
+// At 72 points, 1,000 font units are an inch. So the box around both lines runs from 12.7 mm left
+// of the label's center to 12.7 mm right of it, and from 25.4 mm above it to 25.4 mm below.
+fn two_lines() -> Block {
+  upper = typeset.Line { text: "i", left: -500, baseline: font.ascent - 1000 }
+  lower = typeset.Line { text: "i", left: 500 - font.width("i"), baseline: 1000 - font.descent }
+  Block { size: 72, lines: [upper, lower] }
+}
+
+// Prints one label after `skipped` used ones, on a page that's moved by these micrometers.
+fn moved(right: Int, down: Int, skipped: Size) -> Job {
+  aim = Correction { ..correction.unchanged, to: Point { x: right, y: down } }
+  Job(sheet.parse(four_labels), aim, [:labels(two_lines(), 1)], List.filled(skipped, true))
+}
+
+test "text may be moved up to each edge of the page, and not past it" {
+  earlier = each(0, 2)
+  (right, down, position) = each((-12_300, 0, 1), (12_300, 0, 2), (0, -4600, 1), (0, 4600, 4))
+  skipped = 4 * earlier + position - 1
+  expect moved(right, down, skipped) succeeds
+  expect moved(right + right.sign(), down + down.sign(), skipped) fails found
+    and found is OffThePage(place)
+    and place == OffThePage { sheet: earlier + 1, position }
+}
+
+test "text that's turned off the page is refused, if it's at a position that's printed" {
+  // A turn of 0.1 around the top left corner takes the bottom right label's corner 3.6 mm too low.
+  aim = Correction { ..correction.unchanged, angle: 0.1 }
+  paper = sheet.parse(four_labels)
+  expect Job(paper, aim, [:labels(two_lines(), 3)], []) succeeds
+  expect Job(paper, aim, [:labels(two_lines(), 4)], []) fails OffThePage { sheet: 1, position: 4 }
 }

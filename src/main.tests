@@ -1,5 +1,6 @@
 // These tests run the real main on a simulated machine.
 import server/scenarios { CommandResult, check_concurrent, read_file, run_command, write_file }
+import ./font
 import ./svg
 
 // Six labels in two columns, whose centers are at x = 30 and 70, and y = 20, 50 and 80.
@@ -203,4 +204,75 @@ test "neither command takes measurements that can't be right" with scenarios {
       "--measured: expected the test page's A, B, C and D in millimeters, as in 21,19.5,22.5,20.5"
     )
   })
+}
+
+// One label, 200 by 100 mm.
+const poster_sheet = `
+  {"page": {"width": 200, "height": 100}, "columns": 1, "rows": 1,
+  "label": {"shape": "rectangle", "width": 200, "height": 100}, "left_margin": 0, "top_margin": 0}
+  `
+
+// Prints the list on that label, and reads its size off the page, in tenths of a point. It's none
+// if the record is reported.
+fn printed_size(settings: Str) -> Int? {
+  write_file("sheet", poster_sheet)
+  write_file("layout", `{"lines": ["{Name}"]` + settings + `}`)
+  exit_code = run_command("{print_list} --replace").exit_code
+  if exit_code == 1 { return none }
+  expect exit_code == 0
+
+  page = read_file("out/page-001.svg") else panic("the page was written")
+  scale = page.split_text("scale(").list()[1].cut(')').0.to_float() else panic("a number")
+  (scale * 1000.0 / 25.4 * 720.0).round().to_int()
+}
+
+test "the label is printed at one of the layout's own sizes" with scenarios {
+  with_list("Name\nI", () => {
+    expect printed_size("") == 120
+    expect printed_size(`, "largest_size": 31.7`) == 317
+
+    // The 96 mm inside the padding hold a line of 226.77 points.
+    expect printed_size(`, "largest_size": 300`) == 2265
+    expect printed_size(`, "largest_size": 300, "size_step": 0.1`) == 2267
+    expect printed_size(`, "largest_size": 300, "size_step": 25`) == 2250
+    expect printed_size(`, "largest_size": 300, "size_step": 50, "smallest_size": 210`) == 2100
+    expect printed_size(`, "largest_size": 300, "smallest_size": 227`) is none
+
+    // These 2 mm hold one of 4.72 points.
+    expect printed_size(`, "padding_mm": 49`) is none
+    expect printed_size(`, "padding_mm": 49, "smallest_size": 1`) == 45
+  })
+}
+
+type SizeTenths = Int where 10 <= it <= 3000
+type StepTenths = Int where 1 <= it <= 400
+type Padding = Int where 0 <= it <= 49
+type Letters = Int where 1 <= it <= 30
+
+fn in_points(tenths: Int) -> Text { "{tenths / 10}.{tenths % 10}" }
+
+test "the size on the page is the largest that the layout allows and that fits" (
+  ends: [SizeTenths; 2],
+  step: StepTenths,
+  padding: Padding,
+  letters: Letters,
+) with scenarios {
+  (smallest, largest) = (min(ends[0], ends[1]), max(ends[0], ends[1]))
+  word = "n".repeat(letters)
+
+  // A size of n tenths of a point makes a font unit n * 25.4 / 720,000 mm long.
+  var expected: Int? = none
+  for size in smallest..=largest {
+    is_allowed = size == smallest or (largest - size) % step == 0
+    fits = font.width(word) * size * 254 <= (200 - 2 * padding) * 7_200_000
+      and 1200 * size * 254 <= (100 - 2 * padding) * 7_200_000
+    if is_allowed and fits { expected = size }
+  }
+
+  settings = `, "smallest_size": LOW, "largest_size": HIGH, "size_step": STEP, "padding_mm": PAD`
+    .replace("LOW", in_points(smallest))
+    .replace("HIGH", in_points(largest))
+    .replace("STEP", in_points(step))
+    .replace("PAD", "{padding}")
+  with_list("Name\n{word}", () => { expect printed_size(settings) == expected })
 }

@@ -18,20 +18,29 @@ pub type Align = left | center | right
 // The space for the text, and how the lines sit in it.
 pub data Frame { area: Shape, align: Align }
 
-// A font unit is a thousandth of the size, and a point is 25,400 / 72 micrometers. These two round
-// against the text, so that it's never taken to fit when it doesn't.
+// A font unit is a thousandth of the size, whose units are tenths of a point. There are 72 points
+// in an inch, which is 25,400 micrometers.
+spec fn micrometers(font_units: Int, size: Points) -> Int {
+  (font_units * size.units * 25_400).ceil_div(1000 * 10 * 72)
+}
+
+// These two round against the text, so that it's never taken to fit when it doesn't.
 pub fn to_micrometers(font_units: Int, size: Points) -> Int {
+  claim result == micrometers(font_units, size)
+
   (font_units * size.units * 127).ceil_div(3600)
 }
 
-fn to_font_units(micrometers: shape.Length, size: Points) -> Size {
-  micrometers * 3600 / (size.units * 127)
+fn to_font_units(length: shape.Length, size: Points) -> Size {
+  claim micrometers(result, size) <= length < micrometers(result + 1, size)
+
+  length * 3600 / (size.units * 127)
 }
 
 fn max_lines(area: Shape, size: Points) -> Size {
   // That many lines are no taller than the shape, and one more would be.
-  claim to_micrometers(result * (line_height / 2), size) <= area.half_height
-  claim to_micrometers((result + 1) * (line_height / 2), size) > area.half_height
+  claim micrometers(result * (line_height / 2), size) <= area.half_height
+  claim micrometers((result + 1) * (line_height / 2), size) > area.half_height
 
   to_font_units(area.half_height, size) / (line_height / 2)
 }
@@ -46,11 +55,18 @@ fn reach(area: Shape, size: Points, line: Size, count: Size) -> Size {
   require line < count <= max_lines(area, size)
 
   // That's as far as the line's corners are inside the shape, and no less.
-  spec y = to_micrometers(outer_edge(line, count), size)
-  claim area.contains(to_micrometers(result, size), y)
-  claim not area.contains(to_micrometers(result + 1, size), y)
+  spec y = micrometers(outer_edge(line, count), size)
+  claim area.contains(micrometers(result, size), y)
+  claim not area.contains(micrometers(result + 1, size), y)
 
-  to_font_units(area.reach_at(to_micrometers(outer_edge(line, count), size)), size)
+  edge = area.reach_at(to_micrometers(outer_edge(line, count), size))
+  units = to_font_units(edge, size)
+  proof shape.has_no_holes(area, micrometers(units, size), y, edge, y)
+  proof if area.contains(micrometers(units + 1, size), y) {
+    shape.has_no_holes(area, edge + 1, y, micrometers(units + 1, size), y)
+  }
+
+  units
 }
 
 // Lines that are flush left or right share one straight edge, which is where the narrowest of them
@@ -83,20 +99,33 @@ pub fn baseline(line: Size, count: Size) -> Int {
   line * line_height - count * (line_height / 2) + font.ascent
 }
 
-// A line that's no wider than its room is put where all four of its corners are inside the shape.
-pub proof fn stays_inside(frame: Frame, size: Points, line: Size, count: Size, width: Size) {
-  require line < count <= max_lines(frame.area, size) and width <= frame.room(size, line, count)
+// Whether the box around a line is inside the shape. It's enough to ask of its furthest corner.
+pub spec fn is_inside(area: Shape, size: Points, left: Int, width: Int, baseline: Int) -> Bool {
+  x = max(left.abs(), (left + width).abs())
+  y = max((baseline - font.ascent).abs(), (baseline + font.descent).abs())
+  area.contains(micrometers(x, size), micrometers(y, size))
+}
+
+// A line's room is exactly as wide as the line can be, with all four corners inside the shape.
+pub proof fn room_is_exact(frame: Frame, size: Points, line: Size, count: Size, width: Size) {
+  require line < count <= max_lines(frame.area, size)
 
   spec left = frame.line_start(size, count, width)
+  claim (width <= frame.room(size, line, count))
+    == is_inside(frame.area, size, left, width, baseline(line, count))
+
   spec top = baseline(line, count) - font.ascent
   spec x = max(left.abs(), (left + width).abs())
   spec y = max(top.abs(), (top + line_height).abs())
-  claim frame.area.contains(to_micrometers(x, size), to_micrometers(y, size))
-
   prove y == outer_edge(line, count)
   first_is_narrowest(frame.area, size, line, count)
   spec limit = reach(frame.area, size, line, count)
-  no_holes(frame.area, size, x, y, limit, y)
+  prove (width <= frame.room(size, line, count)) == (x <= limit)
+  if x <= limit {
+    no_holes(frame.area, size, x, y, limit, y)
+  } else if frame.area.contains(micrometers(x, size), micrometers(y, size)) {
+    no_holes(frame.area, size, limit + 1, y, x, y)
+  }
 }
 
 // This is why a line that starts at the flush edge can't stick out on that side.
@@ -115,15 +144,15 @@ proof fn first_is_narrowest(area: Shape, size: Points, line: Size, count: Size) 
 // A point that's nearer the center than one inside the shape is inside it too.
 proof fn no_holes(area: Shape, size: Points, x: Int, y: Int, far_x: Int, far_y: Int) {
   require x <= far_x and y <= far_y
-  require area.contains(to_micrometers(far_x, size), to_micrometers(far_y, size))
-  claim area.contains(to_micrometers(x, size), to_micrometers(y, size))
+  require area.contains(micrometers(far_x, size), micrometers(far_y, size))
+  claim area.contains(micrometers(x, size), micrometers(y, size))
 
   shape.has_no_holes(
     area,
-    to_micrometers(x, size),
-    to_micrometers(y, size),
-    to_micrometers(far_x, size),
-    to_micrometers(far_y, size),
+    micrometers(x, size),
+    micrometers(y, size),
+    micrometers(far_x, size),
+    micrometers(far_y, size),
   )
 }
 

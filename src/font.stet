@@ -69,8 +69,39 @@ pub fn glyph(character: Char) -> read Glyph {
   glyphs.get(character) else panic("text is checked with can_draw before it's lettered")
 }
 
+spec fn advance(code: Int) -> Int {
+  if Char.of(code) is some(character) and glyphs.get(character) is some(found) {
+    found.width
+  } else {
+    0
+  }
+}
+
+// A text is as wide as all of its glyphs together.
+pub spec fn total_width(text: [u8]) -> Int { utf8_chars(text).sum(code => advance(code)) }
+
 pub fn width(text: Str) -> Size {
+  claim result == total_width(text)
+
   var total = 0
-  for character in text.chars { total += glyph(character).width }
+  for character in text.chars {
+    invariant total + total_width(_rest) == total_width(text)
+
+    total += glyph(character).width
+  }
+
   total
+}
+
+const has_space: Bool = glyphs.get(' ') is some(space) and space.width == space_width
+
+// Wrapping measures each word alone, and this is why a whole line comes to the same.
+pub proof fn space_adds_its_width(left: [u8], right: [u8]) {
+  require is_utf8(left)
+  claim total_width(left + " " + right) == total_width(left) + space_width + total_width(right)
+
+  prove has_space
+
+  utf8_chars_join(left, " " + right)
+  utf8_chars_join(" ", right)
 }

@@ -28,7 +28,13 @@ NoRoom is Shown {
 pub fn parse(text: Str) -> Layout { json.decode_strict<Layout>(text) }
 
 // The sizes step down from the largest. The smallest is allowed even if the steps pass it by.
+pub spec fn Layout.allows(self, size: Points) -> Bool {
+  @smallest_size <= size <= @largest_size
+    and (size == @smallest_size or (@largest_size.units - size.units) % @size_step.units == 0)
+}
+
 pub fn Layout.sizes(self) -> Sizes {
+  claim every size: Points { result.has(size) == @allows(size) }
   claim result.first() == @largest_size and result.last() == @smallest_size
   claim every at in 0..result.size - 1 {
     result[at].units == @largest_size.units - at * @size_step.units
@@ -43,11 +49,28 @@ pub fn Layout.sizes(self) -> Sizes {
   }
 
   sizes.push(@smallest_size)
+  prove every allowed: Points {
+    if @allows(allowed) and allowed > @smallest_size {
+      at = (@largest_size.units - allowed.units) / @size_step.units
+      0 <= at < sizes.size - 1 and sizes[at] == allowed
+    }
+  }
+
   sizes
 }
 
-// Unless the layout says otherwise, text is centered on a round label and flush left on others.
+// The text's area is the label less its padding. Unless the layout says otherwise, text is centered
+// on a round label and flush left on others.
+pub spec fn Layout.is_frame(self, frame: Frame, label: Shape) -> Bool {
+  is_round = label.radius == label.half_width and label.radius == label.half_height
+  frame.area.is_inset(label, @padding_mm.units)
+    and frame.align == (@align else if is_round { :center } else { :left })
+}
+
 pub fn Layout.frame(self, label: Shape) -> Frame {
+  claim fails == (@padding_mm.units >= min(label.half_width, label.half_height))
+  claim if succeeds { @is_frame(result, label) }
+
   area = label.inset(@padding_mm.units) else fail NoRoom {}
   usual: Align = if label.is_circle() { :center } else { :left }
   Frame { area, align: @align else usual }

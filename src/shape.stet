@@ -1,5 +1,6 @@
 // The outline of a label, or of the area for its text, in micrometers from its center. Every shape
 // is a rectangle with rounded corners: a circle is a square whose corners meet.
+part proofs/shape
 
 // Ten meters is more than any printer takes, and keeps squares far from overflowing.
 pub type Length = Int where 0 <= it <= 10_000_000
@@ -31,8 +32,57 @@ pub fn Shape.reach_at(self, y: Length) -> Length {
 
 pub fn Shape.is_circle(self) -> Bool { @radius == @half_width == @half_height }
 
+// The sides come in by the border's width. The corners keep their centers, until they're sharp.
+pub spec fn Shape.is_inset(self, outer: Shape, border: Length) -> Bool {
+  @half_width + border == outer.half_width
+    and @half_height + border == outer.half_height
+    and if outer.radius > border { @radius + border == outer.radius } else { @radius == 0 }
+}
+
+// From a point of the inner shape, a step of up to the border's width can't leave the outer one,
+// whichever way it goes.
+pub proof fn border_is_clear(
+  outer: Shape,
+  inner: Shape,
+  border: Length,
+  x: Int,
+  y: Int,
+  right: Size,
+  down: Size,
+) {
+  require inner.is_inset(outer, border) and inner.contains(x, y)
+  require right * right + down * down <= border * border
+  claim outer.contains(x + right, y + down)
+
+  prove right <= border and down <= border
+
+  if outer.radius > border {
+    past_x = max(x - (inner.half_width - inner.radius), 0)
+    past_y = max(y - (inner.half_height - inner.radius), 0)
+    triangle(past_x, past_y, inner.radius, right, down, border)
+    nearer(
+      max(x + right - (outer.half_width - outer.radius), 0),
+      max(y + down - (outer.half_height - outer.radius), 0),
+      past_x + right,
+      past_y + down,
+    )
+  } else {
+    sharp = border - outer.radius
+    shortened(right, down, outer.radius, sharp)
+    nearer(
+      max(x + right - (outer.half_width - outer.radius), 0),
+      max(y + down - (outer.half_height - outer.radius), 0),
+      max(right - sharp, 0),
+      max(down - sharp, 0),
+    )
+  }
+}
+
 // What's left inside a border of that width, or none if that's nothing.
 pub fn Shape.inset(self, border: Length) -> Shape? {
+  claim (result is none) == (border >= min(@half_width, @half_height))
+  claim if result is some(inner) { inner.is_inset(self, border) }
+
   if border >= @half_width or border >= @half_height { return none }
   Shape {
     half_width: @half_width - border,

@@ -157,9 +157,33 @@ proof fn no_holes(area: Shape, size: Points, x: Int, y: Int, far_x: Int, far_y: 
 }
 
 // Whether the words fit at that size, if the lines are broken there.
-spec fn Frame.fits(self, words: [Word], size: Points, breaks: [Size]) -> Bool {
+pub spec fn Frame.fits(self, words: [Word], size: Points, breaks: [Size]) -> Bool {
   count = breaks.size - 1
   0 <= count <= max_lines(@area, size) and wrap.is_wrapping(words, @rooms(size, count), breaks)
+}
+
+// Each line of a wrapping that fits is put inside the shape.
+pub proof fn line_is_inside(
+  frame: Frame,
+  words: [Word],
+  size: Points,
+  breaks: [Size],
+  line: Size,
+  width: Size,
+) {
+  require frame.fits(words, size, breaks) and line < breaks.size - 1
+  require width == wrap.line_width(words, breaks[line], breaks[line + 1])
+
+  spec count = breaks.size - 1
+  claim is_inside(
+    frame.area,
+    size,
+    frame.line_start(size, count, width),
+    width,
+    baseline(line, count),
+  )
+
+  room_is_exact(frame, size, line, count, width)
 }
 
 // Wraps the words in as few lines as they fit in.

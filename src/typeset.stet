@@ -1,6 +1,9 @@
 // Sets the lines of one label: measures their words, fits them, and says where each line goes.
+part proofs/typeset
+
 import ./fit { Frame, Points, Sizes }
 import ./font
+import ./shape { Shape }
 import ./wrap { Word }
 
 // `left` and `baseline` are in font units, to the right of the label's center and below it.
@@ -51,12 +54,52 @@ Problem is Shown {
 pub fn points(size: Points) -> Text { "{size.text().without_trailing_zeros()} pt" }
 
 // Words are separated by spaces. A line with no words takes up no room.
-pub fn set(lines: [Text], frame: Frame, sizes: Sizes) -> Block {
-  require not sizes.is_empty()
+spec fn texts_in(lines: [Text]) -> [List<u8>] { lines.flat_map(line => line.word_list()) }
+
+spec fn word_of(text: [u8], at: Int) -> Word {
+  Word { width: Size.of(font.total_width(text)) else 0, starts_line: at == 0 }
+}
+
+spec fn words_in_line(texts: [List<u8>]) -> List<Word> {
+  range_list(0, texts.size).map(at => word_of(texts[at], at))
+}
+
+spec fn words_in(lines: [Text]) -> [Word] {
+  lines.flat_map(line => words_in_line(line.word_list()))
+}
+
+spec fn lacks_lettering(lines: [Text], character: Char) -> Bool {
+  not font.can_draw(character) and any line in lines {
+    any text in line.word_list() { utf8_chars(text).has(Int(character)) }
+  }
+}
+
+// A label's words, and what the fitting needs to know of each.
+data Measured { texts: List<Str>, words: List<Word> }
+
+spec fn are_widths(words: [Word], texts: [Str]) -> Bool {
+  words.size == texts.size
+    and every at, text in texts { text.size > 0 and words[at].width == font.total_width(text) }
+}
+
+fn measure(lines: [Text]) -> Measured {
+  claim if succeeds { result.texts == texts_in(lines) }
+  claim if succeeds { result.words == words_in(lines) }
+  claim if succeeds { are_widths(result.words, result.texts) }
+  claim if fails problem {
+    problem is :no_lettering(character) and lacks_lettering(lines, character)
+  }
 
   var texts = List<Str>(), words = List<Word>()
-  for line in lines {
+  for done, line in lines {
+    invariant texts == texts_in(lines[..done]) and words == words_in(lines[..done])
+    invariant are_widths(words, texts)
+
     for at, text in line.words().list() {
+      invariant texts == texts_in(lines[..done]) + line.word_list()[..at]
+      invariant words == words_in(lines[..done]) + words_in_line(line.word_list())[..at]
+      invariant are_widths(words, texts)
+
       for character in text.chars {
         if not font.can_draw(character) { fail Problem.no_lettering(character) }
       }
@@ -66,14 +109,112 @@ pub fn set(lines: [Text], frame: Frame, sizes: Sizes) -> Block {
     }
   }
 
+  Measured { texts, words }
+}
+
+// Whether the lines fit at that size, if they're broken at the right spaces.
+pub spec fn can_fit(lines: [Text], frame: Frame, size: Points) -> Bool {
+  any breaks: List<Size> { frame.fits(words_in(lines), size, breaks) }
+}
+
+// Read from top to bottom, the block has every word of the lines, in order, and nothing else.
+pub spec fn Block.has_every_word(self, lines: [Text]) -> Bool {
+  @lines.map(line => line.text.bytes).join(" ") == texts_in(lines).join(" ")
+}
+
+// The block's lines are those of a wrapping that fits, so the layout's own line breaks are kept.
+spec fn Block.is_broken_at(self, lines: [Text], frame: Frame, breaks: [Size]) -> Bool {
+  texts = texts_in(lines)
+  frame.fits(words_in(lines), @size, breaks)
+    and breaks.size == @lines.size + 1
+    and every at, line in @lines {
+      breaks[at] < breaks[at + 1] <= texts.size
+        and line.text == texts[breaks[at]..breaks[at + 1]].join(" ")
+    }
+}
+
+pub spec fn Block.is_inside(self, area: Shape) -> Bool {
+  every line in @lines {
+    fit.is_inside(area, @size, line.left, font.total_width(line.text), line.baseline)
+  }
+}
+
+// No line is empty, each comes right below the one before, and they're centered from top to bottom.
+pub spec fn Block.has_no_gap(self) -> Bool {
+  every at, line in @lines {
+    line.text.size > 0
+      and 2 * (line.baseline - font.ascent) == (2 * at - @lines.size) * font.line_height
+  }
+}
+
+pub spec fn Block.is_setting_of(self, lines: [Text], frame: Frame) -> Bool {
+  @has_every_word(lines)
+    and @is_inside(frame.area)
+    and @has_no_gap()
+    and any breaks: List<Size> { @is_broken_at(lines, frame, breaks) }
+}
+
+// Whether that's a true reason to turn the lines down. `none_fits` says that no allowed size fits.
+pub spec fn Problem.is_true_of(self, lines: [Text], none_fits: Bool) -> Bool {
+  match self {
+    :blank => texts_in(lines).is_empty()
+    :no_lettering(character) => lacks_lettering(lines, character)
+    :word_too_wide(_, _) | :too_much_text(_) => none_fits
+  }
+}
+
+pub fn set(lines: [Text], frame: Frame, sizes: Sizes) -> Block {
+  require not sizes.is_empty()
+  claim if succeeds {
+    result.is_setting_of(lines, frame) and not result.lines.is_empty()
+  }
+
+  claim if succeeds { sizes.has(result.size) }
+  claim if succeeds {
+    every size in sizes { size <= result.size or not can_fit(lines, frame, size) }
+  }
+
+  claim if fails problem {
+    problem.is_true_of(lines, every size in sizes { not can_fit(lines, frame, size) })
+  }
+
+  Measured { texts, words } = measure(lines)
   if words.is_empty() { fail Problem.blank }
   found = frame.largest_fit(words, sizes) else fail explain(texts, frame, sizes[sizes.size - 1])
+  block = lay_out(texts, words, frame, found)
+  prove block.is_broken_at(lines, frame, found.breaks)
+  block
+}
+
+fn lay_out(texts: [Str], words: [Word], frame: Frame, found: fit.Fit) -> Block {
+  proved require are_widths(words, texts) and frame.fits(words, found.size, found.breaks)
+  claim result.size == found.size and result.lines.size == found.breaks.size - 1
+  claim every at, line in result.lines {
+    found.breaks[at] < found.breaks[at + 1] <= texts.size
+      and line.text == texts[found.breaks[at]..found.breaks[at + 1]].join(" ")
+  }
+
+  claim result.lines.map(line => line.text.bytes).join(" ") == texts.join(" ")
+  claim result.is_inside(frame.area)
+  claim result.has_no_gap()
+
   count = found.breaks.size - 1
-  placed = List.filled_by(count, line => {
-    text = texts[found.breaks[line]..found.breaks[line + 1]].join(" ")
-    left = frame.line_start(found.size, count, font.width(text))
-    Line { text, left, baseline: fit.baseline(line, count) }
-  })
+  var placed = List<Line>()
+  for line in 0..count {
+    invariant placed.size == line
+      and found.breaks[line] <= texts.size
+      and (line == 0) == (found.breaks[line] == 0)
+    invariant placed.map(each => each.text.bytes).join(" ") == texts[..found.breaks[line]].join(" ")
+
+    (start, end) = (found.breaks[line], found.breaks[line + 1])
+    text = texts[start..end].join(" ")
+    width = font.width(text)
+    proof joined_width(words, texts, start, end)
+    proof fit.line_is_inside(frame, words, found.size, found.breaks, line, width)
+    proof if start > 0 { join_in_two(texts, start, end) }
+    left = frame.line_start(found.size, count, width)
+    placed.push(Line { text, left, baseline: fit.baseline(line, count) })
+  }
 
   Block { size: found.size, lines: placed }
 }

@@ -1,5 +1,3 @@
-import ./shape { Shape }
-
 const address_label = Frame {
   area: Shape { half_width: 30_000, half_height: 17_000, radius: 0 },
   align: :left,

@@ -8,7 +8,7 @@ import ./font { space_width }
 // `starts_line` is set for the first word of each line of the layout.
 pub data Word { width: Size, starts_line: Bool }
 
-spec fn line_width(words: [Word], start: Int, end: Int) -> Int {
+pub spec fn line_width(words: [Word], start: Int, end: Int) -> Int {
   if 0 <= start <= end <= words.size {
     words[start..end].sum(word => word.width + space_width) - space_width
   } else {

@@ -1,0 +1,28 @@
+// What joining words with spaces does to their text and their width.
+part of typeset
+
+proof fn joined_width(words: [Word], texts: [Str], start: Int, end: Int) {
+  require are_widths(words, texts) and 0 <= start < end <= texts.size
+  decreases end - start
+
+  spec joined = texts[start..end].join(" ")
+  claim is_utf8(joined) and joined.size > 0
+  claim font.total_width(joined) == wrap.line_width(words, start, end)
+
+  if end > start + 1 {
+    joined_width(words, texts, start, end - 1)
+    before = texts[start..end - 1].join(" ")
+    prove joined == before + " " + texts[end - 1]
+    font.space_adds_its_width(before, texts[end - 1])
+    utf8_join(before, " ")
+    utf8_join(before + " ", texts[end - 1])
+  }
+}
+
+proof fn join_in_two(texts: [Str], middle: Int, end: Int) {
+  require 0 < middle < end <= texts.size
+  decreases end - middle
+  claim texts[..end].join(" ") == texts[..middle].join(" ") + " " + texts[middle..end].join(" ")
+
+  if end > middle + 1 { join_in_two(texts, middle, end - 1) }
+}

@@ -1,6 +1,6 @@
 // Works out what each record of the list comes to: its label and how many of it, or its problem.
 import unicode
-import ./fit { Frame, Sizes }
+import ./fit { Frame, Points, Sizes }
 import ./layout { Layout }
 import ./plan { Copies }
 import ./records { Record, Table }
@@ -43,21 +43,82 @@ type Form {
   copies_column: Size?,
 }
 
+// The block has the lines whole and inside the frame, at the largest size that the layout allows
+// and that fits.
+spec fn is_best_label(block: Block, lines: [Text], wanted: Layout, frame: Frame) -> Bool {
+  block.is_setting_of(lines, frame) and wanted.allows(block.size) and every size: Points {
+    if wanted.allows(size) and size > block.size { not typeset.can_fit(lines, frame, size) }
+  }
+}
+
+spec fn fits_at_no_size(lines: [Text], wanted: Layout, frame: Frame) -> Bool {
+  every size: Points {
+    if wanted.allows(size) { not typeset.can_fit(lines, frame, size) }
+  }
+}
+
+// It's none if the record's cell in that column isn't a number of labels.
+spec fn copies_asked(record: Record, column: Size?, usual: Copies) -> Int? {
+  at = column else return usual
+  cell = unicode.trim(try record.cells.get(at))
+  if cell.is_empty() { return usual }
+  if cell.parse_digits(10) is some(count) and count <= 1_000_000 { count } else { none }
+}
+
+// A record gets the labels that it asks for, unless it's rejected.
+spec fn Outcome.has_count(self, asked: Int?) -> Bool {
+  match self {
+    :labels(_, copies) => asked == copies and copies > 0
+    :not_wanted => asked == 0
+    :rejected(:bad_copies(_)) => asked is none
+    :rejected(:unset(_)) => asked is some(count) and count > 0
+    :rejected(:cell_count(_, _)) => true
+  }
+}
+
 // Returns an outcome for each record, in the list's order.
 pub fn merge(list: Table, wanted: Layout, label: Shape, quantity: Quantity) -> List<Outcome> {
   claim if succeeds { result.size == list.records.size }
+  claim if succeeds {
+    quantity.column_in(list) returns column and every at, record in list.records {
+      result[at].has_count(copies_asked(record, column, quantity.usual))
+        and (result[at] is :rejected(:cell_count(_, _))) == (record.cells.size != list.columns.size)
+    }
+  }
+
+  // Each label is made from its own record, and a record's text is rejected only for a true reason.
+  claim if succeeds {
+    template_for(list, wanted) returns pattern
+      and wanted.frame(label) returns frame
+      and every at, record in list.records {
+        match result[at] {
+          :labels(block, _) => is_best_label(block, pattern.merge(record.cells), wanted, frame)
+          :rejected(:unset(problem)) => {
+            lines = pattern.merge(record.cells)
+            problem.is_true_of(lines, fits_at_no_size(lines, wanted, frame))
+          }
+          else => true
+        }
+      }
+  }
 
   form = Form {
     columns: list.columns.size,
-    template: template.parse(wanted.lines, name => list.column(name)),
+    template: template_for(list, wanted),
     frame: wanted.frame(label),
     sizes: wanted.sizes(),
     usual_copies: quantity.usual,
-    copies_column: quantity.column.map(name => list.column(name)),
+    copies_column: quantity.column_in(list),
   }
 
   list.records.map(record => form.outcome(record))
 }
+
+fn template_for(list: Table, wanted: Layout) -> Template {
+  template.parse(wanted.lines, name => list.column(name))
+}
+
+fn Quantity.column_in(self, list: Table) -> Size? { @column.map(name => list.column(name)) }
 
 fn Form.outcome(self, record: Record) -> Outcome {
   // A stray or missing separator puts the cells under the wrong columns.

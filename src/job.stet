@@ -9,6 +9,20 @@ import ./typeset { Block }
 import ./used
 
 pub type Job { sheet: Sheet, aim: Correction, outcomes: List<Outcome>, cells: List<Cell> }
+  // Each record has exactly its number of labels, in the list's order, on whole sheets.
+  claim every record, outcome in @outcomes {
+    plan.printed(@cells).count(each => each == record)
+      == if outcome is :labels(_, copies) { copies } else { 0 }
+  }
+
+  claim plan.printed(@cells).is_sorted()
+  claim every cell in @cells {
+    if cell is :label(record) {
+      0 <= record < @outcomes.size and @outcomes[record] is :labels(_, _)
+    }
+  }
+
+  claim @cells.size % @sheet.positions() == 0 and plan.wastes_nothing(@cells, @sheet.positions())
 
 // Both are counted from 1.
 pub data OffThePage { sheet: Int, position: Int }
@@ -22,6 +36,12 @@ OffThePage is Shown {
 
 // `gone` has the positions of the partly used sheets, one sheet after another.
 pub fn Job.new(sheet: Sheet, aim: Correction, take outcomes: List<Outcome>, gone: [Bool]) -> Job {
+  claim if succeeds {
+    result.sheet == sheet and identical(result.aim, aim) and result.outcomes == old outcomes
+  }
+
+  claim if succeeds { plan.marks_what_is_gone(result.cells, gone) }
+
   order = plan.print_order(outcomes.map(outcome => outcome.copies()))
   per_sheet = sheet.positions()
   job = Job { sheet, aim, outcomes, cells: plan.place(order, gone, per_sheet) }
@@ -43,7 +63,11 @@ fn Job.is_on_page(self, block: Block, position: Size) -> Bool {
   })
 }
 
-pub fn Job.page_count(self) -> Size { @cells.size / @sheet.positions() }
+pub fn Job.page_count(self) -> Size {
+  claim result * @sheet.positions() == @cells.size
+
+  @cells.size / @sheet.positions()
+}
 
 fn Job.cells_on(self, page: Size) -> [Cell] {
   @cells[page * @sheet.positions()..(page + 1) * @sheet.positions()]
@@ -57,9 +81,46 @@ fn Job.block(self, record: Int) -> read Block {
 // A preview also shows the sheet itself, so it's for the screen or for plain paper.
 pub type Kind = page | preview
 
+spec fn label_count(cells: [Cell]) -> Int { cells.count(cell => cell is :label(_)) }
+
 pub fn Job.draw(self, page: Size, kind: Kind) -> Text {
+  // A page has its sheet's labels and nothing else, each with its own record's block at the center
+  // of its own position.
+  claim last svg.page returned drawn and result == drawn
+  claim before svg.page(paper, aim, drawings) {
+    first = page * @sheet.positions()
+    cells = @cells[first..first + @sheet.positions()]
+    paper == @sheet
+      and identical(aim, @aim)
+      and if kind is :page {
+        drawings.size == label_count(cells) and every position, cell in cells {
+          if cell is :label(record) {
+            @outcomes[record] is :labels(block, _)
+              and identical(
+                drawings[label_count(cells[..position])],
+                svg.lettering(block, @sheet.center(position)),
+              )
+          }
+        }
+      }
+  }
+
   var drawings = List<Html>()
   for position, cell in @cells_on(page) {
+    invariant if kind is :page {
+      cells = @cells_on(page)
+      drawings.size == label_count(cells[..position]) and every done in 0..position {
+        if cells[done] is :label(record) {
+          @outcomes[record] is :labels(block, _)
+            and label_count(cells[..done]) < drawings.size
+            and identical(
+              drawings[label_count(cells[..done])],
+              svg.lettering(block, @sheet.center(done)),
+            )
+        }
+      }
+    }
+
     center = @sheet.center(position)
     if kind is :preview {
       drawings.push(

@@ -10,12 +10,25 @@ pub type Copies = Int where 0 <= it <= max_copies
 pub type Cell = gone | label(Int) | spare
 
 // The records of the labels, in the order that they're printed.
-spec fn printed(cells: [Cell]) -> [Int] {
+pub spec fn printed(cells: [Cell]) -> [Int] {
   cells.filter_map(cell => if cell is :label(record) { record } else { none })
 }
 
-spec fn marks_what_is_gone(cells: [Cell], gone: [Bool]) -> Bool {
+pub spec fn marks_what_is_gone(cells: [Cell], gone: [Bool]) -> Bool {
   every at, cell in cells { (cell is :gone) == (at < gone.size and gone[at]) }
+}
+
+// Spare labels come only after the last that's printed, and on its sheet.
+pub spec fn wastes_nothing(cells: [Cell], per_sheet: Int) -> Bool {
+  is_packed = every at, cell in cells {
+    if cell is :spare {
+      every later in at..cells.size { cells[later] is not :label(_) }
+    }
+  }
+
+  is_packed
+    and (cells.is_empty()
+      or any at in max(cells.size - per_sheet, 0)..cells.size { cells[at] is :label(_) })
 }
 
 // Lists each record's index once for each label that it gets.
@@ -45,16 +58,7 @@ pub fn place(order: [Int], gone: [Bool], per_sheet: Int) -> List<Cell> {
   // A position that's gone is never printed on, and no other is taken to be gone.
   claim marks_what_is_gone(result, gone)
 
-  // No label is wasted: spare ones come only after the last that's printed, and on its sheet.
-  claim every at, cell in result {
-    if cell is :spare {
-      every later in at..result.size { result[later] is not :label(_) }
-    }
-  }
-
-  claim result.size % per_sheet == 0
-  claim result.is_empty()
-    or any at in result.size - per_sheet..result.size { result[at] is :label(_) }
+  claim result.size % per_sheet == 0 and wastes_nothing(result, per_sheet)
 
   var cells = List<Cell>()
   for record in order {

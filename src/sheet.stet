@@ -39,6 +39,8 @@ pub data Point { x: Int, y: Int }
 pub data Axis { page: Length, margin: Length, label: Length, gap: Length, count: Count }
 
 pub type Sheet { pub readonly across: Axis, pub readonly down: Axis, pub readonly shape: Shape }
+  claim 2 * @shape.half_width <= @across.label and 2 * @shape.half_height <= @down.label
+  claim @across.is_on_page() and @down.is_on_page()
 
 pub table Error   | message: Str {
   too_large       | "a length is over 10 meters"
@@ -103,4 +105,17 @@ pub fn Sheet.center(self, position: Int) -> Point {
   require 0 <= position < @positions()
 
   Point { x: @across.center(position % @across.count), y: @down.center(position / @across.count) }
+}
+
+// Every label is on the page, and what's inside one label is never inside another.
+pub proof fn labels_are_apart(sheet: Sheet, position: Size, other: Size) {
+  require position < sheet.positions() and other < sheet.positions()
+
+  spec center = sheet.center(position)
+  spec shape = sheet.shape
+  claim shape.half_width <= center.x <= sheet.across.page - shape.half_width
+  claim shape.half_height <= center.y <= sheet.down.page - shape.half_height
+  claim position == other
+    or (center.x - sheet.center(other).x).abs() >= 2 * shape.half_width
+    or (center.y - sheet.center(other).y).abs() >= 2 * shape.half_height
 }

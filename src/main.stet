@@ -114,7 +114,7 @@ fn save_pages(run: Job, options: Print) {
 
 fn print(list_file: cli.File, options: Print) {
   paper = read_sheet(options.sheet)
-  gone = options.used.flat_map(positions => used.parse(positions, paper.positions())) catch e {
+  gone = used.parse_stack(options.used, paper.positions()) catch e {
     fail Failure.bad_input("--used: {e}")
   }
 

@@ -15,8 +15,28 @@ Error is Shown {
   }
 }
 
+// Whether an item such as "4" or "1-5" takes in the position that has this number.
+spec fn covers(item: [u8], number: Int) -> Bool {
+  (before, after) = item.cut('-')
+  before.trim().parse_digits(10) is some(first)
+    and if after is some(end) {
+      end.trim().parse_digits(10) is some(last) and first <= number <= last
+    } else {
+      number == first
+    }
+}
+
+spec fn names(text: Str, number: Int) -> Bool {
+  text.trim() != "none" and any item in text.parts(',') { covers(item.trim(), number) }
+}
+
 fn parse_range(item: Str, per_sheet: Size) -> Range {
   claim if succeeds { 1 <= result.first <= result.last <= per_sheet }
+  claim if succeeds {
+    every number in 1..=per_sheet {
+      covers(item, number) == (result.first <= number <= result.last)
+    }
+  }
 
   (before, after) = item.cut('-')
   first = before.trim().parse_digits(10) else fail Error.not_a_position(item)
@@ -29,12 +49,49 @@ fn parse_range(item: Str, per_sheet: Size) -> Range {
 // Says for each position of one sheet whether it's gone. "none" is a whole sheet.
 pub fn parse(text: Str, per_sheet: Size) -> List<Bool> {
   claim if succeeds { result.size == per_sheet }
+  claim if succeeds {
+    every at, is_gone in result { is_gone == names(text, at + 1) }
+  }
 
   var gone = List.filled(per_sheet, false)
   if text.trim() == "none" { return gone }
-  for item in text.split(',') {
+  items = text.split(',').list()
+  for done, item in items {
+    invariant gone.size == per_sheet and every at, is_gone in gone {
+      is_gone == any earlier in 0..done { covers(items[earlier].trim(), at + 1) }
+    }
+
     range = parse_range(item.trim(), per_sheet)
-    for position in range.first..=range.last { gone[position - 1] = true }
+    spec marked = gone
+    for at in range.first - 1..range.last {
+      invariant gone.size == per_sheet and every each in 0..per_sheet {
+        gone[each] == (marked[each] or range.first - 1 <= each < at)
+      }
+
+      gone[at] = true
+    }
+  }
+
+  gone
+}
+
+// Each sheet has its own text, and its positions follow those of the sheet before it.
+pub spec fn is_stack(gone: [Bool], sheets: [Text], per_sheet: Size) -> Bool {
+  gone.size == sheets.size * per_sheet and every at, is_gone in gone {
+    per_sheet > 0
+      and at / per_sheet < sheets.size
+      and is_gone == names(sheets[at / per_sheet], at % per_sheet + 1)
+  }
+}
+
+pub fn parse_stack(sheets: [Text], per_sheet: Size) -> List<Bool> {
+  claim if succeeds { is_stack(result, sheets, per_sheet) }
+
+  var gone = List<Bool>()
+  for done, text in sheets {
+    invariant is_stack(gone, sheets[..done], per_sheet)
+
+    gone.append(parse(text, per_sheet))
   }
 
   gone

@@ -20,3 +20,8 @@ test "runs are written as ranges" {
 test "what's written reads back the same" (gone: List<Bool>) {
   expect parse(format(gone), gone.size) == gone
 }
+
+test "each sheet's positions follow those of the sheet before it" {
+  expect parse_stack(["2", "none", "1"], 2) == [false, true, false, false, true, false]
+  expect parse_stack(["1", "3"], 2) fails :off_the_sheet("3", 2)
+}

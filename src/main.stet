@@ -80,8 +80,14 @@ fn read_correction(measured: Text?, paper: Sheet) -> Correction? {
   correction.parse(readings, paper) catch e { fail Failure.bad_input("--measured: {e}") }
 }
 
+spec fn rejected_count(outcomes: [Outcome]) -> Int {
+  outcomes.count(outcome => outcome is :rejected(_))
+}
+
 // Reports each record that can't be printed, and returns how many there are.
 fn report_problems(list: records.Table, outcomes: [Outcome]) -> Size {
+  claim result == rejected_count(outcomes) and complain.calls.size == result
+
   for at, outcome in outcomes {
     if outcome is :rejected(problem) { complain("{list.records[at].description()}: {problem}") }
   }
@@ -90,6 +96,20 @@ fn report_problems(list: records.Table, outcomes: [Outcome]) -> Size {
 }
 
 fn save_pages(run: Job, options: Print) {
+  claim before pages.save(_, kind, count, may_replace, _) {
+    count == run.page_count()
+      and (kind is :preview) == options.preview
+      and may_replace == options.replace
+  }
+
+  claim before Job.draw(drawn, page, kind) {
+    identical(drawn, run)
+      and page == io.Folder.save.calls.size
+      and (kind is :preview) == options.preview
+  }
+
+  claim if succeeds { pages.save returned _ }
+
   count = run.page_count()
   kind: job.Kind = if options.preview { :preview } else { :page }
   pages.save(
@@ -113,6 +133,36 @@ fn save_pages(run: Job, options: Print) {
 }
 
 fn print(list_file: cli.File, options: Print) {
+  // The merge is given the files and the counts that the user named, and nothing else.
+  claim before merge.merge(list, wanted, label, quantity) {
+    read_list(list_file) returned list
+      and read_layout(options.layout) returned wanted
+      and quantity.usual == options.copies
+      and quantity.column == options.copies_column
+      and last read_sheet returned paper
+      and label == paper.shape
+  }
+
+  // The job is all that the merge made, on the user's own stack of sheets.
+  claim before Job.new(paper, _, outcomes, gone) {
+    read_sheet(options.sheet) returned paper
+      and merge.merge returned outcomes
+      and used.is_stack(gone, options.used, paper.positions())
+  }
+
+  // No record is left out unless it has been reported and the user has asked for the rest.
+  claim before save_pages(run, _) {
+    last Job.new returned made
+      and identical(run, made)
+      and last merge.merge returned outcomes
+      and report_problems(_, outcomes) returned _
+      and (options.skip_problems or rejected_count(outcomes) == 0)
+  }
+
+  claim if succeeds {
+    save_pages returned _ and last merge.merge returned outcomes and rejected_count(outcomes) == 0
+  }
+
   paper = read_sheet(options.sheet)
   gone = used.parse_stack(options.used, paper.positions()) catch e {
     fail Failure.bad_input("--used: {e}")

@@ -23,6 +23,17 @@ fn is_page(kind: Kind, file: Str) -> Bool {
 // An earlier run's pages are never left among the new ones, where they'd be printed again.
 pub fn save(path: Path, kind: Kind, count: Size, may_replace: Bool, draw: fn(Size) -> Text) {
   claim before io.Folder.remove(_, file, _) { may_replace and is_page(kind, file) }
+
+  // Every page is saved under its own number, and nothing else is.
+  claim before io.Folder.save(_, file, contents) {
+    page = io.Folder.save.calls.size
+    page < count and file == name(kind, page, count) and contents == draw(page)
+  }
+
+  claim if succeeds {
+    io.Folder.save.calls.size == count and io.Folder.save never failed
+  }
+
   claim never uses files except [
     io.Folder.open_or_create,
     io.Folder.lock,

@@ -15,3 +15,80 @@ test "a page has the paper's true size, and its text can't become markup" {
 }
 
 const letter_sheet: Str = embed "../examples/letter-30.json"
+
+// Follows a path as a viewer would. Each step is its command and its points, from the label's
+// center.
+fn read_path(data: Str) -> List<(u8, List<Int>)> {
+  var steps = List<(u8, List<Int>)>(), rest = data, x = 0, y = 0
+  while not rest.is_empty() {
+    end = 1 + (rest[1..].find_in(ascii_set("mlc")) else (rest.size - 1))
+    numbers = rest[1..end].words().map(word => word.to_int() else panic("a whole number"))
+    points = List.filled_by(numbers.size, at => numbers[at] + if at % 2 == 0 { x } else { y })
+    (x, y) = (points[points.size - 2], points[points.size - 1])
+    steps.push((rest[0], points))
+    rest = rest[end..]
+  }
+
+  steps
+}
+
+// The strokes that the line's glyphs are made of, in the same form.
+fn strokes_of(line: Line) -> List<(u8, List<Int>)> {
+  var steps = List<(u8, List<Int>)>(), left = line.left
+  for character in line.text.chars {
+    for segment in font.glyph(character).path {
+      (command, points): (u8, List<strokes.Point>) = match segment {
+        :move(to) => ('m', [to])
+        :line(to) => ('l', [to])
+        :curve(first, second, to) => ('c', [first, second, to])
+      }
+
+      steps.push((command, points.flat_map(point => [left + point.x, line.baseline - point.y])))
+    }
+
+    left += font.width("{character}")
+  }
+
+  steps
+}
+
+fn expect_all_drawn(lines: [Line]) {
+  drawn = lettering(Block { size: 10, lines }, Point { x: 0, y: 0 }).xml()
+  paths = drawn.split_text("<path d='").list()[1..].map(path => read_path(path.cut('\'').0))
+  expect paths == lines.map(line => strokes_of(line))
+}
+
+fn alphabet() -> List<Char> {
+  var all = List<Char>()
+  for code in u32(0)..0x2200 {
+    if Char.of(code) is some(character) and font.can_draw(character) { all.push(character) }
+  }
+
+  all
+}
+
+// The other tests read a line's title, which isn't what's printed.
+test "every stroke of every letter is drawn in its place" (rows: List<(List<u16>, i16, i16)>) {
+  letters = alphabet()
+  expect_all_drawn(rows.map(((picks, left, baseline)) => {
+    text = picks.map(pick => "{letters[Int(pick) % letters.size]}").join("")
+    Line { text, left, baseline }
+  }))
+}
+
+test "a very long line and very many lines are drawn to their ends" {
+  letters = alphabet().map(letter => "{letter}")
+  expect letters.size > 500
+  expect_all_drawn([Line { text: letters.join(""), left: -9000, baseline: 330 }])
+  expect_all_drawn(letters.map(text => Line { text, left: 0, baseline: 330 }))
+}
+
+test "the ink is black, from a round pen as wide as the one that the glyphs leave room for" {
+  block = Block { size: 7.5, lines: [Line { text: "A", left: 0, baseline: 0 }] }
+  drawing = lettering(block, Point { x: 0, y: 0 })
+  drawn = page(sheet.parse(letter_sheet), correction.unchanged, [drawing])
+  expect drawn.contains(
+    "fill='none' stroke='black' stroke-linecap='round' stroke-linejoin='round'>"
+  )
+  expect drawn.contains("scale(0.002645833)' stroke-width='{font.pen_width}'>")
+}

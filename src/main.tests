@@ -276,3 +276,54 @@ test "the size on the page is the largest that the layout allows and that fits" 
     .replace("PAD", "{padding}")
   with_list("Name\n{word}", () => { expect printed_size(settings) == expected })
 }
+
+test "each kind of problem is reported by its row, and even one gives exit code 1" with scenarios {
+  (row, report) = each(
+    ("Bo,1,1", "row 3 (Bo): it has 3 cells, but the header has 2"),
+    ("Bo,two", `row 3 (Bo): "two" isn't a number of labels from 0 to 1,000,000`),
+    (",1", "row 3: its label would be blank"),
+    (
+      "\"" + "B\n".repeat(11) + "\",1",
+      "row 3 (B B B B B B B B B B B): the text doesn't fit even at 6 pt",
+    ),
+  )
+  with_list("Name,N\nAnn,1\n{row}\nCy,1", () => {
+    result = run_command("{print_list} --copies-column N --skip-problems")
+    expect result.exit_code == 1
+    expect result.stderr
+      == "labels: {report}\nlabels: 1 record can't be printed, and the pages have only the rest\n"
+    expect labels_on("page-001") == ["30 20: Ann", "70 20: Cy"]
+  })
+}
+
+test "the next run can take up the last sheet just as this one says" (gone: [Bool; 6], copies: Few)
+    with scenarios {
+  with_list("Name\nAnn", () => {
+    said = run_command("{print_list} --used {used.format(gone)} --copies {copies + 1}").stdout
+    sheets = if copies < gone.count(is_gone => not is_gone) { 1 } else { 2 }
+
+    // Peel the labels off by hand.
+    var last = copy gone[..], waiting = copies + 1
+    while waiting > 0 {
+      if not last.has(false) { last = List.filled(6, false) }
+      last[last.find(false) else panic("a label is left")] = true
+      waiting -= 1
+    }
+
+    left = last.count(is_gone => not is_gone)
+    advice =
+      "The last sheet will have {left} left. Next time, give it as --used {used.format(last)}\n"
+    expect said.ends_with(
+      if left > 0 { advice } else if sheets == 1 { "sheet.\n" } else { "sheets.\n" }
+    )
+  })
+}
+
+test "a preview grays the used positions, and no others" (gone: [Bool; 6]) with scenarios {
+  with_list("Name\nAnn", () => {
+    expect run_command("{print_list} --used {used.format(gone)} --preview").exit_code == 0
+    preview = read_file("out/preview-001.svg") else panic("the preview was written")
+    expect preview.split_text("<rect").list()[1..].map(rect => rect.contains(svg.Fill.gray.color))
+      == gone[..]
+  })
+}

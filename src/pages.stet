@@ -54,5 +54,10 @@ pub fn save(path: Path, kind: Kind, count: Size, may_replace: Bool, draw: fn(Siz
 }
 
 expect name(:page, 0, 2) == "page-001.svg" and name(:preview, 8, 1000) == "preview-0009.svg"
-expect is_page(:page, name(:page, 0, 2))
+expect is_page(:page, name(:page, 0, each(2, 1000, 1_000_000)))
 expect not is_page(:page, each("page-1.svg", "page-one.svg", "page-001.svg.bak", "preview-001.svg"))
+
+expect not is_page(
+  :page,
+  each("page-01.svg", "page-001a.svg", "page-001-old.svg", "my-page-001.svg"),
+)

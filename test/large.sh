@@ -1,5 +1,5 @@
 #!/bin/sh
-# Runs a long list, and a record that's far too long, through the built program.
+# Runs a long list, over a thousand pages, and a record that's far too long, through the built program.
 set -eu
 examples=$(dirname "$0")/../examples
 
@@ -14,6 +14,15 @@ print_list --sheet "$examples/a4-21.json" --used 1-20 --measured 21,19.5,22.5,20
 grep -qF '10,000 labels on 478 sheets.' out
 test "$(cat pages/* | grep -c '<title>Customer ')" = 10000
 grep -qF '<title>Customer 10000</title>' pages/page-478.svg
+
+# The pages' numbers grow a digit, and the next run still knows them for its own.
+{ cat header; echo 'Ann,,,,'; } > list.csv
+print_list --sheet "$examples/a4-round-12.json" --copies 12001 --replace > out
+test "$(ls pages | wc -l)" = 1001
+test "$(cat pages/* | grep -c '<title>Ann<')" = 12001
+test "$(grep -c '<title>Ann<' pages/page-1001.svg)" = 1
+print_list --sheet "$examples/a4-round-12.json" --replace > out
+test "$(ls pages)" = page-001.svg
 
 { cat header; seq 100000 | tr '\n' ' '; echo ',,,,'; } > list.csv
 code=0

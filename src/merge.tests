@@ -1,3 +1,5 @@
+import ./font
+
 fn outcomes(list: Str, quantity: Quantity = Quantity {}) -> List<Outcome> {
   label = Shape { half_width: 30_000, half_height: 15_000, radius: 0 }
   merge(records.parse(list), Layout { lines: [`{name}`] }, label, quantity)
@@ -30,4 +32,23 @@ test "each bad record has its own problem, and the rest are unharmed" {
 test "a column that the list lacks stops the whole merge" {
   expect outcomes("Town\nEly") fails records.Error.no_column("name", _)
   expect outcomes("Name\nAnn", Quantity { column: "n" }) fails records.Error.no_column("n", _)
+}
+
+test "a record may have up to a million labels" {
+  expect outcomes("Name,Count\nAnn,1000000", Quantity { column: "Count" })[0].copies() == 1_000_000
+}
+
+test "the layout's alignment and padding place every line" {
+  // At 7.2 points, the 50.8 mm inside the padding are 20,000 font units.
+  label = Shape { half_width: 30_000, half_height: 15_000, radius: 0 }
+  align = each(fit.Align.all)
+  file = `{"lines": ["{Name}", "{Town}"], "largest_size": 7.2, "padding_mm": 4.6, "align": "WAY"}`
+  wanted = layout.parse(file.replace("WAY", align.name))
+  expect merge(records.parse("Name,Town\nAnn Lee,Ely"), wanted, label, Quantity {})
+      is [:labels(block, 1)]
+    and block.lines.map(line => line.left) == ["Ann Lee", "Ely"].map(text => match align {
+      :left => -10_000
+      :center => -font.width(text) / 2
+      :right => 10_000 - font.width(text)
+    })
 }

@@ -26,3 +26,18 @@ test "a file that isn't a list is refused" {
   expect parse("") fails Error.no_header
   expect parse("Name\n\"Ann") fails csv.ParseError { kind: :unclosed_quote, .. }
 }
+
+fn quoted(cell: Str) -> Text { "\"" + cell.replace("\"", "\"\"") + "\"" }
+
+test "every row that has something in it is read whole, in order" (rows: List<[Text; 3]>) {
+  separator = each(",", ";", "\t")
+  var text = ["A", "B", "C"].join(separator), expected = List<Record>()
+  for at, cells in rows {
+    text.add("\r\n" + cells.map(cell => quoted(cell)).join(separator))
+    if cells.any(cell => cell.char_list().any(character => not character.is_space())) {
+      expected.push(Record { row: at + 2, cells: copy cells[..] })
+    }
+  }
+
+  expect parse(text).records == expected
+}

@@ -49,3 +49,29 @@ fn visible(text: Str) -> Text {
 test "merging loses nothing that can be seen" (a: Text, b: Text, c: Text) {
   expect visible(merged([`{a}`, `{b} {c}`], [a, b, c]).join("")) == visible(a + b + c)
 }
+
+table Part | written: Str | column: Int? {
+  fixed    | "to"         | none
+  first    | `{a}`        | 0
+  second   | `{b}`        | 1
+  third    | `{c}`        | 2
+}
+
+test "just the empty lines are closed up, and the rest keep their order" (
+  lines: List<List<Part>>,
+  is_filled: [Bool; 3],
+) {
+  cells = List.filled_by(3, at => if is_filled[at] { "cell{at}" } else { "" })
+  var expected = List<Text>()
+  for parts in lines {
+    columns = parts.filter_map(part => part.column)
+    if parts.is_empty() or (not columns.is_empty() and not columns.any(at => is_filled[at])) {
+      continue
+    }
+
+    words = parts.map(part => if part.column is some(at) { copy cells[at] } else { "to" })
+    expected.push(words.filter(word => word != "").join(" "))
+  }
+
+  expect merged(lines.map(parts => parts.map(part => part.written).join(" ")), cells) == expected
+}

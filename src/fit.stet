@@ -59,14 +59,7 @@ fn reach(area: Shape, size: Points, line: Size, count: Size) -> Size {
   claim area.contains(micrometers(result, size), y)
   claim not area.contains(micrometers(result + 1, size), y)
 
-  edge = area.reach_at(to_micrometers(outer_edge(line, count), size))
-  units = to_font_units(edge, size)
-  proof shape.has_no_holes(area, micrometers(units, size), y, edge, y)
-  proof if area.contains(micrometers(units + 1, size), y) {
-    shape.has_no_holes(area, edge + 1, y, micrometers(units + 1, size), y)
-  }
-
-  units
+  to_font_units(area.reach_at(to_micrometers(outer_edge(line, count), size)), size)
 }
 
 // Lines that are flush left or right share one straight edge, which is where the narrowest of them
@@ -117,13 +110,12 @@ pub proof fn room_is_exact(frame: Frame, size: Points, line: Size, count: Size, 
   spec top = baseline(line, count) - font.ascent
   spec x = max(left.abs(), (left + width).abs())
   spec y = max(top.abs(), (top + line_height).abs())
-  prove y == outer_edge(line, count)
   first_is_narrowest(frame.area, size, line, count)
   spec limit = reach(frame.area, size, line, count)
-  prove (width <= frame.room(size, line, count)) == (x <= limit)
-  if x <= limit {
-    no_holes(frame.area, size, x, y, limit, y)
-  } else if frame.area.contains(micrometers(x, size), micrometers(y, size)) {
+
+  // The line has room just when its furthest corner is within its band's reach.
+  prove y == outer_edge(line, count) and (width <= frame.room(size, line, count)) == (x <= limit)
+  if x > limit and frame.area.contains(micrometers(x, size), micrometers(y, size)) {
     no_holes(frame.area, size, limit + 1, y, x, y)
   }
 }

@@ -45,7 +45,6 @@ pub fn Layout.sizes(self) -> Sizes {
   var sizes = List<Points>(), size: Tenths = @largest_size
   while size > @smallest_size {
     invariant size.units == @largest_size.units - sizes.size * @size_step.units
-    invariant every at, each in sizes { each.units == @largest_size.units - at * @size_step.units }
 
     sizes.push(size)
     size -= @size_step
@@ -55,11 +54,9 @@ pub fn Layout.sizes(self) -> Sizes {
   prove every allowed: Points {
     if @allows(allowed) and allowed > @smallest_size { sizes.has(allowed) }
   } by {
-    drop = @largest_size.units - allowed.units
-    at = drop / @size_step.units
-    prove at * @size_step.units == drop
-    prove 0 <= at < sizes.size - 1
-    prove sizes[at] == allowed
+    // Its index is the number of steps down to it.
+    at = (@largest_size.units - allowed.units) / @size_step.units
+    prove 0 <= at < sizes.size - 1 and sizes[at] == allowed
   }
 
   sizes

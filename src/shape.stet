@@ -69,12 +69,6 @@ pub proof fn border_is_clear(
   } else {
     sharp = border - outer.radius
     shortened(right, down, outer.radius, sharp)
-    nearer(
-      max(x + right - (outer.half_width - outer.radius), 0),
-      max(y + down - (outer.half_height - outer.radius), 0),
-      max(right - sharp, 0),
-      max(down - sharp, 0),
-    )
   }
 }
 

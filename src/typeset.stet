@@ -56,6 +56,7 @@ pub fn points(size: Points) -> Text { "{size.text().without_trailing_zeros()} pt
 // Words are separated by spaces. A line with no words takes up no room.
 spec fn texts_in(lines: [Text]) -> [List<u8>] { lines.flat_map(line => line.word_list()) }
 
+// `at` is the word's place in its line. Every width that the code can measure is a Size.
 spec fn word_of(text: [u8], at: Int) -> Word {
   Word { width: Size.of(font.total_width(text)) else 0, starts_line: at == 0 }
 }
@@ -98,7 +99,6 @@ fn measure(lines: [Text]) -> Measured {
     for at, text in line.words().list() {
       invariant texts == texts_in(lines[..done]) + line.word_list()[..at]
       invariant words == words_in(lines[..done]) + words_in_line(line.word_list())[..at]
-      invariant are_widths(words, texts)
 
       for character in text.chars {
         if not font.can_draw(character) { fail Problem.no_lettering(character) }
@@ -147,6 +147,7 @@ pub spec fn Block.has_no_gap(self) -> Bool {
   }
 }
 
+// All that's asked of a label's text, apart from its size.
 pub spec fn Block.is_setting_of(self, lines: [Text], frame: Frame) -> Bool {
   @has_every_word(lines)
     and @is_inside(frame.area)
@@ -181,11 +182,10 @@ pub fn set(lines: [Text], frame: Frame, sizes: Sizes) -> Block {
   Measured { texts, words } = measure(lines)
   if words.is_empty() { fail Problem.blank }
   found = frame.largest_fit(words, sizes) else fail explain(texts, frame, sizes[sizes.size - 1])
-  block = lay_out(texts, words, frame, found)
-  prove block.is_broken_at(lines, frame, found.breaks)
-  block
+  lay_out(texts, words, frame, found)
 }
 
+// Joins the words of each line that `found` has, and says where the line goes.
 fn lay_out(texts: [Str], words: [Word], frame: Frame, found: fit.Fit) -> Block {
   proved require are_widths(words, texts) and frame.fits(words, found.size, found.breaks)
   claim result.size == found.size and result.lines.size == found.breaks.size - 1

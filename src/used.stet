@@ -62,14 +62,7 @@ pub fn parse(text: Str, per_sheet: Size) -> List<Bool> {
     }
 
     range = parse_range(item.trim(), per_sheet)
-    spec marked = gone
-    for at in range.first - 1..range.last {
-      invariant gone.size == per_sheet and every each in 0..per_sheet {
-        gone[each] == (marked[each] or range.first - 1 <= each < at)
-      }
-
-      gone[at] = true
-    }
+    for at in range.first - 1..range.last { gone[at] = true }
   }
 
   gone
@@ -88,11 +81,7 @@ pub fn parse_stack(sheets: [Text], per_sheet: Size) -> List<Bool> {
   claim if succeeds { is_stack(result, sheets, per_sheet) }
 
   var gone = List<Bool>()
-  for done, text in sheets {
-    invariant is_stack(gone, sheets[..done], per_sheet)
-
-    gone.append(parse(text, per_sheet))
-  }
+  for text in sheets { gone.append(parse(text, per_sheet)) }
 
   gone
 }

@@ -22,6 +22,7 @@ proof fn triangle(a: Int, b: Int, first: Int, c: Int, d: Int, second: Int) {
   require first >= 0 and second >= 0
   claim (a + c) * (a + c) + (b + d) * (b + d) <= (first + second) * (first + second)
 
+  // This is Lagrange's identity, which limits the cross term.
   along = a * c + b * d
   across = a * d - b * c
   prove along * along + across * across == (a * a + b * b) * (c * c + d * d)
@@ -38,12 +39,4 @@ proof fn shortened(right: Int, down: Int, rest: Int, cut: Int) {
   spec x = max(right - cut, 0)
   spec y = max(down - cut, 0)
   claim x * x + y * y <= rest * rest
-
-  prove x <= rest and y <= rest
-  if x > 0 and y > 0 and x + y > rest {
-    product_grows(cut, rest, cut, x + y)
-    prove right * right + down * down == x * x + y * y + 2 * cut * (x + y) + 2 * cut * cut
-  } else if x + y <= rest {
-    product_grows(x + y, x + y, rest, rest)
-  }
 }

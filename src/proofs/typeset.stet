@@ -12,10 +12,7 @@ proof fn joined_width(words: [Word], texts: [Str], start: Int, end: Int) {
   if end > start + 1 {
     joined_width(words, texts, start, end - 1)
     before = texts[start..end - 1].join(" ")
-    prove joined == before + " " + texts[end - 1]
     font.space_adds_its_width(before, texts[end - 1])
-    utf8_join(before, " ")
-    utf8_join(before + " ", texts[end - 1])
   }
 }
 

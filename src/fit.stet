@@ -64,7 +64,14 @@ fn reach(area: Shape, size: Points, line: Size, count: Size) -> Size {
 
 // Lines that are flush left or right share one straight edge, which is where the narrowest of them
 // has to begin. That's the first.
-fn Frame.flush_edge(self, size: Points, count: Size) -> Size { reach(@area, size, 0, count) }
+fn Frame.flush_edge(self, size: Points, count: Size) -> Size {
+  // It's as far out as the top line's corner can go.
+  spec top = micrometers(count * (line_height / 2), size)
+  claim @area.contains(micrometers(result, size), top)
+  claim not @area.contains(micrometers(result + 1, size), top)
+
+  reach(@area, size, 0, count)
+}
 
 fn Frame.room(self, size: Points, line: Size, count: Size) -> Int {
   own = reach(@area, size, line, count)
@@ -75,6 +82,8 @@ fn Frame.room(self, size: Points, line: Size, count: Size) -> Int {
 }
 
 fn Frame.rooms(self, size: Points, count: Size) -> List<Int> {
+  claim result.size == count and every line, room in result { room == @room(size, line, count) }
+
   List.filled_by(count, line => @room(size, line, count))
 }
 
@@ -181,6 +190,12 @@ pub proof fn line_is_inside(
 // Wraps the words in as few lines as they fit in.
 fn Frame.wrap_at(self, words: [Word], size: Points) -> List<Size>? {
   claim if result is some(breaks) { @fits(words, size, breaks) }
+  claim if result is some(breaks) {
+    every other: List<Size> {
+      if @fits(words, size, other) { other.size >= breaks.size }
+    }
+  }
+
   claim if result is none {
     every breaks: List<Size> { not @fits(words, size, breaks) }
   }

@@ -159,6 +159,7 @@ fn print(list_file: cli.File, options: Print) {
       and (options.skip_problems or rejected_count(outcomes) == 0)
   }
 
+  claim never uses files except [files.read, save_pages]
   claim if succeeds {
     save_pages returned _ and last merge.merge returned outcomes and rejected_count(outcomes) == 0
   }

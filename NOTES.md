@@ -26,6 +26,7 @@
 - Column names match whatever their case. A name that two columns share can't be used.
 - A row with nothing in it isn't a record. A record is reported if its label would be blank, if its
   count isn't a whole number, or if it has more or fewer cells than the header.
+- A list with a quote in an unquoted cell, or a line that ends in a lone CR, is refused as a whole.
 - A record that gets 0 labels doesn't have to fit.
 - A sheet that has no labels left still gets a page, a blank one, so that pages and sheets stay in step.
 - Measurements that put the crosses more than 1% (and 1 mm) too near or too far apart are refused,

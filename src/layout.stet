@@ -54,8 +54,9 @@ pub fn Layout.sizes(self) -> Sizes {
   prove every allowed: Points {
     if @allows(allowed) and allowed > @smallest_size { sizes.has(allowed) }
   } by {
-    // Its index is the number of steps down to it.
     at = (@largest_size.units - allowed.units) / @size_step.units
+
+    // Its index is the number of steps down to it.
     prove 0 <= at < sizes.size - 1 and sizes[at] == allowed
   }
 

@@ -22,9 +22,10 @@ proof fn triangle(a: Int, b: Int, first: Int, c: Int, d: Int, second: Int) {
   require first >= 0 and second >= 0
   claim (a + c) * (a + c) + (b + d) * (b + d) <= (first + second) * (first + second)
 
-  // This is Lagrange's identity, which limits the cross term.
   along = a * c + b * d
   across = a * d - b * c
+
+  // This is Lagrange's identity, which limits the cross term.
   prove along * along + across * across == (a * a + b * b) * (c * c + d * d)
   product_grows(a * a + b * b, c * c + d * d, first * first, second * second)
   prove along * along <= (first * second) * (first * second)

@@ -58,7 +58,9 @@ fn expect_all_drawn(lines: [Line]) {
   expect paths == lines.map(line => strokes_of(line))
 }
 
-fn alphabet() -> List<Char> {
+const alphabet: List<Char> = drawable_characters()
+
+fn drawable_characters() -> List<Char> {
   var all = List<Char>()
   for code in u32(0)..0x2200 {
     if Char.of(code) is some(character) and font.can_draw(character) { all.push(character) }
@@ -69,15 +71,14 @@ fn alphabet() -> List<Char> {
 
 // The other tests read a line's title, which isn't what's printed.
 test "every stroke of every letter is drawn in its place" (rows: List<(List<u16>, i16, i16)>) {
-  letters = alphabet()
   expect_all_drawn(rows.map(((picks, left, baseline)) => {
-    text = picks.map(pick => "{letters[Int(pick) % letters.size]}").join("")
+    text = picks.map(pick => "{alphabet[Int(pick) % alphabet.size]}").join("")
     Line { text, left, baseline }
   }))
 }
 
 test "a very long line and very many lines are drawn to their ends" {
-  letters = alphabet().map(letter => "{letter}")
+  letters = alphabet.map(letter => "{letter}")
   expect letters.size > 500
   expect_all_drawn([Line { text: letters.join(""), left: -9000, baseline: 330 }])
   expect_all_drawn(letters.map(text => Line { text, left: 0, baseline: 330 }))

@@ -127,6 +127,18 @@ test "an earlier run's pages are removed only on request, and other files never"
   })
 }
 
+test "a drawing that only has a page's name isn't removed" with scenarios {
+  with_list("Name\nAnn", () => {
+    expect run_command(print_list).exit_code == 0
+    write_file("out/page-2026.svg", "<svg>my calendar</svg>")
+    result = run_command("{print_list} --replace")
+    expect read_file("out/page-2026.svg") == "<svg>my calendar</svg>"
+    expect result == refusal(
+      "the folder has page-2026.svg, which this program didn't write. Move it, or use another folder"
+    )
+  })
+}
+
 test "a preview shows the sheet, and leaves the real pages alone" with scenarios {
   with_list("Name\nAnn", () => {
     expect run_command("{print_list} --used 1-2").exit_code == 0

@@ -139,6 +139,33 @@ test "a drawing that only has a page's name isn't removed" with scenarios {
   })
 }
 
+type PageNumber = Int where 1 <= it <= 4
+
+test "whatever else the folder has, a run loses none of it" (
+  number: PageNumber,
+  contents: List<u8>,
+  is_preview: Bool,
+  may_replace: Bool,
+) with scenarios {
+  (kind, command) = if is_preview {
+    ("preview", "{print_list} --preview")
+  } else {
+    ("page", "{print_list}")
+  }
+
+  with_list("Name\nAnn", () => {
+    expect run_command("{command} --copies 7").exit_code == 0
+    write_file("out/{kind}-00{number}.svg", contents)
+    names = [1, 2, 3, 4].map(page => "out/{kind}-00{page}.svg")
+    found = names.map(name => scenarios.read_file_bytes(name))
+
+    // The file would be printed along with the pages, so the run is refused and changes nothing.
+    result = run_command(if may_replace { "{command} --replace" } else { command })
+    expect names.map(name => scenarios.read_file_bytes(name)) == found
+    expect result.exit_code == 2 and result.stderr.contains("which this program didn't write")
+  })
+}
+
 test "a preview shows the sheet, and leaves the real pages alone" with scenarios {
   with_list("Name\nAnn", () => {
     expect run_command("{print_list} --used 1-2").exit_code == 0

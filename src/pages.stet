@@ -1,6 +1,7 @@
 // Saves a run's pages in a folder. This is the only code that removes files.
 import io
 import ./job { Kind }
+import ./svg
 
 pub data AlreadyThere { name: Text }
 
@@ -22,7 +23,12 @@ fn is_page(kind: Kind, file: Str) -> Bool {
 
 // An earlier run's pages are never left among the new ones, where they'd be printed again.
 pub fn save(path: Path, kind: Kind, count: Size, may_replace: Bool, draw: fn(Size) -> Text) {
-  claim before io.Folder.remove(_, file, _) { may_replace and is_page(kind, file) }
+  // A file is removed only on request, and only once it has been read and found to be a page.
+  claim before io.Folder.remove(_, file, _) {
+    may_replace and is_page(kind, file) and any io.Folder.read(_, opened) returned contents {
+      opened == file and svg.is_own_page(contents)
+    }
+  }
 
   // Every page is saved under its own number, and nothing else is.
   claim before io.Folder.save(_, file, contents) {
@@ -38,6 +44,7 @@ pub fn save(path: Path, kind: Kind, count: Size, may_replace: Bool, draw: fn(Siz
     io.Folder.open_or_create,
     io.Folder.lock,
     io.Folder.list_names,
+    io.Folder.read,
     io.Folder.remove,
     io.Folder.save,
   ]

@@ -107,3 +107,13 @@ pub fn page(paper: Sheet, aim: Correction, drawings: [Html]) -> Text {
 
     """
 }
+
+// Whether a file opens as those that `page` draws do. A drawing program that saves one rewrites
+// these lines.
+pub fn is_own_page(contents: [u8]) -> Bool {
+  (root, some(rest)) = contents.cut('\n') else return false
+  (style, some(body)) = rest.cut('\n') else return false
+  root.starts_with("<svg xmlns='http://www.w3.org/2000/svg' width='")
+    and style.starts_with("<style>@page \{ size: ")
+    and body.starts_with("<g transform='translate(")
+}

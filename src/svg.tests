@@ -93,3 +93,21 @@ test "the ink is black, from a round pen as wide as the one that the glyphs leav
   )
   expect drawn.contains("scale(0.002645833)' stroke-width='{font.pen_width}'>")
 }
+
+test "a page is known by its opening lines, and other drawings aren't taken for one" {
+  // It's written out, since users' folders have pages that begin this way.
+  saved = """
+    <svg xmlns='http://www.w3.org/2000/svg' width='210mm' height='297mm' viewBox='0 0 210 297'>
+    <style>@page \{ size: 210mm 297mm; margin: 0 }</style>
+    <g transform='translate(0 0) rotate(0.00000) translate(0 0)' fill='none' stroke='black'>
+    </g>
+    </svg>
+    """
+  expect is_own_page(saved)
+  expect is_own_page(page(sheet.parse(letter_sheet), correction.unchanged, []))
+  expect not is_own_page(each("", saved.replace("'", "\""), "<?xml version='1.0'?>\n" + saved))
+
+  var lines = saved.lines()
+  lines[each(0..3)] = "<rect width='1' height='1'/>"
+  expect not is_own_page(lines.join("\n"))
+}

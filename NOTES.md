@@ -16,6 +16,7 @@
    reported.
 6. An empty line leaves no gap.
 7. Once I've given my measurements of the test page, my crooked printer puts the text on the labels.
+8. Printing labels never removes or writes over a file that the program didn't write.
 
 ## Other rules
 - Lines break only at spaces, and never at a hyphen or a no-break space. Of the ways that fit at the
@@ -34,4 +35,6 @@
 - On paper with a side under 80 mm, the crosses are a quarter of that side from the edges.
 - Numbers are checked against generous ranges, to catch slips: up to 1,000,000 labels for a record,
   10 meters for a length, 1,000 rows or columns, and sizes from 1 to 1,000 points in tenths.
+- A page is known by its name and its opening lines, so one that was only edited further down is
+  still removed by `--replace`.
 - If saving fails partway, the pages that were saved stay in the folder, and the run says so.

@@ -104,7 +104,7 @@ fn save_pages(run: Job, options: Print) {
 
   claim before Job.draw(drawn, page, kind) {
     identical(drawn, run)
-      and page == io.Folder.save.calls.size
+      and page == io.Folder.save_new.calls.size
       and (kind is :preview) == options.preview
   }
 
@@ -120,7 +120,7 @@ fn save_pages(run: Job, options: Print) {
     page => run.draw(page, kind),
   ) catch e {
     fail match e {
-      pages.AlreadyThere(earlier) => Failure.bad_input("{earlier}")
+      pages.InTheWay(file) => Failure.bad_input("{file}")
       io.Error(cause) => Failure.write_failed("the pages weren't all saved: {cause.unquoted()}")
     }
   }

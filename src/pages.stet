@@ -3,11 +3,17 @@ import io
 import ./job { Kind }
 import ./svg
 
-pub data AlreadyThere { name: Text }
+// A file that has a page's name, and would be printed along with the new pages.
+pub type InTheWay = earlier_page(Text) | other_file(Text)
 
-AlreadyThere is Shown {
+InTheWay is Shown {
   fn text(self) -> Text {
-    "the folder has {@name} from an earlier run. Add --replace to remove that run's pages"
+    match self {
+      :earlier_page(file) =>
+        "the folder has {file} from an earlier run. Add --replace to remove that run's pages"
+      :other_file(file) =>
+        "the folder has {file}, which this program didn't write. Move it, or use another folder"
+    }
   }
 }
 
@@ -16,28 +22,30 @@ pub fn name(kind: Kind, page: Size, count: Size) -> Text {
   "{kind.name}-{(page + 1).zero_pad(max("{count}".size, 3))}.svg"
 }
 
-fn is_page(kind: Kind, file: Str) -> Bool {
+fn has_page_name(kind: Kind, file: Str) -> Bool {
   number = file.strip_prefix("{kind.name}-")?.strip_suffix(".svg") else return false
   number.size >= 3 and number.bytes.all(byte => byte.is_digit())
+}
+
+spec fn was_read_as_page(file: Str) -> Bool {
+  any io.Folder.read(_, opened) returned contents { opened == file and svg.is_own_page(contents) }
 }
 
 // An earlier run's pages are never left among the new ones, where they'd be printed again.
 pub fn save(path: Path, kind: Kind, count: Size, may_replace: Bool, draw: fn(Size) -> Text) {
   // A file is removed only on request, and only once it has been read and found to be a page.
   claim before io.Folder.remove(_, file, _) {
-    may_replace and is_page(kind, file) and any io.Folder.read(_, opened) returned contents {
-      opened == file and svg.is_own_page(contents)
-    }
+    may_replace and has_page_name(kind, file) and was_read_as_page(file)
   }
 
   // Every page is saved under its own number, and nothing else is.
-  claim before io.Folder.save(_, file, contents) {
-    page = io.Folder.save.calls.size
+  claim before io.Folder.save_new(_, file, contents) {
+    page = io.Folder.save_new.calls.size
     page < count and file == name(kind, page, count) and contents == draw(page)
   }
 
   claim if succeeds {
-    io.Folder.save.calls.size == count and io.Folder.save never failed
+    io.Folder.save_new.calls.size == count and io.Folder.save_new never failed
   }
 
   claim never uses files except [
@@ -46,25 +54,39 @@ pub fn save(path: Path, kind: Kind, count: Size, may_replace: Bool, draw: fn(Siz
     io.Folder.list_names,
     io.Folder.read,
     io.Folder.remove,
-    io.Folder.save,
+    io.Folder.save_new,
   ]
 
   folder = io.Folder.open_or_create(path)
   _lock = folder.lock()
-  for file in folder.list_names() {
-    if not is_page(kind, file) { continue }
-    if not may_replace { fail AlreadyThere { name: file } }
+  earlier = folder.list_names().filter(file => has_page_name(kind, file))
+  for at, file in earlier {
+    invariant every done in 0..at { was_read_as_page(earlier[done]) }
+
+    contents = folder.read(file) catch io.Error { reason: :is_folder | :link | :not_file, .. } {
+      fail InTheWay.other_file(file)
+    }
+
+    if not svg.is_own_page(contents) { fail InTheWay.other_file(file) }
+  }
+
+  for file in earlier {
+    if not may_replace { fail InTheWay.earlier_page(file) }
     folder.remove(file)
   }
 
-  for page in 0..count { folder.save(name(kind, page, count), draw(page)) }
+  for page in 0..count { folder.save_new(name(kind, page, count), draw(page)) }
 }
 
 expect name(:page, 0, 2) == "page-001.svg" and name(:preview, 8, 1000) == "preview-0009.svg"
-expect is_page(:page, name(:page, 0, each(2, 1000, 1_000_000)))
-expect not is_page(:page, each("page-1.svg", "page-one.svg", "page-001.svg.bak", "preview-001.svg"))
+expect has_page_name(:page, name(:page, 0, each(2, 1000, 1_000_000)))
 
-expect not is_page(
+expect not has_page_name(
+  :page,
+  each("page-1.svg", "page-one.svg", "page-001.svg.bak", "preview-001.svg"),
+)
+
+expect not has_page_name(
   :page,
   each("page-01.svg", "page-001a.svg", "page-001-old.svg", "my-page-001.svg"),
 )

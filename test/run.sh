@@ -32,5 +32,14 @@ expect_text pages/page-002.svg '<title>Jürgen Weiß</title>'
 expect_exit 2 print_addresses
 expect_text err 'from an earlier run'
 
+# A link, a folder or a pipe with a page's name isn't a page, and nothing is removed around it.
+for make in 'ln -s page-001.svg' mkdir mkfifo; do
+  $make pages/page-003.svg
+  expect_exit 2 print_addresses --replace
+  expect_text err "page-003.svg, which this program didn't write"
+  expect_text pages/page-002.svg '<title>Jürgen Weiß</title>'
+  rm -r pages/page-003.svg
+done
+
 expect_exit 0 "$PROGRAM" --help
 expect_text out usage

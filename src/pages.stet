@@ -38,6 +38,13 @@ pub fn save(path: Path, kind: Kind, count: Size, may_replace: Bool, draw: fn(Siz
     may_replace and has_page_name(kind, file) and was_read_as_page(file)
   }
 
+  // When a run succeeds, nothing that had a page's name is left from before it.
+  claim if succeeds {
+    last io.Folder.list_names returned files and every file in files {
+      if has_page_name(kind, file) { io.Folder.remove(_, file) returned _ }
+    }
+  }
+
   // Every page is saved under its own number, and nothing else is.
   claim before io.Folder.save_new(_, file, contents) {
     page = io.Folder.save_new.calls.size
@@ -70,7 +77,9 @@ pub fn save(path: Path, kind: Kind, count: Size, may_replace: Bool, draw: fn(Siz
     if not svg.is_own_page(contents) { fail InTheWay.other_file(file) }
   }
 
-  for file in earlier {
+  for at, file in earlier {
+    invariant every done in 0..at { io.Folder.remove(_, earlier[done]) returned _ }
+
     if not may_replace { fail InTheWay.earlier_page(file) }
     folder.remove(file)
   }

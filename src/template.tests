@@ -75,3 +75,8 @@ test "just the empty lines are closed up, and the rest keep their order" (
 
   expect merged(lines.map(parts => parts.map(part => part.written).join(" ")), cells) == expected
 }
+
+test "a line break in the layout starts a line that's closed up by itself" {
+  expect merged(["AIR MAIL\n" + `{b}`, `{a}`], ["Ann", "", ""]) == ["AIR MAIL", "Ann"]
+  expect merged([`{a}` + "\n" + `Attn: {b}`], ["Ann", "", ""]) == ["Ann"]
+}

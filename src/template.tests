@@ -73,7 +73,11 @@ test "just the empty lines are closed up, and the rest keep their order" (
     expected.push(words.filter(word => word != "").join(" "))
   }
 
-  expect merged(lines.map(parts => parts.map(part => part.written).join(" ")), cells) == expected
+  written = lines.map(parts => parts.map(part => part.written).join(" "))
+  expect merged(written, cells) == expected
+
+  // The label is the same however the layout's lines are divided.
+  expect merged([written.join(each("\n", "\r\n", "\u{2028}"))], cells) == expected
 }
 
 test "a line break in the layout starts a line that's closed up by itself" {

@@ -17,7 +17,24 @@ StrayBrace is Shown {
 }
 
 pub fn parse<E>(lines: [Text], find_column: fn(Str) -> Size fails E) -> Template {
-  Template { lines: lines.map(line => parse_line(line, find_column)) }
+  Template { lines: lines.flat_map(line => split_at_breaks(parse_line(line, find_column))) }
+}
+
+// Each line of the label is closed up by itself. The fields have been read by now, since a column's
+// name may have a line break in it.
+fn split_at_breaks(pieces: [Piece]) -> List<List<Piece>> {
+  var lines: List<List<Piece>> = [[]]
+  for piece in pieces {
+    match piece {
+      :field(_) => lines[lines.size - 1].push(piece)
+      :words(words) => for at, each in unicode.split_where(words, is_line_break) {
+        if at > 0 { lines.push([]) }
+        lines[lines.size - 1].push(:words(each))
+      }
+    }
+  }
+
+  lines
 }
 
 fn parse_line<E>(line: Str, find_column: fn(Str) -> Size fails E) -> List<Piece> {

@@ -84,3 +84,9 @@ test "a line break in the layout starts a line that's closed up by itself" {
   expect merged(["AIR MAIL\n" + `{b}`, `{a}`], ["Ann", "", ""]) == ["AIR MAIL", "Ann"]
   expect merged([`{a}` + "\n" + `Attn: {b}`], ["Ann", "", ""]) == ["Ann"]
 }
+
+test "a column's name may have a line break in it, as a spreadsheet's heading can" {
+  pattern =
+    parse(["to \{Post\ncode}"], name => if name == "Post\ncode" { 0 } else { fail NoSuchColumn {} })
+  expect pattern.merge(["CB7"]) == ["to CB7"]
+}

@@ -366,3 +366,11 @@ test "a preview grays the used positions, and no others" (gone: [Bool; 6]) with 
       == gone[..]
   })
 }
+
+test "a list with semicolons or tabs may have commas in its headings" with scenarios {
+  separator = each(";", "\t")
+  with_list("Name{separator}Town, County, Postcode\nAnn{separator}Ely, Cambs, CB7", () => {
+    expect run_command(print_list).stderr == ""
+    expect labels_on("page-001") == ["30 20: Ann"]
+  })
+}

@@ -374,3 +374,31 @@ test "a list with semicolons or tabs may have commas in its headings" with scena
     expect labels_on("page-001") == ["30 20: Ann"]
   })
 }
+
+table Separator | mark: Str {
+  comma         | ","
+  semicolon     | ";"
+  tab           | "\t"
+}
+
+// Like a spreadsheet, this quotes a cell only if it has the list's own separator.
+fn Separator.row(self, cells: [Text]) -> Text {
+  cells.map(cell => if cell.contains(@mark) { "\"{cell}\"" } else { copy cell }).join(@mark)
+}
+
+type Marks = List<Separator> where it.size <= 4
+type Column = Int where 0 <= it <= 2
+
+test "a list is read by its own separator, whatever others its headings have" (
+  separator: Separator,
+  marks: [Marks; 3],
+  column: Column,
+) with scenarios {
+  headings = List.filled_by(3, at => "H{at}" + marks[at].map(other => "{other.mark}x").join(""))
+  with_list("{separator.row(headings)}\n{separator.row(["R0", "R1", "R2"])}", () => {
+    field = headings[column].replace("\t", `\t`)
+    write_file("layout", `{"lines": ["{FIELD}"]}`.replace("FIELD", field))
+    expect run_command(print_list).stderr == ""
+    expect labels_on("page-001") == ["30 20: R{column}"]
+  })
+}

@@ -25,6 +25,8 @@
 - The allowed sizes step down from the largest, and always include the smallest.
 - Runs of spaces become one, and invisible characters such as a soft hyphen are dropped.
 - Column names match whatever their case. A name that two columns share can't be used.
+- The list's separator is the one with which the header has the most of the columns that the run
+  asks for. Of those, it's the one that makes the most columns, and then the comma.
 - A row with nothing in it isn't a record. A record is reported if its label would be blank, if its
   count isn't a whole number, or if it has more or fewer cells than the header.
 - A list with a quote in an unquoted cell, or a line that ends in a lone CR, is refused as a whole.

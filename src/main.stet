@@ -70,9 +70,9 @@ fn read_layout(file: cli.File) -> layout.Layout {
   layout.parse(text) catch e { fail Failure.bad_input("{file.text()}: {e}") }
 }
 
-fn read_list(file: cli.File) -> records.Table {
+fn read_list(file: cli.File, needed: [Text]) -> records.Table {
   text = read_text(file)
-  records.parse(text) catch e { fail Failure.bad_input("{file.text()}: {e}") }
+  records.parse(text, needed) catch e { fail Failure.bad_input("{file.text()}: {e}") }
 }
 
 fn read_correction(measured: Text?, paper: Sheet) -> Correction? {
@@ -171,8 +171,9 @@ fn print(list_file: cli.File, options: Print) {
 
   aim = read_correction(options.measured, paper) else correction.unchanged
   wanted = read_layout(options.layout)
-  list = read_list(list_file)
   quantity = merge.Quantity { usual: options.copies, column: options.copies_column }
+  needed = merge.needed_columns(wanted, quantity) catch e { fail Failure.bad_input("{e}") }
+  list = read_list(list_file, needed)
   outcomes = merge.merge(list, wanted, paper.shape, quantity) catch e {
     fail Failure.bad_input("{e}")
   }

@@ -114,6 +114,13 @@ pub fn merge(list: Table, wanted: Layout, label: Shape, quantity: Quantity) -> L
   list.records.map(record => form.outcome(record))
 }
 
+// The names of the columns that `merge` will look for.
+pub fn needed_columns(wanted: Layout, quantity: Quantity) -> List<Text> {
+  var names = template.column_names(wanted.lines)
+  if quantity.column is some(name) { names.push(name) }
+  names
+}
+
 fn template_for(list: Table, wanted: Layout) -> Template {
   template.parse(wanted.lines, name => list.column(name))
 }

@@ -52,3 +52,9 @@ test "the layout's alignment and padding place every line" {
       :right => 10_000 - font.width(text)
     })
 }
+
+test "a merge needs the layout's columns, and the one with the counts" {
+  wanted = Layout { lines: [`{Name} {{and}}`, `{Town}, {Postcode}`] }
+  expect needed_columns(wanted, Quantity {}) == ["Name", "Town", "Postcode"]
+  expect needed_columns(wanted, Quantity { column: "N" }) == ["Name", "Town", "Postcode", "N"]
+}

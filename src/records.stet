@@ -25,24 +25,29 @@ Error is Shown {
   }
 }
 
-// Only the header is asked, since addresses are full of commas. A tie goes to the comma.
-fn separator_of(text: Str) -> csv.Separator {
-  var best: csv.Separator = ','
-  if header_size(text, ';') > header_size(text, best) { best = ';' }
-  if header_size(text, '\t') > header_size(text, best) { best = '\t' }
-  best
+const separators: List<csv.Separator> = [',', ';', '\t']
+
+// Only the header is asked, since addresses are full of commas. A heading may have some too, so the
+// separator is the one that finds the most of the needed columns, and then the most columns of any
+// kind. A tie goes to the comma.
+fn separator_of(text: Str, needed: [Text]) -> csv.Separator {
+  separators.max_by(separator => {
+    keys = header(text, separator).map(column => unicode.name_key(column))
+    (needed.count(name => keys.has(unicode.name_key(name))), keys.size)
+  }) else panic("there are separators")
 }
 
-// It's 0 if the header can't be read with that separator.
-fn header_size(text: Str, separator: csv.Separator) -> Size {
+// It's empty if the header can't be read with that separator.
+fn header(text: Str, separator: csv.Separator) -> List<Text> {
   var reader = csv.reader(text, separator)
-  _ = reader.next() catch _ { return 0 }
-  reader.row.size
+  _ = reader.next() catch _ { return [] }
+  reader.row
 }
 
+// `needed` names the columns that the list should have, which help to tell its separator.
 // A row with nothing in it isn't a record. Spreadsheets leave those at the end of a list.
-pub fn parse(text: Str) -> Table {
-  var reader = csv.reader(text, separator_of(text)), records = List<Record>()
+pub fn parse(text: Str, needed: [Text] = []) -> Table {
+  var reader = csv.reader(text, separator_of(text, needed)), records = List<Record>()
   if not reader.next() { fail Error.no_header }
   columns = copy reader.row
   while reader.next() {

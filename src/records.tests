@@ -15,6 +15,13 @@ test "the header decides the separator" {
   expect parse("\"Name\"{separator}\"Town\"").columns == ["Name", "Town"]
 }
 
+test "the needed columns decide the separator, even if one of them is misspelled" {
+  list = "Name;Town, County, Postcode\nAnn;Ely"
+  expect parse(list, [" name", "Twon"]).columns == ["Name", "Town, County, Postcode"]
+  expect parse("Last, First\nLee, Ann", ["Last, First"]).records[0].cells == ["Lee, Ann"]
+  expect parse("Last, First\nLee, Ann", ["Last"]).records[0].cells == ["Lee", " Ann"]
+}
+
 test "a column is found by a loose spelling, but only if there's just one" {
   list = parse("Name, Post Code ,Note,note,,")
   expect list.column("post code") == 1

@@ -20,6 +20,17 @@ pub fn parse<E>(lines: [Text], find_column: fn(Str) -> Size fails E) -> Template
   Template { lines: lines.flat_map(line => split_at_breaks(parse_line(line, find_column))) }
 }
 
+// The names of the columns that the lines' fields ask for.
+pub fn column_names(lines: [Text]) -> List<Text> {
+  var names = List<Text>()
+  _ = parse(lines, name => {
+    names.push(name)
+    names.size - 1
+  })
+
+  names
+}
+
 // Each line of the label is closed up by itself. The fields have been read by now, since a column's
 // name may have a line break in it.
 fn split_at_breaks(pieces: [Piece]) -> List<List<Piece>> {

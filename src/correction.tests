@@ -9,6 +9,11 @@ test "a printer that's 2 mm right and 1 mm high is aimed left and low" {
     == (48_000.0, 51_000.0)
 }
 
+test "a reading of 13/16 of an inch can be given in millimeters" {
+  expect parse("20.6375,20,20.6375,20", sheet.parse(a4_sheet)).apply(Point { x: 1000, y: 0 })
+    == (363.0, 0.0)
+}
+
 test "readings that can't be right are refused" {
   paper = sheet.parse(a4_sheet)
   expect parse(

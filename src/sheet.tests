@@ -20,6 +20,10 @@ test "a sheet can be measured in inches" {
   expect spaced.center(4) == Point { x: 107_949, y: 57_150 }
 }
 
+test "a margin of 5/32 of an inch is read as its maker gives it" {
+  expect parse(letter_sheet.replace("0.1875", "0.15625")).across.margin == 3968
+}
+
 test "a round label is a square whose corners meet" {
   expect parse(round_sheet).shape
     == Shape { half_width: 30_000, half_height: 30_000, radius: 30_000 }

@@ -94,3 +94,11 @@ test "on paper with a side under 80 mm, the crosses are a quarter of that side f
     == [20_000, 20_000, 19_750, 15_000]
   expect parse("15,15,15,15", paper_of(60, 90)).apply(Point { x: 5, y: 7 }) == (5.0, 7.0)
 }
+
+type SixtyFourths = Int where 0 <= it <= 128
+
+test "any mark on an inch ruler can be a reading" (mark: SixtyFourths) {
+  left = (F64(mark) / 64.0 * 25.4).to_fixed(6)
+  aim = parse("{left},20,{left},20", sheet.parse(a4_sheet))
+  expect aim.apply(Point { x: mark * 25_400 / 64, y: 0 }) == (20_000.0, 0.0)
+}

@@ -125,3 +125,16 @@ fn written(sixteenths: Int, unit: Unit) -> Text {
     :mm => (inches * 25.4).to_fixed(4)
   }
 }
+
+type SixtyFourths = Int where 0 <= it <= 64
+
+test "any mark on an inch ruler is read to the micrometer, in either unit" (mark: SixtyFourths) {
+  inches = F64(mark) / 64.0
+  (unit, length) = each(("inch", inches), ("mm", inches * 25.4))
+  file = `
+    {"unit": "UNIT", "page": {"width": 99, "height": 99}, "label": {"shape": "round", "diameter": 1},
+    "columns": 1, "rows": 1, "left_margin": LEFT, "top_margin": 0}
+    `
+  expect parse(file.replace("UNIT", unit).replace("LEFT", length.to_fixed(6))).across.margin
+    == mark * 25_400 / 64
+}

@@ -37,6 +37,8 @@
 - On paper with a side under 80 mm, the crosses are a quarter of that side from the edges.
 - Numbers are checked against generous ranges, to catch slips: up to 1,000,000 labels for a record,
   10 meters for a length, 1,000 rows or columns, and sizes from 1 to 1,000 points in tenths.
+- A sheet's lengths and the test page's readings may have six decimal places, and are rounded down to
+  a micrometer. The padding may have three.
 - A page is known by its name and its opening lines, so one that was only edited further down is
   still removed by `--replace`.
 - If saving fails partway, the pages that were saved stay in the folder, and the run says so.

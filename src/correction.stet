@@ -2,8 +2,8 @@
 // near the top and bottom of the left edge, so that every measurement is a short one.
 import ./sheet { Point, Sheet }
 
-type Millimeters = Decimal(3)
-type Reading = Millimeters where 0 <= it <= 10_000
+// In millimeters.
+type Reading = sheet.Number where 0 <= it <= 10_000
 
 // How far each cross is meant to be from its two edges. It's less only on very small paper.
 pub fn cross_inset(paper: Sheet) -> Int { min(20_000, min(paper.across.page, paper.down.page) / 4) }
@@ -40,9 +40,9 @@ Error is Shown {
 
 // In micrometers.
 fn parse_reading(text: Str) -> Int {
-  number = Millimeters.read(text.trim()) else fail Error.not_four_readings
+  number = sheet.Number.read(text.trim()) else fail Error.not_four_readings
   reading = Reading.of(number) else fail Error.not_four_readings
-  reading.units
+  reading.units / 1000
 }
 
 fn middle(a: Point, b: Point) -> Point { Point { x: (a.x + b.x) / 2, y: (a.y + b.y) / 2 } }

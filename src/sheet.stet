@@ -2,8 +2,8 @@
 import json { Json }
 import ./shape { Length, Shape }
 
-// Four places, since sheets in inches come in sixteenths.
-type Number = Decimal(4)
+// Six places hold any number of 64ths of an inch, in inches or in millimeters.
+pub type Number = Decimal(6)
 type Distance = Number where 0 <= it <= 10_000
 type Count = Int where 1 <= it <= 1000
 
@@ -56,7 +56,7 @@ Error is Shown {
 
 // This rounds down, so that labels that fill the page exactly aren't found to run off it.
 fn Unit.length(self, distance: Distance) -> Length {
-  Length.of(distance.units * @micrometers / 10_000) else fail Error.too_large
+  Length.of(distance.units * @micrometers / 1_000_000) else fail Error.too_large
 }
 
 fn Axis.is_on_page(self) -> Bool { @margin + @count * (@label + @gap) - @gap <= @page }

@@ -6,6 +6,17 @@
   every such record is reported and no page is written. `--skip-problems` prints the rest.
 - **Is `Attn: {Contact}` an empty line when there's no contact?** For now it is: a line whose fields
   are all empty is closed up, along with its fixed words.
+- **Should a record whose printed fields are all empty be reported?** For now it is only if its label
+  would be blank. If the layout has a line with no fields, such as `AIR MAIL`, it gets just that.
+- **How crooked can a printer be?** For now any shift or turn is believed if the crosses are the right
+  distance apart and the text stays on the page. So A typed as 12 for 21 moves the top labels' text by
+  9 mm with no warning, perhaps onto a used position. A limit, such as 1°, would catch that slip, but
+  would refuse a printer that really is that bad.
+- **How should stray quotes in the list be taken?** For now it's read as strict CSV. A quote in an
+  unquoted cell, as in `Ann "Nan" Lee`, refuses the whole list and names the line, and so does a line
+  that ends in a lone CR. Both could be accepted. And two bare ditto marks (`"`) in one column are
+  valid CSV for one long cell, so their rows become one record with no warning. Refusing line breaks
+  in cells would catch that, but addresses have those.
 
 ## Rules that must always hold
 1. Each record gets exactly the number of labels that I asked for, in the order of my list.
@@ -29,7 +40,6 @@
   asks for. Of those, it's the one that makes the most columns, and then the comma.
 - A row with nothing in it isn't a record. A record is reported if its label would be blank, if its
   count isn't a whole number, or if it has more or fewer cells than the header.
-- A list with a quote in an unquoted cell, or a line that ends in a lone CR, is refused as a whole.
 - A record that gets 0 labels doesn't have to fit.
 - A sheet that has no labels left still gets a page, a blank one, so that pages and sheets stay in step.
 - Measurements that put the crosses more than 1% (and 1 mm) too near or too far apart are refused,

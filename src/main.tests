@@ -402,3 +402,36 @@ test "a list is read by its own separator, whatever others its headings have" (
     expect labels_on("page-001") == ["30 20: R{column}"]
   })
 }
+
+fn ditto_refusal(line: Int) -> CommandResult {
+  refusal(
+    "list: the quote that opens a cell on line {line} may be a ditto mark, which would join rows. "
+      + "Write out what it stands for"
+  )
+}
+
+test "two ditto marks refuse the list, even when problems may be skipped" with scenarios {
+  list = each(
+    "Name,Town\nAnn,Ely\nBob,\"\nCy,\"\nDee,York\n",
+    "Name;County;Town\r\nAnn;Cambs;Ely\r\nBob;\";Soham\r\nCy;\";March\r\n",
+  )
+  with_list(list, () => {
+    expect run_command(print_list + each("", " --skip-problems")) == ditto_refusal(3)
+    expect read_file("out/page-001.svg") is none
+  })
+}
+
+test "other cells with line breaks, separators or quotes are printed" with scenarios {
+  list = "Name,Town\nAnn,\"\n4 Mill Lane,\nEly\n\"\nBob,\"2 High St,\nSoham,\"\n"
+    + "Cy,\"\"\"\"\nDee,\", York,\"\n"
+  with_list(list, () => {
+    write_file("layout", `{"lines": ["{Name}", "{Town}"]}`)
+    expect run_command(print_list).exit_code == 0
+    expect labels_on("page-001") == [
+      "30 20: Ann/4 Mill Lane,/Ely",
+      "70 20: Bob/2 High St,/Soham,",
+      "30 50: Cy/&quot;",
+      "70 50: Dee/, York,",
+    ]
+  })
+}

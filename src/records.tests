@@ -48,3 +48,90 @@ test "every row that has something in it is read whole, in order" (rows: List<[T
 
   expect parse(text).records == expected
 }
+
+// What the user is told, or nothing if the list is read.
+fn complaint(text: Str) -> Text {
+  _ = parse(text) catch problem { return "{problem}" }
+  ""
+}
+
+fn expect_ditto_on(line: Int, text: Str) {
+  expect complaint(text).contains("line {line} may be a ditto mark")
+}
+
+type Column = Int where 0 <= it <= 2
+
+test "no record is lost to ditto marks in a column, however many there are" (
+  has_mark: List<Bool>,
+  column: Column,
+) {
+  separator = each(",", ";", "\t")
+  var lines: List<Text> = [["A", "B", "C"].join(separator)]
+  for is_marked in has_mark {
+    cells = List.filled_by(3, at => if is_marked and at == column { "\"" } else { "x" })
+    lines.push(cells.join(separator))
+  }
+
+  text = lines.join(each("\n", "\r\n"))
+  match has_mark.count(is_marked => is_marked) {
+    0 => { expect parse(text).records.size == has_mark.size }
+    1 => {
+      expect parse(text) fails csv.ParseError { kind: :unclosed_quote, .. }
+    }
+    else => expect_ditto_on(2 + (has_mark.find(true) else panic("there's a mark")), text)
+  }
+}
+
+// What a cell can be made of. Whichever of the first three is the list's separator is only that.
+table Piece      | written: Str | is_break: Bool | is_space: Bool {
+  comma          | ","          | false          | false
+  semicolon      | ";"          | false          | false
+  tab            | "\t"         | false          | true
+  lf             | "\n"         | true           | false
+  cr_lf          | "\r\n"       | true           | false
+  vertical_tab   | "\u{b}"      | true           | false
+  space          | " "          | false          | true
+  no_break_space | "\u{a0}"     | false          | true
+  letter         | "é"          | false          | false
+}
+
+fn is_refused(cell: [Piece], separator: Piece) -> Bool {
+  marks = cell.filter(piece => piece == separator or not piece.is_space)
+  if not marks.any(piece => piece.is_break) { return false }
+  ends = [marks[0], marks[marks.size - 1]]
+  ends.all(end => end == separator or end.is_break) and ends.has(separator)
+}
+
+type Cell = List<Piece> where it.size <= 5
+
+test "a list is refused at the first cell that looks like two ditto marks, and for no other" (
+  rows: List<[Cell; 2]>,
+  blank_lines: Column,
+) {
+  separator = each(Piece.comma, Piece.semicolon, Piece.tab)
+  var text = "", first_line: Int? = none, expected = List<List<Text>>()
+  for cells in rows {
+    text.add("\n".repeat(blank_lines))
+    var row = List<Text>()
+    for cell in cells {
+      if first_line is none and is_refused(cell, separator) { first_line = text.count("\n") + 1 }
+      written = cell.map(piece => piece.written).join("")
+      text.add(quoted(written) + separator.written)
+      row.push(written)
+    }
+
+    text.add("end\r\n")
+    expected.push(row + ["end"])
+  }
+
+  if first_line is some(line) {
+    expect_ditto_on(line, text)
+  } else if not rows.is_empty() {
+    list = parse(text)
+    expect [list.columns] + list.records.map(record => copy record.cells) == expected
+  }
+}
+
+test "ditto marks are found in a row that has nothing else in it" {
+  expect_ditto_on(3, "A\tB\nx\tx\n\t\"\n\t\"\nx\tx")
+}

@@ -14,9 +14,7 @@
   would refuse a printer that really is that bad.
 - **How should stray quotes in the list be taken?** For now it's read as strict CSV. A quote in an
   unquoted cell, as in `Ann "Nan" Lee`, refuses the whole list and names the line, and so does a line
-  that ends in a lone CR. Both could be accepted. And two bare ditto marks (`"`) in one column are
-  valid CSV for one long cell, so their rows become one record with no warning. Refusing line breaks
-  in cells would catch that, but addresses have those.
+  that ends in a lone CR. Both could be accepted.
 
 ## Rules that must always hold
 1. Each record gets exactly the number of labels that I asked for, in the order of my list.
@@ -38,6 +36,9 @@
 - Column names match whatever their case. A name that two columns share can't be used.
 - The list's separator is the one with which the header has the most of the columns that the run
   asks for. Of those, it's the one that makes the most columns, and then the comma.
+- In the rule on ditto marks, a line break is anything that starts a new line on a label, such as a
+  vertical tab. Any other white space is a space, except a tab in a list that's separated by tabs.
+  A row that isn't valid CSV is refused for that, before its cells are looked at.
 - A row with nothing in it isn't a record. A record is reported if its label would be blank, if its
   count isn't a whole number, or if it has more or fewer cells than the header.
 - A record that gets 0 labels doesn't have to fit.

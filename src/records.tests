@@ -38,11 +38,18 @@ fn quoted(cell: Str) -> Text { "\"" + cell.replace("\"", "\"\"") + "\"" }
 
 test "every row that has something in it is read whole, in order" (rows: List<[Text; 3]>) {
   separator = each(",", ";", "\t")
-  var text = ["A", "B", "C"].join(separator), expected = List<Record>()
-  for at, cells in rows {
-    text.add("\r\n" + cells.map(cell => quoted(cell)).join(separator))
+  var text = ["A", "B", "C"].join(separator), rows_added = 0, expected = List<Record>()
+  for cells in rows {
+    row = "\r\n" + cells.map(cell => quoted(cell)).join(separator)
+    if cells.any(cell => looks_like_ditto_marks(cell, separator[0])) {
+      expect parse(text + row) fails Error.ditto_mark(_)
+      continue
+    }
+
+    text.add(row)
+    rows_added += 1
     if cells.any(cell => cell.char_list().any(character => not character.is_space())) {
-      expected.push(Record { row: at + 2, cells: copy cells[..] })
+      expected.push(Record { row: rows_added + 1, cells: copy cells[..] })
     }
   }
 

@@ -97,7 +97,7 @@ fn merge_line(pieces: [Piece], cells: [Text]) -> Text? {
 }
 
 // Word processors and databases write a line break in a cell in all of these ways.
-fn is_line_break(character: Char) -> Bool {
+pub fn is_line_break(character: Char) -> Bool {
   character is '\n'..='\r' | '\u{85}' | '\u{2028}' | '\u{2029}'
 }
 

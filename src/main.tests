@@ -435,3 +435,33 @@ test "other cells with line breaks, separators or quotes are printed" with scena
     ]
   })
 }
+
+const a4_sheet: Str = embed "../examples/a4-21.json"
+
+test "neither command believes a mistyped measurement" with scenarios {
+  (measured, problem) = each(
+    ("12,19.5,22.5,20.5", "A and C are too far apart"),
+    ("2,20,2,20", "A is too far from 20 mm"),
+    ("20,277,20,277", "B is too far from 20 mm"),
+  )
+  with_list("Name\nAnn", () => {
+    write_file("sheet", a4_sheet)
+    command = each("{print_list} --used 1", "test-page --sheet sheet")
+    expect run_command("{command} --measured {measured}")
+      == refusal("--measured: {problem}. Check what you typed, and measure again")
+  })
+}
+
+test "measurements that are just at the limits are believed" with scenarios {
+  with_list("Name\nAnn", () => {
+    write_file("sheet", a4_sheet)
+    expect run_command("{print_list} --used 1 --measured 10,20,15.14,20") == CommandResult {
+      stdout: """
+        page-001.svg: 1 label at 2
+        1 label on 1 sheet.
+        The last sheet will have 19 left. Next time, give it as --used 1-2
+
+        """,
+    }
+  })
+}

@@ -5,6 +5,10 @@ import ./sheet { Point, Sheet }
 // In millimeters.
 type Reading = sheet.Number where 0 <= it <= 10_000
 
+// The top cross's distances from the left and top edges, and then the bottom cross's from the left
+// and bottom edges.
+data Readings { a: Reading, b: Reading, c: Reading, d: Reading }
+
 // How far each cross is meant to be from its two edges. It's less only on very small paper.
 pub fn cross_inset(paper: Sheet) -> Int { min(20_000, min(paper.across.page, paper.down.page) / 4) }
 
@@ -38,22 +42,48 @@ Error is Shown {
   }
 }
 
-// In micrometers.
-fn parse_reading(text: Str) -> Int {
+fn parse_reading(text: Str) -> Reading {
   number = sheet.Number.read(text.trim()) else fail Error.not_four_readings
-  reading = Reading.of(number) else fail Error.not_four_readings
-  reading.units / 1000
+  Reading.of(number) else fail Error.not_four_readings
+}
+
+fn parse_readings(text: Str) -> Readings {
+  [a, b, c, d] = text.split(',').list().map(parse_reading) else fail Error.not_four_readings
+  Readings { a, b, c, d }
+}
+
+fn micrometers(reading: Reading) -> Int { reading.units / 1000 }
+
+// Each reading is from half to one and a half times what a straight printer gives. A and C differ
+// by at most 2% of the distance between the crosses, or by 1 mm. The lengths are in nanometers.
+spec fn Readings.are_within_limits(self, paper: Sheet) -> Bool {
+  straight = 1000 * cross_inset(paper)
+  between_crosses = 1000 * paper.down.page - 2 * straight
+  slant = (@a.units - @c.units).abs()
+  [@a, @b, @c, @d].all(reading => straight <= 2 * reading.units <= 3 * straight)
+    and (100 * slant <= 2 * between_crosses or slant <= 1_000_000)
 }
 
 fn middle(a: Point, b: Point) -> Point { Point { x: (a.x + b.x) / 2, y: (a.y + b.y) / 2 } }
 
-// The readings are the top cross's distances from the left and top edges, and then the bottom
-// cross's from the left and bottom edges.
-pub fn parse(readings: Str, paper: Sheet) -> Correction {
-  [a, b, c, d] =
-    readings.split(',').list().map(text => parse_reading(text)) else fail Error.not_four_readings
-  top = Point { x: a, y: b }
-  bottom = Point { x: c, y: paper.down.page - d }
+pub fn parse(text: Str, paper: Sheet) -> Correction {
+  // Readings outside the limits are refused, and those inside only if the page was scaled.
+  claim if succeeds {
+    parse_readings(text) returns typed and typed.are_within_limits(paper)
+  }
+
+  claim if parse_readings(text) returns typed and typed.are_within_limits(paper) {
+    succeeds or fails Error.scaled(_)
+  }
+
+  // Whatever is typed, and on any paper, the page isn't shifted more than 10 mm either way.
+  claim if succeeds {
+    (result.to.x - result.from.x).abs() <= 10_000 and (result.to.y - result.from.y).abs() <= 10_000
+  }
+
+  readings = parse_readings(text)
+  top = Point { x: micrometers(readings.a), y: micrometers(readings.b) }
+  bottom = Point { x: micrometers(readings.c), y: paper.down.page - micrometers(readings.d) }
   (meant_top, meant_bottom) = crosses(paper)
 
   // Shifting and turning can't mend a page that was scaled to fit. A smaller difference is the

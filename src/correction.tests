@@ -102,3 +102,15 @@ test "any mark on an inch ruler can be a reading" (mark: SixtyFourths) {
   aim = parse("{left},20,{left},20", sheet.parse(a4_sheet))
   expect aim.apply(Point { x: mark * 25_400 / 64, y: 0 }) == (20_000.0, 0.0)
 }
+
+test "whatever is typed, an A4 page is never turned by more than 1.2 degrees" {
+  paper = paper_of(210, 297)
+  typed = ["0", "2", "10", "12", "17.5", "20", "22.5", "25", "30", "38", "190", "277"]
+  (a, c) = (each(typed), each(typed))
+  for b in typed {
+    for d in typed {
+      aim = parse("{a},{b},{c},{d}", paper) catch _ { continue }
+      expect aim.angle.to_degrees().abs() <= 1.2
+    }
+  }
+}

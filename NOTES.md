@@ -8,10 +8,6 @@
   are all empty is closed up, along with its fixed words.
 - **Should a record whose printed fields are all empty be reported?** For now it is only if its label
   would be blank. If the layout has a line with no fields, such as `AIR MAIL`, it gets just that.
-- **How crooked can a printer be?** For now any shift or turn is believed if the crosses are the right
-  distance apart and the text stays on the page. So A typed as 12 for 21 moves the top labels' text by
-  9 mm with no warning, perhaps onto a used position. A limit, such as 1°, would catch that slip, but
-  would refuse a printer that really is that bad.
 - **How should stray quotes in the list be taken?** For now it's read as strict CSV. A quote in an
   unquoted cell, as in `Ann "Nan" Lee`, refuses the whole list and names the line, and so does a line
   that ends in a lone CR. Both could be accepted.
@@ -25,7 +21,9 @@
    reported.
 6. An empty line leaves no gap.
 7. Once I've given my measurements of the test page, my crooked printer puts the text on the labels.
+   Measurements outside README.md's limits never reach a page.
 8. Printing labels never removes or writes over a file that the program didn't write.
+9. A run that's refused for its list or its measurements writes and removes nothing.
 
 ## Other rules
 - Lines break only at spaces, and never at a hyphen or a no-break space. Of the ways that fit at the
@@ -49,7 +47,8 @@
 - Numbers are checked against generous ranges, to catch slips: up to 1,000,000 labels for a record,
   10 meters for a length, 1,000 rows or columns, and sizes from 1 to 1,000 points in tenths.
 - A sheet's lengths and the test page's readings may have six decimal places, and are rounded down to
-  a micrometer. The padding may have three.
+  a micrometer. The two limits on readings are checked on the numbers as typed. The padding may have
+  three places.
 - A page is known by its name and its opening lines, so one that was only edited further down is
   still removed by `--replace`.
 - If saving fails partway, the pages that were saved stay in the folder, and the run says so.

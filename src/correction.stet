@@ -27,7 +27,13 @@ pub const unchanged = Correction {
   angle: 0.0,
 }
 
-pub type Error = not_four_readings | scaled(percent: F64)
+pub type Error =
+  | not_four_readings
+  | scaled(percent: F64)
+  | too_far(letter: Text, straight: sheet.Number)
+  | slanted
+
+const measure_again = "Check what you typed, and measure again"
 
 Error is Shown {
   fn text(self) -> Text {
@@ -38,6 +44,9 @@ Error is Shown {
         "the crosses are {percent.to_fixed(1)}% as far apart as they should be. "
           + "Print the test page at 100%, and measure it again"
       }
+      :too_far(letter, straight) =>
+        "{letter} is too far from {straight.text().without_trailing_zeros()} mm. {measure_again}"
+      :slanted => "A and C are too far apart. {measure_again}"
     }
   }
 }
@@ -52,7 +61,9 @@ fn parse_readings(text: Str) -> Readings {
   Readings { a, b, c, d }
 }
 
-fn micrometers(reading: Reading) -> Int { reading.units / 1000 }
+fn in_micrometers(reading: Reading) -> Int { reading.units / 1000 }
+
+fn in_millimeters(length: Int) -> sheet.Number { sheet.Number.units(length * 1000) }
 
 // Each reading is from half to one and a half times what a straight printer gives. A and C differ
 // by at most 2% of the distance between the crosses, or by 1 mm. The lengths are in nanometers.
@@ -82,8 +93,8 @@ pub fn parse(text: Str, paper: Sheet) -> Correction {
   }
 
   readings = parse_readings(text)
-  top = Point { x: micrometers(readings.a), y: micrometers(readings.b) }
-  bottom = Point { x: micrometers(readings.c), y: paper.down.page - micrometers(readings.d) }
+  top = Point { x: in_micrometers(readings.a), y: in_micrometers(readings.b) }
+  bottom = Point { x: in_micrometers(readings.c), y: paper.down.page - in_micrometers(readings.d) }
   (meant_top, meant_bottom) = crosses(paper)
 
   // Shifting and turning can't mend a page that was scaled to fit. A smaller difference is the
@@ -93,6 +104,21 @@ pub fn parse(text: Str, paper: Sheet) -> Correction {
   meant = F64(meant_bottom.y - meant_top.y)
   found = across.hypot(down)
   if (found - meant).abs() > max(meant / 100.0, 1000.0) { fail Error.scaled(100.0 * found / meant) }
+
+  // A bigger error is more likely to be a slip than the printer's. The readings are judged as they
+  // were typed, since rounding could take one across a limit.
+  straight = in_millimeters(cross_inset(paper))
+  for (letter, reading) in [
+    ("A", readings.a),
+    ("B", readings.b),
+    ("C", readings.c),
+    ("D", readings.d),
+  ] {
+    if (reading - straight).abs() * 2 > straight { fail Error.too_far(letter, straight) }
+  }
+
+  slant = (readings.a - readings.c).abs()
+  if slant > 1 and slant * 50 > in_millimeters(meant_bottom.y - meant_top.y) { fail Error.slanted }
 
   Correction {
     from: middle(top, bottom),

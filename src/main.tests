@@ -101,14 +101,16 @@ test "every record that won't fit is reported, and the rest are printed only on 
 
 test "a correction moves the page, unless that would cut text off" with scenarios {
   with_list("Name\nAnn", () => {
-    expect run_command("{print_list} --measured 33,20,33,20") == refusal(
+    // The text begins 9 mm from the left edge.
+    write_file("sheet", small_sheet.replace(`"left_margin": 10`, `"left_margin": 7`))
+    expect run_command("{print_list} --measured 30,20,30,20") == refusal(
       "the correction would push text off the page, at position 1 of sheet 1. Give the layout more padding"
     )
     expect read_file("out/page-001.svg") is none
 
-    expect run_command("{print_list} --measured 33,20,33,20 --used 1").exit_code == 0
+    expect run_command("{print_list} --measured 30,20,30,20 --used 1").exit_code == 0
     expect read_file("out/page-001.svg")
-        ?.contains("translate(20 50) rotate(0.00000) translate(-33 -50)")
+        ?.contains("translate(20 50) rotate(0.00000) translate(-30 -50)")
       == true
   })
 }
@@ -226,9 +228,9 @@ fn correction_of(page: Str) -> Text { page.split_text("<g transform='").list()[1
 
 test "a corrected test page is moved just as the labels' pages are" with scenarios {
   with_list("Name\nAnn", () => {
-    measured = "--measured 21,19.5,22.5,20.5"
+    measured = "--measured 21,19.5,22,20.5"
     checked = run_command("test-page --sheet sheet {measured}").stdout
-    expect correction_of(checked) == "translate(20 50) rotate(1.43210) translate(-21.75 -49.5)"
+    expect correction_of(checked) == "translate(20 50) rotate(0.95484) translate(-21.5 -49.5)"
     expect checked.contains("CORRECTED TEST PAGE")
 
     expect run_command("{print_list} {measured}").exit_code == 0
@@ -462,6 +464,29 @@ test "measurements that are just at the limits are believed" with scenarios {
         The last sheet will have 19 left. Next time, give it as --used 1-2
 
         """,
+    }
+  })
+}
+
+test "a run that's refused for its list or its measurements writes and removes nothing"
+    with scenarios {
+  with_list("Name,Town\nAnn,Ely", () => {
+    expect run_command("{print_list} --copies 7").exit_code == 0
+    write_file("dittos", "Name,Town\nBob,\"\nCy,\"")
+    write_file("test.svg", "an earlier test page")
+    names = ["out/page-001.svg", "out/page-002.svg", "test.svg", "new/page-001.svg", "new.svg"]
+    found = names.map(name => read_file(name))
+
+    measured = "--measured " + each("20,20,20,25", "2,20,2,20", "20,20,22,20")
+    options = "--layout layout --sheet sheet --replace --skip-problems --out " + each("out", "new")
+    for command in [
+      "print dittos {options}",
+      "print list {options} {measured}",
+      "test-page --sheet sheet --out test.svg {measured}",
+      "test-page --sheet sheet --out new.svg {measured}",
+    ] {
+      expect run_command(command).exit_code == 2
+      expect names.map(name => read_file(name)) == found
     }
   })
 }

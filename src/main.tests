@@ -490,3 +490,12 @@ test "a run that's refused for its list or its measurements writes and removes n
     }
   })
 }
+
+test "skipping problems doesn't skip the correction" with scenarios {
+  with_list("Name\nAnn", () => {
+    write_file("sheet", a4_sheet)
+    expect run_command("{print_list} --measured 30,20,30,20 --skip-problems") == refusal(
+      "the correction would push text off the page, at position 1 of sheet 1. Give the layout more padding"
+    )
+  })
+}

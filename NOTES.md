@@ -21,7 +21,8 @@
    reported.
 6. An empty line leaves no gap.
 7. Once I've given my measurements of the test page, my crooked printer puts the text on the labels.
-   Measurements outside README.md's limits never reach a page.
+   Measurements outside README.md's limits never reach a page, and those inside them correct every
+   page, whatever the other options.
 8. Printing labels never removes or writes over a file that the program didn't write.
 9. A run that's refused for its list or its measurements writes and removes nothing.
 

@@ -10,6 +10,7 @@ import ./pages
 import ./plan
 import ./records
 import ./sheet { Sheet }
+import ./svg
 import ./test_page
 import ./used
 
@@ -80,6 +81,15 @@ fn read_correction(measured: Text?, paper: Sheet) -> Correction? {
   correction.parse(readings, paper) catch e { fail Failure.bad_input("--measured: {e}") }
 }
 
+// The correction is the one that the user's measurements give for this paper, if there are any.
+spec fn is_as_measured(aim: Correction, measured: Text?, paper: Sheet) -> Bool {
+  if measured is some(readings) {
+    correction.parse(readings, paper) returned aim
+  } else {
+    identical(aim, correction.unchanged)
+  }
+}
+
 spec fn rejected_count(outcomes: [Outcome]) -> Int {
   outcomes.count(outcome => outcome is :rejected(_))
 }
@@ -143,9 +153,10 @@ fn print(list_file: cli.File, options: Print) {
       and label == paper.shape
   }
 
-  // The job is all that the merge made, on the user's own stack of sheets.
-  claim before Job.new(paper, _, outcomes, gone) {
+  // The job is all that the merge made, on the user's own stack of sheets, with their correction.
+  claim before Job.new(paper, aim, outcomes, gone) {
     read_sheet(options.sheet) returned paper
+      and is_as_measured(aim, options.measured, paper)
       and merge.merge returned outcomes
       and used.is_stack(gone, options.used, paper.positions())
   }
@@ -194,6 +205,14 @@ fn print(list_file: cli.File, options: Print) {
 }
 
 fn write_test_page(options: TestPage) {
+  // The page is drawn with the user's correction, and nothing is written unless that was accepted.
+  claim before svg.page(paper, aim, _) {
+    read_sheet(options.sheet) returned paper and is_as_measured(aim, options.measured, paper)
+  }
+
+  claim before io.save_or_print { svg.page returned _ }
+  claim never uses files except [files.read, io.save_or_print]
+
   paper = read_sheet(options.sheet)
   page = test_page.draw(paper, read_correction(options.measured, paper))
   {

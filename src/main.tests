@@ -499,3 +499,26 @@ test "skipping problems doesn't skip the correction" with scenarios {
     )
   })
 }
+
+test "the measurements correct every page, whatever the other options" with scenarios {
+  others = [
+    "--skip-problems", "--preview", "--replace", "--copies 8", "--copies-column N", "--used 1-6",
+  ]
+  var command = "{print_list} --measured 21,19.5,22,20.5"
+  for option in others {
+    if each(false, true) { command.add(" {option}") }
+  }
+
+  has_problem = command.contains("--skip-problems") and each(false, true)
+  with_list("Name,N\n" + "Ann,2\n".repeat(7) + if has_problem { "東京,1" } else { "" }, () => {
+    result = run_command(command)
+    expect result.exit_code == if has_problem { 1 } else { 0 }
+    names =
+      result.stdout.lines().filter(line => line.contains(".svg: ")).map(line => line.cut(':').0)
+    expect names.size >= 2
+    for name in names {
+      expect read_file("out/{name}").map(page => correction_of(page))
+        == "translate(20 50) rotate(0.95484) translate(-21.5 -49.5)"
+    }
+  })
+}

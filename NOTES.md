@@ -1,16 +1,7 @@
 # Notes
 
 ## Open questions about the spec
-- **When one record won't fit, should the others still be printed?** The spec says that it's
-  reported, and also that every record gets its labels. A sheet can't be printed twice, so for now
-  every such record is reported and no page is written. `--skip-problems` prints the rest.
-- **Is `Attn: {Contact}` an empty line when there's no contact?** For now it is: a line whose fields
-  are all empty is closed up, along with its fixed words.
-- **Should a record whose printed fields are all empty be reported?** For now it is only if its label
-  would be blank. If the layout has a line with no fields, such as `AIR MAIL`, it gets just that.
-- **How should stray quotes in the list be taken?** For now it's read as strict CSV. A quote in an
-  unquoted cell, as in `Ann "Nan" Lee`, refuses the whole list and names the line, and so does a line
-  that ends in a lone CR. Both could be accepted.
+None.
 
 ## Rules that must always hold
 1. Each record gets exactly the number of labels that I asked for, in the order of my list.
@@ -27,6 +18,13 @@
 9. A run that's refused for its list or its measurements writes and removes nothing.
 
 ## Other rules
+- One bad record stops the run, unless `--skip-problems` is given.
+- A line whose fields are all empty, such as `Attn: {Contact}`, is closed up along with its fixed
+  words.
+- A record whose printed fields are all empty still gets the layout's fixed lines, such as
+  `AIR MAIL`, if there are any.
+- The list is strict CSV, so a quote in an unquoted cell, as in `Ann "Nan" Lee`, refuses it. So does
+  a lone CR outside quotes.
 - Lines break only at spaces, and never at a hyphen or a no-break space. Of the ways that fit at the
   chosen size, the one with the fewest lines is taken, with its top lines filled first.
 - All of a label's lines have one size, and are 1.2 times that size apart.

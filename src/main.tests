@@ -522,3 +522,11 @@ test "the measurements correct every page, whatever the other options" with scen
     }
   })
 }
+
+test "a record whose fields are all empty still gets the layout's fixed lines" with scenarios {
+  with_list("Name,Town\n,Ely", () => {
+    write_file("layout", `{"lines": ["AIR MAIL", "Attn: {Name}"]}`)
+    expect run_command(print_list).exit_code == 0
+    expect labels_on("page-001") == ["30 20: AIR MAIL"]
+  })
+}

@@ -34,6 +34,11 @@ test "a file that isn't a list is refused" {
   expect parse("Name\n\"Ann") fails csv.ParseError { kind: :unclosed_quote, .. }
 }
 
+test "a quote in an unquoted cell, or a lone CR, refuses the list" {
+  expect parse("Name\nAnn \"Nan\" Lee") fails csv.ParseError { kind: :bare_quote, line: 2 }
+  expect parse("Name\nAnn\rBo") fails csv.ParseError { kind: :bare_cr, line: 2 }
+}
+
 fn quoted(cell: Str) -> Text { "\"" + cell.replace("\"", "\"\"") + "\"" }
 
 test "every row that has something in it is read whole, in order" (rows: List<[Text; 3]>) {

@@ -6,8 +6,9 @@ None.
 ## Rules that must always hold
 1. Each record gets exactly the number of labels that I asked for, in the order of my list.
 2. Nothing is printed where a label has been peeled off, and no label that's left is passed over.
-3. The text stays inside its label, whether that's rectangular or round.
-4. The text is at the largest size that I allowed and that fits.
+3. The ink stays inside its label's padding, whether that's rectangular or round, with any mix of
+   settings.
+4. The label has the largest size that I allowed and that fits, and no line is below my smallest size.
 5. No text is cut short or changed without my being told. A record that can't be printed whole is
    reported.
 6. An empty line leaves no gap.
@@ -15,7 +16,9 @@ None.
    Measurements outside README.md's limits never reach a page, and those inside them correct every
    page, whatever the other options.
 8. Printing labels never removes or writes over a file that the program didn't write.
-9. A run that's refused for its list or its measurements writes and removes nothing.
+9. A run that's refused for its list or its measurements writes and removes nothing. Nor does one
+   that's refused for its layout.
+10. What I keep together is never split. The label shrinks, or the record is reported.
 
 ## Other rules
 - One bad record stops the run, unless `--skip-problems` is given.
@@ -25,9 +28,16 @@ None.
   `AIR MAIL`, if there are any.
 - The list is strict CSV, so a quote in an unquoted cell, as in `Ann "Nan" Lee`, refuses it. So does
   a lone CR outside quotes.
-- Lines break only at spaces, and never at a hyphen or a no-break space. Of the ways that fit at the
-  chosen size, the one with the fewest lines is taken, with its top lines filled first.
-- All of a label's lines have one size, and are 1.2 times that size apart.
+- Lines break only at spaces, and never at a hyphen or a no-break space. Nor do they break in a line
+  with `"wrap": false`, or inside a cell of a column in `keep_together`. Whatever touches such a cell
+  with no space between, as a bracket may, stays with it.
+- Of the ways that fit at the chosen size, the one with the fewest lines is taken, then the one with
+  the most words on the first line, then on the second, and so on.
+- Each line takes a band 1.2 times its own size tall. The bands touch, and together they're centered
+  from top to bottom.
+- A bold letter is wider by as much as its pen is, and a space isn't. The few bold letters whose ink
+  would leave their band, such as a capital with two accents, are squeezed to stay in it.
+- Text that can't be broken counts as one word in a report, which quotes all of it.
 - The allowed sizes step down from the largest, and always include the smallest.
 - Runs of spaces become one, and invisible characters such as a soft hyphen are dropped.
 - Column names match whatever their case. A name that two columns share can't be used.

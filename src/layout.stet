@@ -10,6 +10,7 @@ type Padding = Millimeters where 0 <= it <= 10_000
 
 pub data Layout {
   lines: Lines,
+  keep_together: List<Text> = [],
   largest_size: Points = 12,
   smallest_size: Points = 6,
   size_step: Step = 0.5,

@@ -24,6 +24,9 @@ test "settings that can't be right are refused" {
     `"largest_size": 9.25`,
     `"padding_mm": -1`,
     `"size": 9`,
+    `"keep_together": "x"`,
+    `"keep_together": [1]`,
+    `"keep_together": null`,
   )
   expect with_settings(setting) fails json.Error { .. }
   expect parse(`{"lines": []}`) fails json.Error { path: "lines", .. }

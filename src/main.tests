@@ -530,3 +530,58 @@ test "a record whose fields are all empty still gets the layout's fixed lines" w
     expect labels_on("page-001") == ["30 20: AIR MAIL"]
   })
 }
+
+// Prints the list on the example sheet of addresses, or on another.
+fn print_with(list: Str, wanted: Str, options: Str = "", paper: Str = a4_sheet) -> CommandResult {
+  write_file("list", list)
+  write_file("layout", wanted)
+  write_file("sheet", paper)
+  run_command("{print_list} {options}".trim())
+}
+
+// A layout with the sizes and the padding of the example for addresses.
+fn address_layout(settings: Str) -> Text {
+  `{"largest_size": 13, "smallest_size": 7, "padding_mm": 3, ` + settings + `}`
+}
+
+const ann_lee = "Name,Street,Town,Postcode\nAnn Lee,4 Mill Lane,Royal Tunbridge Wells,TN12 5HD\n"
+const society = "The Royal Society for the Protection of Hedgerows and Verges"
+
+test "a postcode that's kept together moves to the next line whole" with scenarios {
+  with_list("", () => {
+    lines = `"lines": ["{Name}", "{Street}", "{Town} {Postcode}"]`
+    expect print_with(ann_lee, address_layout(lines)).exit_code == 0
+    expect labels_on("page-001") == ["39 34.2: Ann Lee/4 Mill Lane/Royal Tunbridge Wells TN12/5HD"]
+
+    wanted = address_layout(lines + `, "keep_together": ["postcode"]`)
+    expect print_with(ann_lee, wanted, "--replace") == CommandResult {
+      stdout: """
+        page-001.svg: 1 label at 1
+        1 label on 1 sheet.
+        The last sheet will have 20 left. Next time, give it as --used 1
+
+        """,
+    }
+
+    expect labels_on("page-001") == ["39 34.2: Ann Lee/4 Mill Lane/Royal Tunbridge Wells/TN12 5HD"]
+    expect read_file("out/page-001.svg")?.contains("scale(0.004586111)") == true  // 13 pt
+  })
+}
+
+test "a kept cell that's too wide is quoted whole" with scenarios {
+  with_list("", () => {
+    wanted = address_layout(`"lines": ["{Name}", "c/o {Company}"], "keep_together": ["Company"]`)
+    result = print_with("Name,Company\nAnn,Acme Ltd\nBob,{society}\n", wanted)
+    expect (result.exit_code, result.stdout) == (1, "")
+    expect result.stderr.contains("row 3 (Bob): \"{society}\" is too wide even at 7 pt")
+    expect read_file("out/page-001.svg") is none
+  })
+}
+
+test "keeping a column together that isn't printed is refused" with scenarios {
+  with_list("", () => {
+    expect print_with(ann_lee, `{"lines": ["{Name}", "{Town}"], "keep_together": ["Postcode"]}`)
+      == refusal(`keep_together has "Postcode", which isn't a field of the layout`)
+    expect read_file("out/page-001.svg") is none
+  })
+}

@@ -6,7 +6,7 @@ import ./plan { Copies }
 import ./records { Record, Table }
 import ./shape { Shape }
 import ./template { Template }
-import ./typeset { Block }
+import ./typeset { Block, Words }
 
 // How many labels each record gets: what its cell in `column` says, or `usual` if that's empty.
 pub data Quantity { usual: Copies = 1, column: Text? = none }
@@ -45,13 +45,13 @@ type Form {
 
 // The block has the lines whole and inside the frame, at the largest size that the layout allows
 // and that fits.
-spec fn is_best_label(block: Block, lines: [Text], wanted: Layout, frame: Frame) -> Bool {
+spec fn is_best_label(block: Block, lines: [Words], wanted: Layout, frame: Frame) -> Bool {
   block.is_setting_of(lines, frame) and wanted.allows(block.size) and every size: Points {
     if wanted.allows(size) and size > block.size { not typeset.can_fit(lines, frame, size) }
   }
 }
 
-spec fn fits_at_no_size(lines: [Text], wanted: Layout, frame: Frame) -> Bool {
+spec fn fits_at_no_size(lines: [Words], wanted: Layout, frame: Frame) -> Bool {
   every size: Points {
     if wanted.allows(size) { not typeset.can_fit(lines, frame, size) }
   }
@@ -116,13 +116,13 @@ pub fn merge(list: Table, wanted: Layout, label: Shape, quantity: Quantity) -> L
 
 // The names of the columns that `merge` will look for.
 pub fn needed_columns(wanted: Layout, quantity: Quantity) -> List<Text> {
-  var names = template.column_names(wanted.lines)
+  var names = template.column_names(wanted)
   if quantity.column is some(name) { names.push(name) }
   names
 }
 
 fn template_for(list: Table, wanted: Layout) -> Template {
-  template.parse(wanted.lines, name => list.column(name))
+  template.parse(wanted, name => list.column(name))
 }
 
 fn Quantity.column_in(self, list: Table) -> Size? { @column.map(name => list.column(name)) }

@@ -1,10 +1,12 @@
 // The layout's lines, such as "{Town} {Postcode}", and how a record's cells are merged into them.
 import unicode
+import ./layout { Layout }
+import ./typeset { Words }
 
 const no_break_space = '\u{a0}'
 
-// A field holds the index of its column.
-type Piece = words(Text) | field(Size)
+// A field holds the index of its column, and whether its cell is kept together.
+type Piece = words(Text) | field(Size, is_kept: Bool)
 
 pub type Template { lines: List<List<Piece>> }
 
@@ -16,14 +18,34 @@ StrayBrace is Shown {
   }
 }
 
-pub fn parse<E>(lines: [Text], find_column: fn(Str) -> Size fails E) -> Template {
-  Template { lines: lines.flat_map(line => split_at_breaks(parse_line(line, find_column))) }
+pub data NothingToKeep { name: Text }
+
+NothingToKeep is Shown {
+  fn text(self) -> Text {
+    "keep_together has \"{@name}\", which isn't a field of the layout"
+  }
+}
+
+pub fn parse<E>(wanted: Layout, find_column: fn(Str) -> Size fails E) -> Template {
+  kept = wanted.keep_together.map(name => unicode.name_key(name))
+  var fields = Set<Text>()
+  lines = wanted.lines.flat_map(line => split_at_breaks(parse_line(line, name => {
+    key = unicode.name_key(name)
+    fields.add(key)
+    Piece.field(find_column(name), is_kept: kept.has(key))
+  })))
+
+  if kept.find_where(key => not fields.has(key)) is some(at) {
+    fail NothingToKeep { name: wanted.keep_together[at] }
+  }
+
+  Template { lines }
 }
 
 // The names of the columns that the lines' fields ask for.
-pub fn column_names(lines: [Text]) -> List<Text> {
+pub fn column_names(wanted: Layout) -> List<Text> {
   var names = List<Text>()
-  _ = parse(lines, name => {
+  _ = parse(wanted, name => {
     names.push(name)
     names.size - 1
   })
@@ -37,7 +59,7 @@ fn split_at_breaks(pieces: [Piece]) -> List<List<Piece>> {
   var lines: List<List<Piece>> = [[]]
   for piece in pieces {
     match piece {
-      :field(_) => lines[lines.size - 1].push(piece)
+      :field(_, _) => lines[lines.size - 1].push(piece)
       :words(words) => for at, each in unicode.split_where(words, is_line_break) {
         if at > 0 { lines.push([]) }
         lines[lines.size - 1].push(:words(each))
@@ -48,7 +70,7 @@ fn split_at_breaks(pieces: [Piece]) -> List<List<Piece>> {
   lines
 }
 
-fn parse_line<E>(line: Str, find_column: fn(Str) -> Size fails E) -> List<Piece> {
+fn parse_line<E>(line: Str, field_named: fn(Str) -> Piece fails E) -> List<Piece> {
   var pieces = List<Piece>(), rest = line
   while rest.find_in(ascii_set(`{}`)) is some(at) {
     pieces.push(:words(rest[..at]))
@@ -60,7 +82,7 @@ fn parse_line<E>(line: Str, find_column: fn(Str) -> Size fails E) -> List<Piece>
       inside = rest.strip_prefix(`{`) else fail StrayBrace { line }
       (name, some(after)) = inside.cut('}') else fail StrayBrace { line }
       if name.is_blank() or name.has('{') { fail StrayBrace { line } }
-      pieces.push(:field(find_column(name)))
+      pieces.push(field_named(name))
       rest = after
     }
   }
@@ -70,30 +92,56 @@ fn parse_line<E>(line: Str, find_column: fn(Str) -> Size fails E) -> List<Piece>
 }
 
 // Returns the label's lines, none of which is empty. A line break in a cell starts a new one.
-pub fn Template.merge(self, cells: [Text]) -> List<Text> {
+pub fn Template.merge(self, cells: [Text]) -> List<Words> {
   claim every line in result { not line.is_empty() }
 
-  merged = @lines.filter_map(pieces => merge_line(pieces, cells)).join("\n")
-  unicode.split_where(merged, is_line_break)
-    .map(line => tidy(line))
-    .filter(line => not line.is_empty())
+  @lines.flat_map(pieces => merge_line(pieces, cells)).filter(line => not line.is_empty())
 }
 
-// It's none if the line has fields and they're all empty, so that "Attn:" isn't left on its own.
-fn merge_line(pieces: [Piece], cells: [Text]) -> Text? {
-  var line = "", has_field = false, has_value = false
+// There are none if the line has fields and they're all empty, so that "Attn:" isn't left on its
+// own.
+fn merge_line(pieces: [Piece], cells: [Text]) -> List<Words> {
+  var draft = Draft {}, has_field = false, has_value = false
   for piece in pieces {
     match piece {
-      :words(words) => line.add(words)
-      :field(column) => {
+      :words(words) => draft.add(words, may_break: true)
+      :field(column, is_kept) => {
         has_field = true
         has_value = has_value or not tidy(cells[column]).is_empty()
-        line.add(unicode.trim(cells[column]))
+        draft.add(unicode.trim(cells[column]), may_break: not is_kept)
       }
     }
   }
 
-  if has_field and not has_value { none } else { line }
+  if has_field and not has_value { return [] }
+  draft.end_line()
+  take draft.lines
+}
+
+// Gathers text into lines of words. A word runs on to the next space where its line may be broken.
+type Draft { lines: List<Words> = [], line: Words = [], word: Text = "" }
+
+fn Draft.add(edit self, text: Str, may_break: Bool) {
+  for character in text.chars {
+    if is_line_break(character) {
+      @end_line()
+    } else if may_break and character.is_space() and not is_no_break_space(character) {
+      @end_word()
+    } else {
+      @word.push_char(character)
+    }
+  }
+}
+
+fn Draft.end_word(edit self) {
+  word = tidy(@word)
+  if not word.is_empty() { @line.push(word) }
+  @word.clear()
+}
+
+fn Draft.end_line(edit self) {
+  @end_word()
+  @lines.push(replace(edit @line, []))
 }
 
 // Word processors and databases write a line break in a cell in all of these ways.
@@ -101,12 +149,14 @@ pub fn is_line_break(character: Char) -> Bool {
   character is '\n'..='\r' | '\u{85}' | '\u{2028}' | '\u{2029}'
 }
 
+fn is_no_break_space(character: Char) -> Bool { character is '\u{a0}' | '\u{2007}' | '\u{202f}' }
+
 // Leaves one space between words, drops invisible characters such as a soft hyphen, and joins each
 // accent to its letter. None of that changes how the text reads.
 fn tidy(line: Str) -> Text {
   var plain = ""
   for character in line.chars {
-    if character is '\u{a0}' | '\u{2007}' | '\u{202f}' {
+    if is_no_break_space(character) {
       plain.push_char(no_break_space)
     } else if character.is_space() {
       plain.push(' ')

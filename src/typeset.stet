@@ -6,6 +6,15 @@ import ./font
 import ./shape { Shape }
 import ./wrap { Word }
 
+// Text that's never broken, which counts as one word even if it has spaces in it.
+pub type Unbroken = Text where it.size > 0
+
+// A line's text, with a space between one word and the next. It may be broken at those.
+pub type Words = List<Unbroken>
+
+// Lets the text be broken at any of its spaces.
+pub fn words_of(text: Str) -> Words { text.words().map(word => copy word) }
+
 // `left` and `baseline` are in font units, to the right of the label's center and below it.
 pub data Line { text: Text, left: Int, baseline: Int }
 
@@ -53,8 +62,10 @@ Problem is Shown {
 
 pub fn points(size: Points) -> Text { "{size.text().without_trailing_zeros()} pt" }
 
-// Words are separated by spaces. A line with no words takes up no room.
-spec fn texts_in(lines: [Text]) -> [List<u8>] { lines.flat_map(line => line.word_list()) }
+spec fn texts_in_line(line: Words) -> List<List<u8>> { line.map(text => text.bytes) }
+
+// A line with no words takes up no room.
+spec fn texts_in(lines: [Words]) -> [List<u8>] { lines.flat_map(line => texts_in_line(line)) }
 
 // `at` is the word's place in its line. Every width that the code can measure is a Size.
 spec fn word_of(text: [u8], at: Int) -> Word {
@@ -65,13 +76,13 @@ spec fn words_in_line(texts: [List<u8>]) -> List<Word> {
   range_list(0, texts.size).map(at => word_of(texts[at], at))
 }
 
-spec fn words_in(lines: [Text]) -> [Word] {
-  lines.flat_map(line => words_in_line(line.word_list()))
+spec fn words_in(lines: [Words]) -> [Word] {
+  lines.flat_map(line => words_in_line(texts_in_line(line)))
 }
 
-spec fn lacks_lettering(lines: [Text], character: Char) -> Bool {
+spec fn lacks_lettering(lines: [Words], character: Char) -> Bool {
   not font.can_draw(character) and any line in lines {
-    any text in line.word_list() { utf8_chars(text).has(Int(character)) }
+    any text in line { utf8_chars(text).has(Int(character)) }
   }
 }
 
@@ -83,7 +94,7 @@ spec fn are_widths(words: [Word], texts: [Str]) -> Bool {
     and every at, text in texts { text.size > 0 and words[at].width == font.total_width(text) }
 }
 
-fn measure(lines: [Text]) -> Measured {
+fn measure(lines: [Words]) -> Measured {
   claim if succeeds { result.texts == texts_in(lines) }
   claim if succeeds { result.words == words_in(lines) }
   claim if succeeds { are_widths(result.words, result.texts) }
@@ -96,9 +107,9 @@ fn measure(lines: [Text]) -> Measured {
     invariant texts == texts_in(lines[..done]) and words == words_in(lines[..done])
     invariant are_widths(words, texts)
 
-    for at, text in line.words().list() {
-      invariant texts == texts_in(lines[..done]) + line.word_list()[..at]
-      invariant words == words_in(lines[..done]) + words_in_line(line.word_list())[..at]
+    for at, text in line {
+      invariant texts == texts_in(lines[..done]) + texts_in_line(line)[..at]
+      invariant words == words_in(lines[..done]) + words_in_line(texts_in_line(line))[..at]
 
       for character in text.chars {
         if not font.can_draw(character) { fail Problem.no_lettering(character) }
@@ -112,18 +123,19 @@ fn measure(lines: [Text]) -> Measured {
   Measured { texts, words }
 }
 
-// Whether the lines fit at that size, if they're broken at the right spaces.
-pub spec fn can_fit(lines: [Text], frame: Frame, size: Points) -> Bool {
+// Whether the lines fit at that size, if they're broken between the right words.
+pub spec fn can_fit(lines: [Words], frame: Frame, size: Points) -> Bool {
   any breaks: List<Size> { frame.fits(words_in(lines), size, breaks) }
 }
 
 // Read from top to bottom, the block has every word of the lines, in order, and nothing else.
-pub spec fn Block.has_every_word(self, lines: [Text]) -> Bool {
+pub spec fn Block.has_every_word(self, lines: [Words]) -> Bool {
   @lines.map(line => line.text.bytes).join(" ") == texts_in(lines).join(" ")
 }
 
-// The block's lines are those of a wrapping that fits, so the layout's own line breaks are kept.
-spec fn Block.is_broken_at(self, lines: [Text], frame: Frame, breaks: [Size]) -> Bool {
+// The block's lines are those of a wrapping that fits, so the layout's own line breaks are kept,
+// and no word is split.
+spec fn Block.is_broken_at(self, lines: [Words], frame: Frame, breaks: [Size]) -> Bool {
   texts = texts_in(lines)
   frame.fits(words_in(lines), @size, breaks)
     and breaks.size == @lines.size + 1
@@ -148,7 +160,7 @@ pub spec fn Block.has_no_gap(self) -> Bool {
 }
 
 // All that's asked of a label's text, apart from its size.
-pub spec fn Block.is_setting_of(self, lines: [Text], frame: Frame) -> Bool {
+pub spec fn Block.is_setting_of(self, lines: [Words], frame: Frame) -> Bool {
   @has_every_word(lines)
     and @is_inside(frame.area)
     and @has_no_gap()
@@ -156,7 +168,7 @@ pub spec fn Block.is_setting_of(self, lines: [Text], frame: Frame) -> Bool {
 }
 
 // Whether that's a true reason to turn the lines down. `none_fits` says that no allowed size fits.
-pub spec fn Problem.is_true_of(self, lines: [Text], none_fits: Bool) -> Bool {
+pub spec fn Problem.is_true_of(self, lines: [Words], none_fits: Bool) -> Bool {
   match self {
     :blank => texts_in(lines).is_empty()
     :no_lettering(character) => lacks_lettering(lines, character)
@@ -164,7 +176,7 @@ pub spec fn Problem.is_true_of(self, lines: [Text], none_fits: Bool) -> Bool {
   }
 }
 
-pub fn set(lines: [Text], frame: Frame, sizes: Sizes) -> Block {
+pub fn set(lines: [Words], frame: Frame, sizes: Sizes) -> Block {
   require not sizes.is_empty()
   claim if succeeds {
     result.is_setting_of(lines, frame) and not result.lines.is_empty()

@@ -3,8 +3,13 @@ const address_label = Frame {
   align: :left,
 }
 
+fn set_text(lines: [Text], frame: Frame, sizes: Sizes) -> Block {
+  set(lines.map(line => words_of(line)), frame, sizes)
+}
+
 test "a long line wraps, and an empty one leaves no gap" {
-  block = set(["Ann Lee", "", "The Old Schoolhouse, Upper Church Lane"], address_label, [14, 8])
+  block =
+    set_text(["Ann Lee", "", "The Old Schoolhouse, Upper Church Lane"], address_label, [14, 8])
   expect block.size == 14
   expect block.lines.map(line => line.text)
     == ["Ann Lee", "The Old Schoolhouse,", "Upper Church Lane"]
@@ -13,11 +18,11 @@ test "a long line wraps, and an empty one leaves no gap" {
 
 test "a label that can't be set whole says why" {
   long_word = "W".repeat(30)
-  expect set(["a {long_word}"], address_label, [14, 8]) fails :word_too_wide(_, 8)
-  expect set(List.filled(11, "a"), address_label, [14, 8]) fails :too_much_text(8)
-  expect set(["a"], address_label, [100]) fails :too_much_text(100)
-  expect set(["Tokyo 東京"], address_label, [14]) fails :no_lettering('東')
-  expect set(["", " "], address_label, [14]) fails :blank
+  expect set_text(["a {long_word}"], address_label, [14, 8]) fails :word_too_wide(_, 8)
+  expect set_text(List.filled(11, "a"), address_label, [14, 8]) fails :too_much_text(8)
+  expect set_text(["a"], address_label, [100]) fails :too_much_text(100)
+  expect set_text(["Tokyo 東京"], address_label, [14]) fails :no_lettering('東')
+  expect set_text(["", " "], address_label, [14]) fails :blank
 }
 
 // The model below tries every way of breaking the lines, and measures in millimeters with floats.
@@ -93,7 +98,7 @@ fn fits_centered(lines: [Text], outline: Outline, size: Points, margin: F64) -> 
 // The program rounds to whole font units, each under 0.01 mm at these sizes. So it may turn down a
 // size that fits by less than two of those.
 test "no way of breaking the lines fits at a larger size" (passage: Passage, outline: Outline) {
-  chosen: Points? = set(broken(passage, 0), outline.frame(:center), model_sizes).size catch _ {
+  chosen: Points? = set_text(broken(passage, 0), outline.frame(:center), model_sizes).size catch _ {
     none
   }
 
@@ -111,7 +116,7 @@ test "every word is set, in order, inside the outline" (
   align: fit.Align,
 ) {
   lines = broken(passage, 0)
-  block = set(lines, outline.frame(align), model_sizes) catch _ { return }
+  block = set_text(lines, outline.frame(align), model_sizes) catch _ { return }
   expect block.lines.map(line => line.text).join(" ") == lines.join(" ")
   for line in block.lines {
     for x in [line.left, line.left + font.width(line.text)] {

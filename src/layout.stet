@@ -3,7 +3,21 @@ import json { Json }
 import ./fit { Align, Frame, Points, Sizes, Tenths }
 import ./shape { Shape }
 
-type Lines = List<Text> where not it.is_empty(), "needs at least one line"
+pub data Line { text: Text, wrap: Bool = true }
+
+// A line that needs no settings may be written as just its text.
+pub type Entry = plain(Text) | styled(Line)
+
+Entry is Json { tag = :untagged }
+
+pub fn Entry.line(self) -> Line {
+  match self {
+    :plain(text) => Line { text }
+    :styled(line) => line
+  }
+}
+
+type Lines = List<Entry> where not it.is_empty(), "needs at least one line"
 type Step = Tenths where 0 < it <= 1000
 type Millimeters = Decimal(3)
 type Padding = Millimeters where 0 <= it <= 10_000

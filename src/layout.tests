@@ -31,3 +31,9 @@ test "settings that can't be right are refused" {
   expect with_settings(setting) fails json.Error { .. }
   expect parse(`{"lines": []}`) fails json.Error { path: "lines", .. }
 }
+
+test "a line is a string, or an object that needs only its text" {
+  lines = parse(`{"lines": ["a", {"text": "a"}, {"text": "a", "wrap": false}]}`).lines
+  expect lines.map(entry => entry.line().wrap) == [true, true, false]
+  expect lines[0].line() == lines[1].line()
+}

@@ -68,7 +68,11 @@ fn read_sheet(file: cli.File) -> Sheet {
 
 fn read_layout(file: cli.File) -> layout.Layout {
   text = read_text(file)
-  layout.parse(text) catch e { fail Failure.bad_input("{file.text()}: {e}") }
+  layout.parse(text) catch e {
+    // The error's own message leaves out a name that the layout doesn't know.
+    problem = if e.path == e.logged_path() { "{e}" } else { "\"{e.path}\": {e.reason}" }
+    fail Failure.bad_input("{file.text()}: {problem}")
+  }
 }
 
 fn read_list(file: cli.File, needed: [Text]) -> records.Table {

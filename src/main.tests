@@ -585,3 +585,53 @@ test "keeping a column together that isn't printed is refused" with scenarios {
     expect read_file("out/page-001.svg") is none
   })
 }
+
+test "a line that doesn't wrap shrinks its label, or is reported whole" with scenarios {
+  list = "Name,Company\nAnn,Harper and Sons Chartered Accountants\nBob,{society}\n"
+    + "Cy,\"The Royal Society for the Protection\nof Hedgerows and Verges\"\n"
+  with_list("", () => {
+    wanted = address_layout(`"lines": ["{Name}", {"text": "{Company}", "wrap": false}]`)
+    result = print_with(list, wanted, "--skip-problems")
+    expect result.exit_code == 1
+    expect result.stdout == """
+      page-001.svg: 2 labels at 1-2
+      2 labels on 1 sheet.
+      The last sheet will have 19 left. Next time, give it as --used 1-2
+
+      """
+    expect result.stderr.contains("row 3 (Bob): \"{society}\" is too wide even at 7 pt")
+    expect labels_on("page-001") == [
+      "39 34.2: Ann/Harper and Sons Chartered Accountants",
+      "105 34.2: Cy/The Royal Society for the Protection/of Hedgerows and Verges",
+    ]
+
+    page = read_file("out/page-001.svg") else panic("the page was written")
+    expect page.contains("(39 34.2) scale(0.003175000)")   // 9 pt
+    expect page.contains("(105 34.2) scale(0.003527778)")  // 10 pt
+  })
+}
+
+test "a mistake in a line's settings is refused by the setting's name" with scenarios {
+  (line, problem) = each(
+    (`{"wrap": false}`, `"lines[1].text"`),
+    (`{"text": 5}`, `"lines[1].text"`),
+    (`{"text": "x", "italic": true}`, `"lines[1].italic"`),
+    (`{"text": "x", "wrap": "no"}`, `"lines[1].wrap"`),
+    (`{"text": "x", "wrap": null}`, `"lines[1].wrap"`),
+    (`5`, `"lines[1]"`),
+  )
+  with_list("", () => {
+    result = print_with("Name\nAnn", `{"lines": ["{Name}", ` + line + `]}`)
+    expect result.exit_code == 2 and result.stderr.starts_with("labels: layout: {problem}")
+    expect read_file("out/page-001.svg") is none
+  })
+}
+
+test "a mistake in keep_together is refused by the name that was written" with scenarios {
+  (name, value) = each(("keep_together", `"Name"`), ("keep_together", "[1]"), ("keep", `["Name"]`))
+  with_list("", () => {
+    result =
+      print_with("Name\nAnn", address_layout(`"lines": ["{Name}"], ` + "\"{name}\": {value}"))
+    expect result.exit_code == 2 and result.stderr.starts_with("labels: layout: \"{name}")
+  })
+}

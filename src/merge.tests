@@ -2,7 +2,7 @@ import ./font
 
 fn outcomes(list: Str, quantity: Quantity = Quantity {}) -> List<Outcome> {
   label = Shape { half_width: 30_000, half_height: 15_000, radius: 0 }
-  merge(records.parse(list), Layout { lines: [`{name}`] }, label, quantity)
+  merge(records.parse(list), Layout { lines: [:plain(`{name}`)] }, label, quantity)
 }
 
 test "a record's own count comes before the usual one" {
@@ -54,7 +54,10 @@ test "the layout's alignment and padding place every line" {
 }
 
 test "a merge needs the layout's columns, and the one with the counts" {
-  wanted = Layout { lines: [`{Name} {{and}}`, `{Town}, {Postcode}`] }
+  wanted = Layout {
+    lines: [:plain(`{Name} {{and}}`), :styled(layout.Line { text: `{Town}, {Postcode}` })],
+  }
+
   expect needed_columns(wanted, Quantity {}) == ["Name", "Town", "Postcode"]
   expect needed_columns(wanted, Quantity { column: "N" }) == ["Name", "Town", "Postcode", "N"]
 }

@@ -8,7 +8,9 @@ const no_break_space = '\u{a0}'
 // A field holds the index of its column, and whether its cell is kept together.
 type Piece = words(Text) | field(Size, is_kept: Bool)
 
-pub type Template { lines: List<List<Piece>> }
+data Line { pieces: List<Piece>, wraps: Bool }
+
+pub type Template { lines: List<Line> }
 
 pub data StrayBrace { line: Text }
 
@@ -28,12 +30,17 @@ NothingToKeep is Shown {
 
 pub fn parse<E>(wanted: Layout, find_column: fn(Str) -> Size fails E) -> Template {
   kept = wanted.keep_together.map(name => unicode.name_key(name))
-  var fields = Set<Text>()
-  lines = wanted.lines.flat_map(line => split_at_breaks(parse_line(line, name => {
-    key = unicode.name_key(name)
-    fields.add(key)
-    Piece.field(find_column(name), is_kept: kept.has(key))
-  })))
+  var lines = List<Line>(), fields = Set<Text>()
+  for entry in wanted.lines {
+    written = entry.line()
+    whole = parse_line(written.text, name => {
+      key = unicode.name_key(name)
+      fields.add(key)
+      Piece.field(find_column(name), is_kept: kept.has(key))
+    })
+
+    for pieces in split_at_breaks(whole) { lines.push(Line { pieces, wraps: written.wrap }) }
+  }
 
   if kept.find_where(key => not fields.has(key)) is some(at) {
     fail NothingToKeep { name: wanted.keep_together[at] }
@@ -95,20 +102,20 @@ fn parse_line<E>(line: Str, field_named: fn(Str) -> Piece fails E) -> List<Piece
 pub fn Template.merge(self, cells: [Text]) -> List<Words> {
   claim every line in result { not line.is_empty() }
 
-  @lines.flat_map(pieces => merge_line(pieces, cells)).filter(line => not line.is_empty())
+  @lines.flat_map(line => line.merge(cells)).filter(line => not line.is_empty())
 }
 
 // There are none if the line has fields and they're all empty, so that "Attn:" isn't left on its
 // own.
-fn merge_line(pieces: [Piece], cells: [Text]) -> List<Words> {
+fn Line.merge(self, cells: [Text]) -> List<Words> {
   var draft = Draft {}, has_field = false, has_value = false
-  for piece in pieces {
+  for piece in @pieces {
     match piece {
-      :words(words) => draft.add(words, may_break: true)
+      :words(words) => draft.add(words, may_break: @wraps)
       :field(column, is_kept) => {
         has_field = true
         has_value = has_value or not tidy(cells[column]).is_empty()
-        draft.add(unicode.trim(cells[column]), may_break: not is_kept)
+        draft.add(unicode.trim(cells[column]), may_break: @wraps and not is_kept)
       }
     }
   }

@@ -1,9 +1,13 @@
 data NoSuchColumn {}
 
 // The columns are a, b and c.
+fn template_of(wanted: Layout) -> Template {
+  parse(wanted, name => "abc".find_bytes(name) else fail NoSuchColumn {})
+}
+
 fn merged_words(lines: [Text], cells: [Text], keep_together: [Text] = []) -> List<Words> {
-  wanted = Layout { lines, keep_together }
-  parse(wanted, name => "abc".find_bytes(name) else fail NoSuchColumn {}).merge(cells)
+  wanted = Layout { lines: lines.map(line => layout.Entry.plain(line)), keep_together }
+  template_of(wanted).merge(cells)
 }
 
 fn merged(lines: [Text], cells: [Text], keep_together: [Text] = []) -> List<Text> {
@@ -91,7 +95,7 @@ test "a line break in the layout starts a line that's closed up by itself" {
 }
 
 test "a column's name may have a line break in it, as a spreadsheet's heading can" {
-  wanted = Layout { lines: ["to \{Post\ncode}"] }
+  wanted = Layout { lines: [:plain("to \{Post\ncode}")] }
   pattern = parse(wanted, name => if name == "Post\ncode" { 0 } else { fail NoSuchColumn {} })
   expect pattern.merge(["CB7"]) == [["to", "CB7"]]
 }
@@ -126,4 +130,10 @@ test "keeping cells together doesn't change the text" (picks: [List<u8>; 3]) {
 
 test "only a field of the layout can be kept together" {
   expect merged([`{a} b {{b}}`], ["", "", ""], ["a", "b"]) fails NothingToKeep { name: "b" }
+}
+
+test "a line that doesn't wrap is one word, up to each line break in it" {
+  wanted = layout.parse(`{"lines": [{"text": "c/o  {a} x\nAttn: {b}", "wrap": false}, "{c}"]}`)
+  expect template_of(wanted).merge(["Acme Ltd\nUnit 4", "", "Mill Lane"])
+    == [["c/o Acme Ltd"], ["Unit 4 x"], ["Mill", "Lane"]]
 }

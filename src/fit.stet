@@ -187,6 +187,11 @@ pub proof fn line_is_inside(
   room_is_exact(frame, size, line, count, width)
 }
 
+// No way of breaking the words fits in fewer lines, since no line is wider than the shape.
+fn Frame.fewest_lines(self, words: [Word], size: Points) -> Size {
+  wrap.fewest_lines(words, 2 * to_font_units(@area.half_width, size))
+}
+
 // Wraps the words in as few lines as they fit in.
 fn Frame.wrap_at(self, words: [Word], size: Points) -> List<Size>? {
   claim if result is some(breaks) { @fits(words, size, breaks) }
@@ -200,7 +205,7 @@ fn Frame.wrap_at(self, words: [Word], size: Points) -> List<Size>? {
     every breaks: List<Size> { not @fits(words, size, breaks) }
   }
 
-  for count in 0..min(max_lines(@area, size), words.size) + 1 {
+  for count in @fewest_lines(words, size)..min(max_lines(@area, size), words.size) + 1 {
     if wrap.wrap(words, @rooms(size, count)) is some(breaks) { return breaks }
   }
 

@@ -122,3 +122,44 @@ pub fn wrap(words: [Word], rooms: [Int]) -> List<Size>? {
 
   breaks
 }
+
+// Where the longest line that begins at `start` ends. It's `start` if not even one word fits.
+fn furthest_end(words: [Word], start: Size, room: Int) -> Size {
+  require start <= words.size
+  claim start <= result <= words.size
+
+  // A line that begins earlier gets no further.
+  claim every first in 0..start + 1 {
+    every end in result + 1..words.size + 1 { not line_fits(words, first, end, room) }
+  }
+
+  var width = -space_width
+  for at in start..words.size {
+    invariant width == line_width(words, start, at)
+
+    width += space_width + words[at].width
+    if width > room or (at > start and words[at].starts_line) { return at }
+  }
+
+  words.size
+}
+
+// How many lines the words need if none is wider than `widest`. It's more than there are words if
+// one of them is too wide.
+pub fn fewest_lines(words: [Word], widest: Int) -> Size {
+  claim every rooms: List<Int> {
+    every breaks: List<Size> {
+      if is_wrapping(words, rooms, breaks) and rooms.all(room => room <= widest) {
+        result <= rooms.size
+      }
+    }
+  }
+
+  var start = 0, count = 0
+  while start < words.size and count <= words.size {
+    start = furthest_end(words, start, widest)
+    count += 1
+  }
+
+  count
+}

@@ -25,3 +25,14 @@ test "the layout's own line breaks are kept" {
 }
 
 test "no line is left empty" { expect wrap(words_of([1]), rooms_of([9, 9])) is none }
+
+test "the fewest lines are as many as it takes to wrap the words" (
+  picks: List<(u8, Bool)>,
+  room: u8,
+) {
+  words = picks.map(((width, starts_line)) => Word { width: Int(width) * 10, starts_line })
+  widest = Int(room) * 20
+  counts = List.filled_by(words.size + 1, count => count)
+  found = counts.find_where(count => wrap(words, List.filled(count, widest)) is not none)
+  expect fewest_lines(words, widest) == (found else (words.size + 1))
+}

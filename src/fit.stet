@@ -18,173 +18,192 @@ pub type Align = left | center | right
 // The space for the text, and how the lines sit in it.
 pub data Frame { area: Shape, align: Align }
 
-// A font unit is a thousandth of the size, whose units are tenths of a point. There are 72 points
-// in an inch, which is 25,400 micrometers.
-spec fn micrometers(font_units: Int, size: Points) -> Int {
-  (font_units * size.units * 25_400).ceil_div(1000 * 10 * 72)
-}
+// Where `count` lines of one size sit in a label's text. The sizes of the lines above them add up
+// to `above`, and those of all the label's lines to `total`. Both are in tenths of a point.
+pub data Slot { size: Points, count: Size, above: Size, total: Size }
+  where above + count * size.units <= total
+
+// A font unit is a thousandth of the size, whose units are tenths of a point. So lines of all sizes
+// can be measured exactly in specks, which are the font units of a tenth of a point. There are 72
+// points in an inch, which is 25,400 micrometers.
+spec fn micrometers(specks: Int) -> Int { (specks * 25_400).ceil_div(1000 * 10 * 72) }
 
 // These two round against the text, so that it's never taken to fit when it doesn't.
-pub fn to_micrometers(font_units: Int, size: Points) -> Int {
-  claim result == micrometers(font_units, size)
+pub fn to_micrometers(specks: Int) -> Int {
+  claim result == micrometers(specks)
 
-  (font_units * size.units * 127).ceil_div(3600)
+  (specks * 127).ceil_div(3600)
 }
 
 fn to_font_units(length: shape.Length, size: Points) -> Size {
-  claim micrometers(result, size) <= length < micrometers(result + 1, size)
+  claim micrometers(result * size.units) <= length < micrometers((result + 1) * size.units)
 
   length * 3600 / (size.units * 127)
 }
 
-fn max_lines(area: Shape, size: Points) -> Size {
-  // That many lines are no taller than the shape, and one more would be.
-  claim micrometers(result * (line_height / 2), size) <= area.half_height
-  claim micrometers((result + 1) * (line_height / 2), size) > area.half_height
+// How far lines reach to each side of their own middle, in specks, if their sizes add up to that.
+fn half_height(total: Int) -> Int { total * (line_height / 2) }
 
-  to_font_units(area.half_height, size) / (line_height / 2)
+// The most that the sizes of a label's lines can add up to.
+pub fn Frame.max_total(self) -> Size {
+  // Those lines are no taller than the shape, and any more would be.
+  claim micrometers(half_height(result)) <= @area.half_height
+  claim micrometers(half_height(result + 1)) > @area.half_height
+
+  @area.half_height * 3600 / (127 * (line_height / 2))
 }
 
-// The distance from the center to the further edge of a line's band.
-fn outer_edge(line: Size, count: Size) -> Int {
-  max(count - 2 * line, 2 * (line + 1) - count) * (line_height / 2)
+// How far the slot's middle is below the label's center, in specks.
+pub fn Slot.middle(self) -> Int { half_height(2 * @above + @count * @size.units - @total) }
+
+// The distance from the center to the further edge of a line's band, in specks.
+fn Slot.outer_edge(self, line: Size) -> Int {
+  above = @above + line * @size.units
+  half_height(max(@total - 2 * above, 2 * (above + @size.units) - @total))
 }
 
-// How far that line may run to each side of the center, in font units.
-fn reach(area: Shape, size: Points, line: Size, count: Size) -> Size {
-  require line < count <= max_lines(area, size)
+// How far a line may run to each side of the center, in font units, if its band goes out to `y`.
+fn reach(area: Shape, size: Points, y: Size) -> Size {
+  require to_micrometers(y) <= area.half_height
 
   // That's as far as the line's corners are inside the shape, and no less.
-  spec y = micrometers(outer_edge(line, count), size)
-  claim area.contains(micrometers(result, size), y)
-  claim not area.contains(micrometers(result + 1, size), y)
+  claim area.contains(micrometers(result * size.units), micrometers(y))
+  claim not area.contains(micrometers((result + 1) * size.units), micrometers(y))
 
-  to_font_units(area.reach_at(to_micrometers(outer_edge(line, count), size)), size)
+  to_font_units(area.reach_at(to_micrometers(y)), size)
 }
 
 // Lines that are flush left or right share one straight edge, which is where the narrowest of them
-// has to begin. That's the first.
-fn Frame.flush_edge(self, size: Points, count: Size) -> Size {
+// has to begin. That's the label's first.
+fn Frame.flush_edge(self, slot: Slot) -> Size {
   // It's as far out as the top line's corner can go.
-  spec top = micrometers(count * (line_height / 2), size)
-  claim @area.contains(micrometers(result, size), top)
-  claim not @area.contains(micrometers(result + 1, size), top)
+  spec top = micrometers(half_height(slot.total))
+  claim @area.contains(micrometers(result * slot.size.units), top)
+  claim not @area.contains(micrometers((result + 1) * slot.size.units), top)
 
-  reach(@area, size, 0, count)
+  reach(@area, slot.size, half_height(slot.total))
 }
 
-fn Frame.room(self, size: Points, line: Size, count: Size) -> Int {
-  own = reach(@area, size, line, count)
+fn Frame.room(self, slot: Slot, line: Size) -> Int {
+  own = reach(@area, slot.size, slot.outer_edge(line))
   match @align {
     :center => 2 * own
-    :left | :right => @flush_edge(size, count) + own
+    :left | :right => @flush_edge(slot) + own
   }
 }
 
-fn Frame.rooms(self, size: Points, count: Size) -> List<Int> {
-  claim result.size == count and every line, room in result { room == @room(size, line, count) }
+fn Frame.rooms(self, slot: Slot) -> List<Int> {
+  claim result.size == slot.count and every line, room in result { room == @room(slot, line) }
 
-  List.filled_by(count, line => @room(size, line, count))
+  List.filled_by(slot.count, line => @room(slot, line))
 }
 
 // Where a line of that width begins, in font units to the right of the center.
-pub fn Frame.line_start(self, size: Points, count: Size, width: Size) -> Int {
+pub fn Frame.line_start(self, slot: Slot, width: Size) -> Int {
   match @align {
-    :left => -@flush_edge(size, count)
+    :left => -@flush_edge(slot)
     :center => -(width / 2)
-    :right => @flush_edge(size, count) - width
+    :right => @flush_edge(slot) - width
   }
 }
 
-// Where a line's baseline is, in font units below the center.
+// Where a line's baseline is, in font units below its slot's middle.
 pub fn baseline(line: Size, count: Size) -> Int {
   line * line_height - count * (line_height / 2) + font.ascent
 }
 
 // Whether the box around a line is inside the shape. It's enough to ask of its furthest corner.
-pub spec fn is_inside(area: Shape, size: Points, left: Int, width: Int, baseline: Int) -> Bool {
-  x = max(left.abs(), (left + width).abs())
-  y = max((baseline - font.ascent).abs(), (baseline + font.descent).abs())
-  area.contains(micrometers(x, size), micrometers(y, size))
+// `baseline` is measured from `middle`, which is in specks below the center.
+pub spec fn is_inside(
+  area: Shape,
+  size: Points,
+  middle: Int,
+  left: Int,
+  width: Int,
+  baseline: Int,
+) -> Bool {
+  x = max(left.abs(), (left + width).abs()) * size.units
+  top = middle + (baseline - font.ascent) * size.units
+  bottom = middle + (baseline + font.descent) * size.units
+  area.contains(micrometers(x), micrometers(max(top.abs(), bottom.abs())))
 }
 
 // A line's room is exactly as wide as the line can be, with all four corners inside the shape.
-pub proof fn room_is_exact(frame: Frame, size: Points, line: Size, count: Size, width: Size) {
-  require line < count <= max_lines(frame.area, size)
+pub proof fn room_is_exact(frame: Frame, slot: Slot, line: Size, width: Size) {
+  require line < slot.count and slot.total <= frame.max_total()
 
-  spec left = frame.line_start(size, count, width)
-  claim (width <= frame.room(size, line, count))
-    == is_inside(frame.area, size, left, width, baseline(line, count))
+  spec left = frame.line_start(slot, width)
+  claim (width <= frame.room(slot, line))
+    == is_inside(frame.area, slot.size, slot.middle(), left, width, baseline(line, slot.count))
 
-  spec top = baseline(line, count) - font.ascent
+  spec top = slot.middle() + (baseline(line, slot.count) - font.ascent) * slot.size.units
   spec x = max(left.abs(), (left + width).abs())
-  spec y = max(top.abs(), (top + line_height).abs())
-  first_is_narrowest(frame.area, size, line, count)
-  spec limit = reach(frame.area, size, line, count)
+  spec y = max(top.abs(), (top + line_height * slot.size.units).abs())
+  first_is_narrowest(frame, slot, line)
+  spec limit = reach(frame.area, slot.size, slot.outer_edge(line))
 
   // The line has room just when its furthest corner is within its band's reach.
-  prove y == outer_edge(line, count) and (width <= frame.room(size, line, count)) == (x <= limit)
-  if x > limit and frame.area.contains(micrometers(x, size), micrometers(y, size)) {
-    no_holes(frame.area, size, limit + 1, y, x, y)
+  prove y == slot.outer_edge(line) and (width <= frame.room(slot, line)) == (x <= limit)
+  if x > limit and frame.area.contains(micrometers(x * slot.size.units), micrometers(y)) {
+    no_holes(frame.area, slot.size, limit + 1, y, x, y)
   }
 }
 
 // This is why a line that starts at the flush edge can't stick out on that side.
-proof fn first_is_narrowest(area: Shape, size: Points, line: Size, count: Size) {
-  require line < count <= max_lines(area, size)
+proof fn first_is_narrowest(frame: Frame, slot: Slot, line: Size) {
+  require line < slot.count and slot.total <= frame.max_total()
 
-  spec first = reach(area, size, 0, count)
-  spec own = reach(area, size, line, count)
+  spec first = frame.flush_edge(slot)
+  spec own = reach(frame.area, slot.size, slot.outer_edge(line))
   claim first <= own
 
   if own < first {
-    no_holes(area, size, own + 1, outer_edge(line, count), first, outer_edge(0, count))
+    no_holes(frame.area, slot.size, own + 1, slot.outer_edge(line), first, half_height(slot.total))
   }
 }
 
 // A point that's nearer the center than one inside the shape is inside it too.
 proof fn no_holes(area: Shape, size: Points, x: Int, y: Int, far_x: Int, far_y: Int) {
   require x <= far_x and y <= far_y
-  require area.contains(micrometers(far_x, size), micrometers(far_y, size))
-  claim area.contains(micrometers(x, size), micrometers(y, size))
+  require area.contains(micrometers(far_x * size.units), micrometers(far_y))
+  claim area.contains(micrometers(x * size.units), micrometers(y))
 
   shape.has_no_holes(
     area,
-    micrometers(x, size),
-    micrometers(y, size),
-    micrometers(far_x, size),
-    micrometers(far_y, size),
+    micrometers(x * size.units),
+    micrometers(y),
+    micrometers(far_x * size.units),
+    micrometers(far_y),
   )
 }
 
-// Whether the words fit at that size, if the lines are broken there.
-pub spec fn Frame.fits(self, words: [Word], size: Points, breaks: [Size]) -> Bool {
-  count = breaks.size - 1
-  0 <= count <= max_lines(@area, size) and wrap.is_wrapping(words, @rooms(size, count), breaks)
+// Whether the words fit in the slot, if the lines are broken there.
+pub spec fn Frame.fits(self, words: [Word], slot: Slot, breaks: [Size]) -> Bool {
+  slot.total <= @max_total() and wrap.is_wrapping(words, @rooms(slot), breaks)
 }
 
 // Each line of a wrapping that fits is put inside the shape.
 pub proof fn line_is_inside(
   frame: Frame,
   words: [Word],
-  size: Points,
+  slot: Slot,
   breaks: [Size],
   line: Size,
   width: Size,
 ) {
-  require frame.fits(words, size, breaks) and line < breaks.size - 1
+  require frame.fits(words, slot, breaks) and line < slot.count
   require width == wrap.line_width(words, breaks[line], breaks[line + 1])
 
-  spec count = breaks.size - 1
   claim is_inside(
     frame.area,
-    size,
-    frame.line_start(size, count, width),
+    slot.size,
+    slot.middle(),
+    frame.line_start(slot, width),
     width,
-    baseline(line, count),
+    baseline(line, slot.count),
   )
 
-  room_is_exact(frame, size, line, count, width)
+  room_is_exact(frame, slot, line, width)
 }
 
 // No way of breaking the words fits in fewer lines, since no line is wider than the shape.
@@ -192,40 +211,48 @@ fn Frame.fewest_lines(self, words: [Word], size: Points) -> Size {
   wrap.fewest_lines(words, 2 * to_font_units(@area.half_width, size))
 }
 
+// Whether the slot has all of a label's lines, at that size.
+pub spec fn Slot.is_all(self, size: Points) -> Bool {
+  @size == size and @total == @count * size.units
+}
+
+pub data Fit { slot: Slot, breaks: List<Size> }
+
 // Wraps the words in as few lines as they fit in.
-fn Frame.wrap_at(self, words: [Word], size: Points) -> List<Size>? {
-  claim if result is some(breaks) { @fits(words, size, breaks) }
-  claim if result is some(breaks) {
-    every other: List<Size> {
-      if @fits(words, size, other) { other.size >= breaks.size }
+fn Frame.wrap_at(self, words: [Word], size: Points) -> Fit? {
+  claim if result is some(fit) { fit.slot.is_all(size) and @fits(words, fit.slot, fit.breaks) }
+  claim every other: Fit {
+    if other.slot.is_all(size) and @fits(words, other.slot, other.breaks) {
+      result is some(fit) and fit.slot.count <= other.slot.count
     }
   }
 
-  claim if result is none {
-    every breaks: List<Size> { not @fits(words, size, breaks) }
-  }
-
-  for count in @fewest_lines(words, size)..min(max_lines(@area, size), words.size) + 1 {
-    if wrap.wrap(words, @rooms(size, count)) is some(breaks) { return breaks }
+  for count in @fewest_lines(words, size)..min(@max_total() / size.units, words.size) + 1 {
+    slot = Slot { size, count, above: 0, total: count * size.units }
+    if wrap.wrap(words, @rooms(slot)) is some(breaks) { return Fit { slot, breaks } }
   }
 
   none
 }
 
-pub data Fit { size: Points, breaks: List<Size> }
-
 pub fn Frame.largest_fit(self, words: [Word], sizes: Sizes) -> Fit? {
-  claim if result is some(fit) { sizes.has(fit.size) and @fits(words, fit.size, fit.breaks) }
+  claim if result is some(fit) {
+    sizes.has(fit.slot.size)
+      and fit.slot.is_all(fit.slot.size)
+      and @fits(words, fit.slot, fit.breaks)
+  }
 
   // However the lines were broken, no larger size would fit. If the answer is none, no size would.
   claim every size in sizes {
-    every breaks: List<Size> {
-      if @fits(words, size, breaks) { result is some(fit) and fit.size >= size }
+    every other: Fit {
+      if other.slot.is_all(size) and @fits(words, other.slot, other.breaks) {
+        result is some(fit) and fit.slot.size >= size
+      }
     }
   }
 
   for size in sizes {
-    if @wrap_at(words, size) is some(breaks) { return Fit { size, breaks } }
+    if @wrap_at(words, size) is some(fit) { return fit }
   }
 
   none

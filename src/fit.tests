@@ -13,28 +13,45 @@ fn words_of(widths: [Size]) -> List<Word> {
   widths.map(width => Word { width, starts_line: false })
 }
 
+fn whole(size: Points, count: Size) -> Slot {
+  Slot { size, count, above: 0, total: count * size.units }
+}
+
+fn alone(size: Points, breaks: [Size]) -> Fit { Fit { slot: whole(size, breaks.size - 1), breaks } }
+
 test "a word that exactly fills the width keeps its size, and a wider one shrinks" {
   frame = box(inch, inch)
-  expect frame.largest_fit(words_of([2000]), [72, 71]) == Fit { size: 72, breaks: [0, 1] }
-  expect frame.largest_fit(words_of([2001]), [72, 71]) == Fit { size: 71, breaks: [0, 1] }
+  expect frame.largest_fit(words_of([2000]), [72, 71]) == alone(72, [0, 1])
+  expect frame.largest_fit(words_of([2001]), [72, 71]) == alone(71, [0, 1])
   expect frame.largest_fit(words_of([2001]), [72]) is none
 }
 
 test "text wraps before it shrinks, if there's the height for it" {
   words = words_of([1500, 1500])
   two_lines = inch * 12 / 10
-  expect box(inch, two_lines).largest_fit(words, [72, 36]) == Fit { size: 72, breaks: [0, 1, 2] }
-  expect box(inch, two_lines - 1).largest_fit(words, [72, 36]) == Fit { size: 36, breaks: [0, 2] }
+  expect box(inch, two_lines).largest_fit(words, [72, 36]) == alone(72, [0, 1, 2])
+  expect box(inch, two_lines - 1).largest_fit(words, [72, 36]) == alone(36, [0, 2])
 }
 
 test "a circle's lines are chords" {
   // The bands' outer edges are 0.6 and 1.8 inches from the center of a circle 6 inches across.
-  expect disc(3 * inch).rooms(72, 3) == [4800, 5878, 4800]
-  expect disc(3 * inch, :left).rooms(72, 3) == [4800, 5339, 4800]
+  expect disc(3 * inch).rooms(whole(72, 3)) == [4800, 5878, 4800]
+  expect disc(3 * inch, :left).rooms(whole(72, 3)) == [4800, 5339, 4800]
 }
 
 test "lines are placed around the center" {
   expect [0, 1].map(line => baseline(line, 2)) == [-270, 930]
-  expect Align.all.map(align => Frame { ..box(inch, inch), align }.line_start(72, 1, 600))
+  expect Align.all.map(align => Frame { ..box(inch, inch), align }.line_start(whole(72, 1), 600))
     == [-1000, -300, 400]
+}
+
+test "smaller lines under a large one have the chords of their own bands" {
+  // The text is 3.6 inches tall, and these two bands run from 0.6 to 1.8 inches below the center.
+  slot = Slot { size: 36, count: 2, above: 1440, total: 2160 }
+  expect to_micrometers(slot.middle()) == inch * 12 / 10
+  expect disc(3 * inch).rooms(slot) == [10_998, 9600]
+
+  // They share the top line's edge, 2.4 inches from the center.
+  expect disc(3 * inch, :left).line_start(slot, 600) == -4800
+  expect disc(3 * inch, :left).rooms(slot) == [10_299, 9600]
 }

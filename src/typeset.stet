@@ -28,8 +28,8 @@ pub fn Block.corners(self) -> List<(Int, Int)> {
       for y in [line.baseline - font.ascent, line.baseline + font.descent] {
         corners.push(
           (
-            x.sign() * fit.to_micrometers(x.abs(), @size),
-            y.sign() * fit.to_micrometers(y.abs(), @size),
+            x.sign() * fit.to_micrometers(x.abs() * @size.units),
+            y.sign() * fit.to_micrometers(y.abs() * @size.units),
           )
         )
       }
@@ -125,7 +125,9 @@ fn measure(lines: [Words]) -> Measured {
 
 // Whether the lines fit at that size, if they're broken between the right words.
 pub spec fn can_fit(lines: [Words], frame: Frame, size: Points) -> Bool {
-  any breaks: List<Size> { frame.fits(words_in(lines), size, breaks) }
+  any way: fit.Fit {
+    way.slot.is_all(size) and frame.fits(words_in(lines), way.slot, way.breaks)
+  }
 }
 
 // Read from top to bottom, the block has every word of the lines, in order, and nothing else.
@@ -135,9 +137,10 @@ pub spec fn Block.has_every_word(self, lines: [Words]) -> Bool {
 
 // The block's lines are those of a wrapping that fits, so the layout's own line breaks are kept,
 // and no word is split.
-spec fn Block.is_broken_at(self, lines: [Words], frame: Frame, breaks: [Size]) -> Bool {
-  texts = texts_in(lines)
-  frame.fits(words_in(lines), @size, breaks)
+spec fn Block.is_broken_at(self, lines: [Words], frame: Frame, way: fit.Fit) -> Bool {
+  (texts, breaks) = (texts_in(lines), way.breaks)
+  way.slot.is_all(@size)
+    and frame.fits(words_in(lines), way.slot, breaks)
     and breaks.size == @lines.size + 1
     and every at, line in @lines {
       breaks[at] < breaks[at + 1] <= texts.size
@@ -147,7 +150,7 @@ spec fn Block.is_broken_at(self, lines: [Words], frame: Frame, breaks: [Size]) -
 
 pub spec fn Block.is_inside(self, area: Shape) -> Bool {
   every line in @lines {
-    fit.is_inside(area, @size, line.left, font.total_width(line.text), line.baseline)
+    fit.is_inside(area, @size, 0, line.left, font.total_width(line.text), line.baseline)
   }
 }
 
@@ -164,7 +167,7 @@ pub spec fn Block.is_setting_of(self, lines: [Words], frame: Frame) -> Bool {
   @has_every_word(lines)
     and @is_inside(frame.area)
     and @has_no_gap()
-    and any breaks: List<Size> { @is_broken_at(lines, frame, breaks) }
+    and any way: fit.Fit { @is_broken_at(lines, frame, way) }
 }
 
 // Whether that's a true reason to turn the lines down. `none_fits` says that no allowed size fits.
@@ -199,8 +202,9 @@ pub fn set(lines: [Words], frame: Frame, sizes: Sizes) -> Block {
 
 // Joins the words of each line that `found` has, and says where the line goes.
 fn lay_out(texts: [Str], words: [Word], frame: Frame, found: fit.Fit) -> Block {
-  proved require are_widths(words, texts) and frame.fits(words, found.size, found.breaks)
-  claim result.size == found.size and result.lines.size == found.breaks.size - 1
+  proved require are_widths(words, texts) and frame.fits(words, found.slot, found.breaks)
+  proved require found.slot.is_all(found.slot.size)
+  claim result.size == found.slot.size and result.lines.size == found.breaks.size - 1
   claim every at, line in result.lines {
     found.breaks[at] < found.breaks[at + 1] <= texts.size
       and line.text == texts[found.breaks[at]..found.breaks[at + 1]].join(" ")
@@ -222,13 +226,13 @@ fn lay_out(texts: [Str], words: [Word], frame: Frame, found: fit.Fit) -> Block {
     text = texts[start..end].join(" ")
     width = font.width(text)
     proof joined_width(words, texts, start, end)
-    proof fit.line_is_inside(frame, words, found.size, found.breaks, line, width)
+    proof fit.line_is_inside(frame, words, found.slot, found.breaks, line, width)
     proof if start > 0 { join_in_two(texts, start, end) }
-    left = frame.line_start(found.size, count, width)
+    left = frame.line_start(found.slot, width)
     placed.push(Line { text, left, baseline: fit.baseline(line, count) })
   }
 
-  Block { size: found.size, lines: placed }
+  Block { size: found.slot.size, lines: placed }
 }
 
 // Blames the widest word if it wouldn't fit even alone, on a label that's tall enough for a line.

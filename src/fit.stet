@@ -1,5 +1,5 @@
-// Finds the largest type size at which words fit a shape. The lines are centered from top to
-// bottom, and each takes up a band that's `font.line_height` tall.
+// Says how much room each line has in a shape, and where it goes. The lines are centered from top
+// to bottom, and each takes up a band that's `font.line_height` tall at its own size.
 import ./font { line_height }
 import ./shape { Shape }
 import ./wrap { Word }
@@ -207,53 +207,17 @@ pub proof fn line_is_inside(
 }
 
 // No way of breaking the words fits in fewer lines, since no line is wider than the shape.
-fn Frame.fewest_lines(self, words: [Word], size: Points) -> Size {
+pub fn Frame.fewest_lines(self, words: [Word], size: Points) -> Size {
   wrap.fewest_lines(words, 2 * to_font_units(@area.half_width, size))
 }
 
-// Whether the slot has all of a label's lines, at that size.
-pub spec fn Slot.is_all(self, size: Points) -> Bool {
-  @size == size and @total == @count * size.units
-}
-
-pub data Fit { slot: Slot, breaks: List<Size> }
-
-// Wraps the words in as few lines as they fit in.
-fn Frame.wrap_at(self, words: [Word], size: Points) -> Fit? {
-  claim if result is some(fit) { fit.slot.is_all(size) and @fits(words, fit.slot, fit.breaks) }
-  claim every other: Fit {
-    if other.slot.is_all(size) and @fits(words, other.slot, other.breaks) {
-      result is some(fit) and fit.slot.count <= other.slot.count
-    }
+// Wraps the words in exactly the slot's lines, if there's any way to.
+pub fn Frame.wrap_in(self, words: [Word], slot: Slot) -> List<Size>? {
+  require slot.total <= @max_total()
+  claim if result is some(breaks) { @fits(words, slot, breaks) }
+  claim if result is none {
+    every breaks: List<Size> { not @fits(words, slot, breaks) }
   }
 
-  for count in @fewest_lines(words, size)..min(@max_total() / size.units, words.size) + 1 {
-    slot = Slot { size, count, above: 0, total: count * size.units }
-    if wrap.wrap(words, @rooms(slot)) is some(breaks) { return Fit { slot, breaks } }
-  }
-
-  none
-}
-
-pub fn Frame.largest_fit(self, words: [Word], sizes: Sizes) -> Fit? {
-  claim if result is some(fit) {
-    sizes.has(fit.slot.size)
-      and fit.slot.is_all(fit.slot.size)
-      and @fits(words, fit.slot, fit.breaks)
-  }
-
-  // However the lines were broken, no larger size would fit. If the answer is none, no size would.
-  claim every size in sizes {
-    every other: Fit {
-      if other.slot.is_all(size) and @fits(words, other.slot, other.breaks) {
-        result is some(fit) and fit.slot.size >= size
-      }
-    }
-  }
-
-  for size in sizes {
-    if @wrap_at(words, size) is some(fit) { return fit }
-  }
-
-  none
+  wrap.wrap(words, @rooms(slot))
 }

@@ -9,28 +9,8 @@ fn disc(radius: shape.Length, align: Align = :center) -> Frame {
   Frame { area: Shape { half_width: radius, half_height: radius, radius }, align }
 }
 
-fn words_of(widths: [Size]) -> List<Word> {
-  widths.map(width => Word { width, starts_line: false })
-}
-
 fn whole(size: Points, count: Size) -> Slot {
   Slot { size, count, above: 0, total: count * size.units }
-}
-
-fn alone(size: Points, breaks: [Size]) -> Fit { Fit { slot: whole(size, breaks.size - 1), breaks } }
-
-test "a word that exactly fills the width keeps its size, and a wider one shrinks" {
-  frame = box(inch, inch)
-  expect frame.largest_fit(words_of([2000]), [72, 71]) == alone(72, [0, 1])
-  expect frame.largest_fit(words_of([2001]), [72, 71]) == alone(71, [0, 1])
-  expect frame.largest_fit(words_of([2001]), [72]) is none
-}
-
-test "text wraps before it shrinks, if there's the height for it" {
-  words = words_of([1500, 1500])
-  two_lines = inch * 12 / 10
-  expect box(inch, two_lines).largest_fit(words, [72, 36]) == alone(72, [0, 1, 2])
-  expect box(inch, two_lines - 1).largest_fit(words, [72, 36]) == alone(36, [0, 2])
 }
 
 test "a circle's lines are chords" {

@@ -4,6 +4,7 @@ part proofs/typeset
 import ./fit { Frame, Points, Sizes }
 import ./font
 import ./shape { Shape }
+import ./stack { Part, Run, Scale }
 import ./wrap { Word }
 
 // Text that's never broken, which counts as one word even if it has spaces in it.
@@ -123,11 +124,16 @@ fn measure(lines: [Words]) -> Measured {
   Measured { texts, words }
 }
 
+// Whether the lines fit that way, all at that size.
+spec fn fits_at(lines: [Words], frame: Frame, size: Points, way: Part) -> Bool {
+  way.slot.size == size
+    and way.slot.total == way.slot.count * size.units
+    and frame.fits(words_in(lines), way.slot, way.breaks)
+}
+
 // Whether the lines fit at that size, if they're broken between the right words.
 pub spec fn can_fit(lines: [Words], frame: Frame, size: Points) -> Bool {
-  any way: fit.Fit {
-    way.slot.is_all(size) and frame.fits(words_in(lines), way.slot, way.breaks)
-  }
+  any way: Part { fits_at(lines, frame, size, way) }
 }
 
 // Read from top to bottom, the block has every word of the lines, in order, and nothing else.
@@ -137,10 +143,9 @@ pub spec fn Block.has_every_word(self, lines: [Words]) -> Bool {
 
 // The block's lines are those of a wrapping that fits, so the layout's own line breaks are kept,
 // and no word is split.
-spec fn Block.is_broken_at(self, lines: [Words], frame: Frame, way: fit.Fit) -> Bool {
+spec fn Block.is_broken_at(self, lines: [Words], frame: Frame, way: Part) -> Bool {
   (texts, breaks) = (texts_in(lines), way.breaks)
-  way.slot.is_all(@size)
-    and frame.fits(words_in(lines), way.slot, breaks)
+  fits_at(lines, frame, @size, way)
     and breaks.size == @lines.size + 1
     and every at, line in @lines {
       breaks[at] < breaks[at + 1] <= texts.size
@@ -167,7 +172,7 @@ pub spec fn Block.is_setting_of(self, lines: [Words], frame: Frame) -> Bool {
   @has_every_word(lines)
     and @is_inside(frame.area)
     and @has_no_gap()
-    and any way: fit.Fit { @is_broken_at(lines, frame, way) }
+    and any way: Part { @is_broken_at(lines, frame, way) }
 }
 
 // Whether that's a true reason to turn the lines down. `none_fits` says that no allowed size fits.
@@ -196,14 +201,16 @@ pub fn set(lines: [Words], frame: Frame, sizes: Sizes) -> Block {
 
   Measured { texts, words } = measure(lines)
   if words.is_empty() { fail Problem.blank }
-  found = frame.largest_fit(words, sizes) else fail explain(texts, frame, sizes[sizes.size - 1])
-  lay_out(texts, words, frame, found)
+  runs = [Run { percent: 100, words }]
+  found =
+    stack.largest_fit(runs, frame, sizes) else fail explain(texts, frame, sizes[sizes.size - 1])
+  lay_out(texts, words, frame, found.way[0])
 }
 
 // Joins the words of each line that `found` has, and says where the line goes.
-fn lay_out(texts: [Str], words: [Word], frame: Frame, found: fit.Fit) -> Block {
+fn lay_out(texts: [Str], words: [Word], frame: Frame, found: Part) -> Block {
   proved require are_widths(words, texts) and frame.fits(words, found.slot, found.breaks)
-  proved require found.slot.is_all(found.slot.size)
+  proved require found.slot.middle() == 0
   claim result.size == found.slot.size and result.lines.size == found.breaks.size - 1
   claim every at, line in result.lines {
     found.breaks[at] < found.breaks[at + 1] <= texts.size
@@ -246,5 +253,6 @@ fn explain(words: [Str], frame: Frame, smallest: Points) -> Problem {
 }
 
 fn fits_alone(width: Size, frame: Frame, size: Points) -> Bool {
-  frame.largest_fit([Word { width, starts_line: true }], [size]) is not none
+  run = Run { percent: 100, words: [Word { width, starts_line: true }] }
+  stack.largest_fit([run], frame, [size]) is not none
 }

@@ -1,0 +1,126 @@
+import ./shape { Shape }
+
+// At 72 points, 1,000 font units are an inch.
+const inch = 25_400
+
+fn box(half_width: shape.Length, half_height: shape.Length) -> Frame {
+  Frame { area: Shape { half_width, half_height, radius: 0 }, align: :left }
+}
+
+fn run_of(percent: Percent, widths: [Size]) -> Run {
+  Run { percent, words: widths.map(width => Word { width, starts_line: false }) }
+}
+
+// The label's size, and how many words each line has.
+fn fitted(runs: [Run], frame: Frame, sizes: Sizes) -> (Points, List<Int>)? {
+  largest_fit(runs, frame, sizes).map(found => (found.size, line_lengths(found.way)))
+}
+
+test "a word that exactly fills the width keeps its size, and a wider one shrinks" {
+  frame = box(inch, inch)
+  expect fitted([run_of(100, [2000])], frame, [72, 71]) == (72, [1])
+  expect fitted([run_of(100, [2001])], frame, [72, 71]) == (71, [1])
+  expect fitted([run_of(100, [2001])], frame, [72]) is none
+}
+
+test "text wraps before it shrinks, if there's the height for it" {
+  runs = [run_of(100, [1500, 1500])]
+  two_lines = inch * 12 / 10
+  expect fitted(runs, box(inch, two_lines), [72, 36]) == (72, [1, 1])
+  expect fitted(runs, box(inch, two_lines - 1), [72, 36]) == (36, [2])
+}
+
+test "a share of the size is rounded down to a tenth of a point, but not below the smallest" {
+  scale = Scale { label: 18, smallest: 8 }
+  expect [100, 99, 55, 45, 44, 10].map(percent => scale.size_of(percent))
+    == [18, 17.8, 9.9, 8.1, 8, 8]
+}
+
+test "each line takes a band for its own size" {
+  runs = [run_of(100, [500]), run_of(50, [3000, 3000])]
+  bands = inch * 12 / 10
+  expect fitted(runs, box(inch, bands), [72, 10]) == (72, [1, 1, 1])
+  expect fitted(runs, box(inch, bands - 1), [72, 10]) == (10, [1, 2])
+}
+
+test "small print takes an extra line if that lifts a wide one to the middle of a circle" {
+  // The middle line fits only within 0.1 inches of the center, where the circle is widest.
+  frame = Frame {
+    area: Shape { half_width: 3 * inch, half_height: 3 * inch, radius: 3 * inch },
+    align: :center,
+  }
+
+  runs = [run_of(100, [500]), run_of(100, [5830]), run_of(50, [500, 500, 500])]
+  expect fitted(runs, frame, [72, 10]) == (72, [1, 1, 2, 1])
+}
+
+// The model below tries every way of breaking the runs, and shares only the lines' rooms.
+
+table Share | percent: Percent {
+  whole     | 100
+  most      | 75
+  half      | 50
+  quarter   | 25
+}
+
+type Width = Int where 1 <= it <= 12
+
+// Each word may start a new run, and has a width in half sizes.
+type Sample = List<(Share?, Width)> where 1 <= it.size <= 8
+type Radius = Int where 8 <= it <= 30
+
+fn runs_in(sample: Sample) -> List<Run> {
+  var runs = List<Run>()
+  for (share, width) in sample {
+    if share is not none or runs.is_empty() { runs.push(run_of(share?.percent else 100, [])) }
+    runs[runs.size - 1].words.push(Word { width: width * 500, starts_line: false })
+  }
+
+  runs
+}
+
+// Bit n of `breaks` starts a line with word n. Returns each line's count of words, if they fit.
+fn try_breaks(runs: [Run], breaks: Int, frame: Frame, scale: Scale) -> List<Int>? {
+  var lines = List<(Points, List<Word>)>(), bit = 0
+  for run in runs {
+    for at, word in run.words {
+      if at == 0 or ((breaks >> bit) & 1) == 1 { lines.push((scale.size_of(run.percent), [])) }
+      lines[lines.size - 1].1.push(word)
+      bit += 1
+    }
+  }
+
+  total = lines.sum(line => line.0.units)
+  if total > frame.max_total() { return none }
+  for at, (size, words) in lines {
+    slot = Slot { size, count: 1, above: lines[..at].sum(line => line.0.units), total }
+    _ = try frame.wrap_in(words, slot)
+  }
+
+  lines.map(line => line.1.size)
+}
+
+test "the way that's taken is the best of all at the largest size" (
+  sample: Sample,
+  radius: Radius,
+  is_round: Bool,
+  align: fit.Align,
+) {
+  side = radius * 1000
+  area = Shape { half_width: side, half_height: side, radius: if is_round { side } else { 0 } }
+  (runs, frame) = (runs_in(sample), Frame { area, align })
+  sizes: Sizes = [40, 32, 28, 24, 21.3, 20, 16, 12, 8, 5]
+  var expected: (Points, List<Int>)? = none
+  for size in sizes {
+    scale = Scale { label: size, smallest: 5 }
+    ways = List
+      .filled_by(1 << sample.size, bits => bits)
+      .filter_map(bits => try_breaks(runs, bits, frame, scale))
+    if ways.max_by(lengths => (-lengths.size, copy lengths)) is some(best) {
+      expected = (size, best)
+      break
+    }
+  }
+
+  expect fitted(runs, frame, sizes) == expected
+}

@@ -68,7 +68,7 @@ const four_labels = `
 fn two_lines() -> Block {
   upper = typeset.Line { text: "i", left: -500, baseline: font.ascent - 1000 }
   lower = typeset.Line { text: "i", left: 500 - font.width("i"), baseline: 1000 - font.descent }
-  Block { size: 72, lines: [upper, lower] }
+  Block { size: 72, paragraphs: [typeset.Paragraph { size: 72, lines: [upper, lower] }] }
 }
 
 // Prints one label after `skipped` used ones, on a page that's moved by these micrometers.
@@ -93,4 +93,15 @@ test "text that's turned off the page is refused, if it's at a position that's p
   paper = sheet.parse(four_labels)
   expect Job(paper, aim, [:labels(two_lines(), 3)], []) succeeds
   expect Job(paper, aim, [:labels(two_lines(), 4)], []) fails OffThePage { sheet: 1, position: 4 }
+}
+
+test "small print may be moved up to the edge of the page by its own box" {
+  // At 36 points, the box ends 12.7 mm right of the center, and 12.7 mm below a middle 12.7 mm
+  // down.
+  line = typeset.Line { text: "i", left: 1000 - font.width("i"), baseline: 1000 - font.descent }
+  small = typeset.Paragraph { size: 36, middle: 360_000, lines: [line] }
+  outcomes: List<Outcome> = [:labels(Block { size: 72, paragraphs: [small] }, 4)]
+  (right, down, pages) = each((12_300, 4600, 1), (12_301, 0, 0), (0, 4601, 0))
+  aim = Correction { ..correction.unchanged, to: Point { x: right, y: down } }
+  expect (Job(sheet.parse(four_labels), aim, outcomes, []).page_count() catch _ { 0 }) == pages
 }

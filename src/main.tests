@@ -618,6 +618,10 @@ test "a mistake in a line's settings is refused by the setting's name" with scen
     (`{"text": "x", "italic": true}`, `"lines[1].italic"`),
     (`{"text": "x", "wrap": "no"}`, `"lines[1].wrap"`),
     (`{"text": "x", "wrap": null}`, `"lines[1].wrap"`),
+    (`{"text": "x", "size_percent": 9}`, `"lines[1].size_percent"`),
+    (`{"text": "x", "size_percent": 101}`, `"lines[1].size_percent"`),
+    (`{"text": "x", "size_percent": 50.5}`, `"lines[1].size_percent"`),
+    (`{"text": "x", "size_percent": "50"}`, `"lines[1].size_percent"`),
     (`5`, `"lines[1]"`),
   )
   with_list("", () => {
@@ -633,5 +637,14 @@ test "a mistake in keep_together is refused by the name that was written" with s
     result =
       print_with("Name\nAnn", address_layout(`"lines": ["{Name}"], ` + "\"{name}\": {value}"))
     expect result.exit_code == 2 and result.stderr.starts_with("labels: layout: \"{name}")
+  })
+}
+
+test "small print doesn't go below the smallest size to make a record fit" with scenarios {
+  with_list("", () => {
+    wanted = `{"lines": ["{Name}", {"text": "{Note}", "size_percent": 50}], "largest_size": 12, "smallest_size": 9}`
+    result = print_with("Name,Note\nJam,\"" + "plums\n".repeat(8) + "plums\"\n", wanted)
+    expect (result.exit_code, result.stdout) == (1, "")
+    expect result.stderr.contains("row 2 (Jam): the text doesn't fit even at 9 pt")
   })
 }

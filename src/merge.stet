@@ -5,8 +5,9 @@ import ./layout { Layout }
 import ./plan { Copies }
 import ./records { Record, Table }
 import ./shape { Shape }
+import ./stack { Scale }
 import ./template { Template }
-import ./typeset { Block, Words }
+import ./typeset { Block, Passage }
 
 // How many labels each record gets: what its cell in `column` says, or `usual` if that's empty.
 pub data Quantity { usual: Copies = 1, column: Text? = none }
@@ -43,17 +44,23 @@ type Form {
   copies_column: Size?,
 }
 
-// The block has the lines whole and inside the frame, at the largest size that the layout allows
-// and that fits.
-spec fn is_best_label(block: Block, lines: [Words], wanted: Layout, frame: Frame) -> Bool {
-  block.is_setting_of(lines, frame) and wanted.allows(block.size) and every size: Points {
-    if wanted.allows(size) and size > block.size { not typeset.can_fit(lines, frame, size) }
-  }
+spec fn fits_at(text: [Passage], wanted: Layout, frame: Frame, size: Points) -> Bool {
+  typeset.can_fit(text, frame, Scale { label: size, smallest: wanted.smallest_size })
 }
 
-spec fn fits_at_no_size(lines: [Words], wanted: Layout, frame: Frame) -> Bool {
+// The block has the text whole and inside the frame, at the largest size that the layout allows
+// and that fits.
+spec fn is_best_label(block: Block, text: [Passage], wanted: Layout, frame: Frame) -> Bool {
+  block.is_setting_of(text, frame, wanted.smallest_size)
+    and wanted.allows(block.size)
+    and every size: Points {
+      if wanted.allows(size) and size > block.size { not fits_at(text, wanted, frame, size) }
+    }
+}
+
+spec fn fits_at_no_size(text: [Passage], wanted: Layout, frame: Frame) -> Bool {
   every size: Points {
-    if wanted.allows(size) { not typeset.can_fit(lines, frame, size) }
+    if wanted.allows(size) { not fits_at(text, wanted, frame, size) }
   }
 }
 
@@ -94,8 +101,8 @@ pub fn merge(list: Table, wanted: Layout, label: Shape, quantity: Quantity) -> L
         match result[at] {
           :labels(block, _) => is_best_label(block, pattern.merge(record.cells), wanted, frame)
           :rejected(:unset(problem)) => {
-            lines = pattern.merge(record.cells)
-            problem.is_true_of(lines, fits_at_no_size(lines, wanted, frame))
+            text = pattern.merge(record.cells)
+            problem.is_true_of(text, fits_at_no_size(text, wanted, frame))
           }
           else => true
         }

@@ -26,7 +26,7 @@ test "each bad record has its own problem, and the rest are unharmed" {
   found = outcomes("Name,Town\nLee, Ann,Ely\nBo\n,Ely\nCy,Ely")
   expect found[..3]
     == [:rejected(:cell_count(3, 2)), :rejected(:cell_count(1, 2)), :rejected(:unset(:blank))]
-  expect found[3] is :labels(block, 1) and block.lines[0].text == "Cy"
+  expect found[3] is :labels(block, 1) and block.paragraphs[0].lines[0].text == "Cy"
 }
 
 test "a column that the list lacks stops the whole merge" {
@@ -46,11 +46,12 @@ test "the layout's alignment and padding place every line" {
   wanted = layout.parse(file.replace("WAY", align.name))
   expect merge(records.parse("Name,Town\nAnn Lee,Ely"), wanted, label, Quantity {})
       is [:labels(block, 1)]
-    and block.lines.map(line => line.left) == ["Ann Lee", "Ely"].map(text => match align {
-      :left => -10_000
-      :center => -font.width(text) / 2
-      :right => 10_000 - font.width(text)
-    })
+    and block.paragraphs[0].lines.map(line => line.left)
+      == ["Ann Lee", "Ely"].map(text => match align {
+        :left => -10_000
+        :center => -font.width(text) / 2
+        :right => 10_000 - font.width(text)
+      })
 }
 
 test "a merge needs the layout's columns, and the one with the counts" {

@@ -1,11 +1,12 @@
 // Draws lettering and pages as SVG, at true size. A page's coordinates are millimeters.
 import markup
 import ./correction { Correction }
+import ./fit { Points }
 import ./font
 import ./shape { Shape }
 import ./sheet { Point, Sheet }
 import ./strokes
-import ./typeset { Block }
+import ./typeset { Block, Line, Paragraph }
 
 type Millimeters = Decimal(3)
 
@@ -30,7 +31,7 @@ fn Pen.step(edit self, command: Str, origin: strokes.Point, points: [strokes.Poi
   }
 }
 
-fn path_data(line: typeset.Line) -> Text {
+fn path_data(line: Line) -> Text {
   var pen = Pen {}, origin = strokes.Point { x: line.left, y: line.baseline }
   for character in line.text.chars {
     glyph = font.glyph(character)
@@ -48,14 +49,26 @@ fn path_data(line: typeset.Line) -> Text {
   pen.data
 }
 
-// Each line is a path, whose title lets a person search the page or have it read aloud.
+// Each line is a path, whose title lets a person search the page or have it read aloud. It's drawn
+// in its own font units, and placed in those of the label's size.
+fn path(line: Line, paragraph: Paragraph, label_size: Points) -> Html {
+  if paragraph.size == label_size and paragraph.middle == 0 {
+    return "<path d='{path_data(line)}'><title>{line.text}</title></path>\n"
+  }
+
+  down = F64(paragraph.middle) / F64(label_size.units)
+  scale = F64(paragraph.size.units) / F64(label_size.units)
+  transform = "translate(0 {down.to_fixed(3)}) scale({scale.to_fixed(9)})"
+  "<path d='{path_data(line)}' transform='{transform}'><title>{line.text}</title></path>\n"
+}
+
 pub fn lettering(block: Block, center: Point) -> Html {
   scale = F64(block.size.units) * 25.4 / 720_000.0
   transform =
     "translate({millimeters(center.x)} {millimeters(center.y)}) scale({scale.to_fixed(9)})"
   var paths = List<Html>()
-  for line in block.lines {
-    paths.push("<path d='{path_data(line)}'><title>{line.text}</title></path>\n")
+  for paragraph in block.paragraphs {
+    for line in paragraph.lines { paths.push(path(line, paragraph, block.size)) }
   }
 
   "<g transform='{transform}' stroke-width='{font.pen_width}'>\n{paths}</g>\n"

@@ -1,4 +1,6 @@
-import ./typeset { Line }
+fn block_of(size: Points, lines: [Line]) -> Block {
+  Block { size, paragraphs: [Paragraph { size, lines }] }
+}
 
 test "a path starts at the line's place, and moves on from letter to letter" {
   expect path_data(Line { text: "L L", left: -500, baseline: 330 })
@@ -7,7 +9,7 @@ test "a path starts at the line's place, and moves on from letter to letter" {
 
 test "a page has the paper's true size, and its text can't become markup" {
   paper = sheet.parse(letter_sheet)
-  block = Block { size: 72, lines: [Line { text: "<A&B>", left: 0, baseline: 0 }] }
+  block = block_of(72, [Line { text: "<A&B>", left: 0, baseline: 0 }])
   drawn = page(paper, correction.unchanged, [lettering(block, Point { x: 1500, y: 20_000 })])
   expect drawn.contains("width='215.9mm' height='279.4mm' viewBox='0 0 215.9 279.4'")
   expect drawn.contains("translate(1.5 20) scale(0.025400000)")
@@ -53,7 +55,7 @@ fn strokes_of(line: Line) -> List<(u8, List<Int>)> {
 }
 
 fn expect_all_drawn(lines: [Line]) {
-  drawn = lettering(Block { size: 10, lines }, Point { x: 0, y: 0 }).xml()
+  drawn = lettering(block_of(10, lines), Point { x: 0, y: 0 }).xml()
   paths = drawn.split_text("<path d='").list()[1..].map(path => read_path(path.cut('\'').0))
   expect paths == lines.map(line => strokes_of(line))
 }
@@ -85,7 +87,7 @@ test "a very long line and very many lines are drawn to their ends" {
 }
 
 test "the ink is black, from a round pen as wide as the one that the glyphs leave room for" {
-  block = Block { size: 7.5, lines: [Line { text: "A", left: 0, baseline: 0 }] }
+  block = block_of(7.5, [Line { text: "A", left: 0, baseline: 0 }])
   drawing = lettering(block, Point { x: 0, y: 0 })
   drawn = page(sheet.parse(letter_sheet), correction.unchanged, [drawing])
   expect drawn.contains(
@@ -110,4 +112,14 @@ test "a page is known by its opening lines, and other drawings aren't taken for 
   var lines = saved.lines()
   lines[each(0..3)] = "<rect width='1' height='1'/>"
   expect not is_own_page(lines.join("\n"))
+}
+
+test "a smaller paragraph is scaled down, and moved to its own middle" {
+  lines: List<Line> = [Line { text: "L", left: -500, baseline: 330 }]
+  block = Block { size: 18, paragraphs: [Paragraph { size: 9.9, middle: -108_000, lines }] }
+  expect lettering(block, Point { x: 0, y: 0 })
+    .xml()
+    .contains(
+      "<path d='m-380 -330l0 660l370 0' transform='translate(0 -600.000) scale(0.550000000)'>"
+    )
 }

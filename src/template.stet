@@ -1,14 +1,14 @@
 // The layout's lines, such as "{Town} {Postcode}", and how a record's cells are merged into them.
 import unicode
 import ./layout { Layout }
-import ./typeset { Words }
+import ./typeset { Passage, Style, Words }
 
 const no_break_space = '\u{a0}'
 
 // A field holds the index of its column, and whether its cell is kept together.
 type Piece = words(Text) | field(Size, is_kept: Bool)
 
-data Line { pieces: List<Piece>, wraps: Bool }
+data Line { pieces: List<Piece>, wraps: Bool, style: Style }
 
 pub type Template { lines: List<Line> }
 
@@ -39,7 +39,8 @@ pub fn parse<E>(wanted: Layout, find_column: fn(Str) -> Size fails E) -> Templat
       Piece.field(find_column(name), is_kept: kept.has(key))
     })
 
-    for pieces in split_at_breaks(whole) { lines.push(Line { pieces, wraps: written.wrap }) }
+    style = Style { percent: written.size_percent }
+    for pieces in split_at_breaks(whole) { lines.push(Line { pieces, wraps: written.wrap, style }) }
   }
 
   if kept.find_where(key => not fields.has(key)) is some(at) {
@@ -99,10 +100,24 @@ fn parse_line<E>(line: Str, field_named: fn(Str) -> Piece fails E) -> List<Piece
 }
 
 // Returns the label's lines, none of which is empty. A line break in a cell starts a new one.
-pub fn Template.merge(self, cells: [Text]) -> List<Words> {
-  claim every line in result { not line.is_empty() }
+pub fn Template.merge(self, cells: [Text]) -> List<Passage> {
+  claim every passage in result {
+    not passage.lines.is_empty() and every line in passage.lines { not line.is_empty() }
+  }
 
-  @lines.flat_map(line => line.merge(cells)).filter(line => not line.is_empty())
+  var passages = List<Passage>()
+  for line in @lines {
+    for words in take line.merge(cells) {
+      if words.is_empty() { continue }
+      if passages.last()?.style == line.style {
+        passages[passages.size - 1].lines.push(words)
+      } else {
+        passages.push(Passage { style: line.style, lines: [words] })
+      }
+    }
+  }
+
+  passages
 }
 
 // There are none if the line has fields and they're all empty, so that "Attn:" isn't left on its

@@ -7,7 +7,7 @@ fn template_of(wanted: Layout) -> Template {
 
 fn merged_words(lines: [Text], cells: [Text], keep_together: [Text] = []) -> List<Words> {
   wanted = Layout { lines: lines.map(line => layout.Entry.plain(line)), keep_together }
-  template_of(wanted).merge(cells)
+  template_of(wanted).merge(cells).flat_map(passage => copy passage.lines)
 }
 
 fn merged(lines: [Text], cells: [Text], keep_together: [Text] = []) -> List<Text> {
@@ -97,7 +97,7 @@ test "a line break in the layout starts a line that's closed up by itself" {
 test "a column's name may have a line break in it, as a spreadsheet's heading can" {
   wanted = Layout { lines: [:plain("to \{Post\ncode}")] }
   pattern = parse(wanted, name => if name == "Post\ncode" { 0 } else { fail NoSuchColumn {} })
-  expect pattern.merge(["CB7"]) == [["to", "CB7"]]
+  expect pattern.merge(["CB7"])[0].lines == [["to", "CB7"]]
 }
 
 test "a line may be broken at any space but a no-break one" {
@@ -134,6 +134,17 @@ test "only a field of the layout can be kept together" {
 
 test "a line that doesn't wrap is one word, up to each line break in it" {
   wanted = layout.parse(`{"lines": [{"text": "c/o  {a} x\nAttn: {b}", "wrap": false}, "{c}"]}`)
-  expect template_of(wanted).merge(["Acme Ltd\nUnit 4", "", "Mill Lane"])
+  expect template_of(wanted).merge(["Acme Ltd\nUnit 4", "", "Mill Lane"])[0].lines
     == [["c/o Acme Ltd"], ["Unit 4 x"], ["Mill", "Lane"]]
+}
+
+test "every line that comes from one of the layout's has its style" {
+  wanted = layout.parse(
+    `{"lines": ["{a}", {"text": "{b}\nx", "size_percent": 50}, {"text": "{c}", "size_percent": 70}, "y"]}`
+  )
+  expect template_of(wanted).merge(["Jam", "Keep cool\nEat soon", ""]) == [
+    Passage { lines: [["Jam"]] },
+    Passage { style: Style { percent: 50 }, lines: [["Keep", "cool"], ["Eat", "soon"], ["x"]] },
+    Passage { lines: [["y"]] },
+  ]
 }

@@ -12,8 +12,8 @@ const caption_sizes: Sizes = [11, 10, 9, 8, 7, 6, 5, 4, 3, 2, 1]
 
 // A caption is left out if there's no room for it at any size, as on a label of under a millimeter.
 fn caption(lines: [Text], area: Shape, center: Point) -> Html {
-  words = lines.map(line => typeset.words_of(line))
-  block = typeset.set(words, Frame { area, align: :center }, caption_sizes) catch problem {
+  text = typeset.Passage { lines: lines.map(line => typeset.words_of(line)) }
+  block = typeset.set([text], Frame { area, align: :center }, caption_sizes) catch problem {
     if problem is :blank | :no_lettering(_) { panic("the captions are in plain letters") }
     return ""
   }

@@ -4,7 +4,7 @@ part proofs/typeset
 import ./fit { Frame, Points, Sizes }
 import ./font
 import ./shape { Shape }
-import ./stack { Part, Run, Scale }
+import ./stack { Part, Percent, Run, Scale, Way }
 import ./wrap { Word }
 
 // Text that's never broken, which counts as one word even if it has spaces in it.
@@ -16,29 +16,39 @@ pub type Words = List<Unbroken>
 // Lets the text be broken at any of its spaces.
 pub fn words_of(text: Str) -> Words { text.words().map(word => copy word) }
 
-// `left` and `baseline` are in font units, to the right of the label's center and below it.
+pub data Style { percent: Percent = 100 }
+
+// Neighboring lines that have one style.
+pub data Passage { style: Style = Style {}, lines: List<Words> }
+
+// `left` and `baseline` are in font units, to the right of its paragraph's middle and below it.
 pub data Line { text: Text, left: Int, baseline: Int }
 
-pub data Block { size: Points, lines: List<Line> }
+// A passage once it's set. Its middle is that many specks below the label's center.
+pub data Paragraph { size: Points, middle: Int = 0, lines: List<Line> }
+
+// `size` is the label's, which each paragraph has a share of.
+pub data Block { size: Points, paragraphs: List<Paragraph> }
 
 // The corners of the box around each line, in micrometers from the label's center.
 pub fn Block.corners(self) -> List<(Int, Int)> {
   var corners = List<(Int, Int)>()
-  for line in @lines {
-    for x in [line.left, line.left + font.width(line.text)] {
-      for y in [line.baseline - font.ascent, line.baseline + font.descent] {
-        corners.push(
-          (
-            x.sign() * fit.to_micrometers(x.abs() * @size.units),
-            y.sign() * fit.to_micrometers(y.abs() * @size.units),
-          )
-        )
+  for paragraph in @paragraphs {
+    size = paragraph.size.units
+    for line in paragraph.lines {
+      for x in [line.left, line.left + font.width(line.text)] {
+        for y in [line.baseline - font.ascent, line.baseline + font.descent] {
+          corners.push((outward(x * size), outward(paragraph.middle + y * size)))
+        }
       }
     }
   }
 
   corners
 }
+
+// Converts to micrometers, rounding away from the center.
+fn outward(specks: Int) -> Int { specks.sign() * fit.to_micrometers(specks.abs()) }
 
 // Why a label can't be set whole.
 pub type Problem =
@@ -124,28 +134,32 @@ fn measure(lines: [Words]) -> Measured {
   Measured { texts, words }
 }
 
-// Whether the lines fit that way, all at that size.
-spec fn fits_at(lines: [Words], frame: Frame, size: Points, way: Part) -> Bool {
-  way.slot.size == size
-    and way.slot.total == way.slot.count * size.units
-    and frame.fits(words_in(lines), way.slot, way.breaks)
+// Whether those are the passages' words, as the fitting sees them.
+spec fn are_runs_of(runs: [Run], passages: [Passage]) -> Bool {
+  runs.size == passages.size and every at, run in runs {
+    run.percent == passages[at].style.percent and run.words == words_in(passages[at].lines)
+  }
 }
 
-// Whether the lines fit at that size, if they're broken between the right words.
-pub spec fn can_fit(lines: [Words], frame: Frame, size: Points) -> Bool {
-  any way: Part { fits_at(lines, frame, size, way) }
+// Whether the passages fit at that scale, if they're broken between the right words.
+pub spec fn can_fit(passages: [Passage], frame: Frame, scale: Scale) -> Bool {
+  any runs: List<Run> {
+    are_runs_of(runs, passages) and any way: Way { stack.fits(way, runs, frame, scale) }
+  }
 }
 
-// Read from top to bottom, the block has every word of the lines, in order, and nothing else.
-pub spec fn Block.has_every_word(self, lines: [Words]) -> Bool {
+// Read from top to bottom, the paragraph has every word of the lines, in order, and nothing else.
+spec fn Paragraph.has_every_word(self, lines: [Words]) -> Bool {
   @lines.map(line => line.text.bytes).join(" ") == texts_in(lines).join(" ")
 }
 
-// The block's lines are those of a wrapping that fits, so the layout's own line breaks are kept,
-// and no word is split.
-spec fn Block.is_broken_at(self, lines: [Words], frame: Frame, way: Part) -> Bool {
-  (texts, breaks) = (texts_in(lines), way.breaks)
-  fits_at(lines, frame, @size, way)
+// The paragraph's lines are those of a wrapping that fits, so the layout's own line breaks are
+// kept, and no word is split.
+spec fn Paragraph.is_broken_at(self, lines: [Words], frame: Frame, part: Part) -> Bool {
+  (texts, breaks) = (texts_in(lines), part.breaks)
+  frame.fits(words_in(lines), part.slot, breaks)
+    and part.slot.size == @size
+    and part.slot.middle() == @middle
     and breaks.size == @lines.size + 1
     and every at, line in @lines {
       breaks[at] < breaks[at + 1] <= texts.size
@@ -153,65 +167,104 @@ spec fn Block.is_broken_at(self, lines: [Words], frame: Frame, way: Part) -> Boo
     }
 }
 
-pub spec fn Block.is_inside(self, area: Shape) -> Bool {
+spec fn Paragraph.is_inside(self, area: Shape) -> Bool {
   every line in @lines {
-    fit.is_inside(area, @size, 0, line.left, font.total_width(line.text), line.baseline)
+    fit.is_inside(area, @size, @middle, line.left, font.total_width(line.text), line.baseline)
   }
 }
 
-// No line is empty, each comes right below the one before, and they're centered from top to bottom.
-pub spec fn Block.has_no_gap(self) -> Bool {
+// No line is empty, each comes right below the one before, and they're centered on the middle.
+spec fn Paragraph.has_no_gap(self) -> Bool {
   every at, line in @lines {
     line.text.size > 0
       and 2 * (line.baseline - font.ascent) == (2 * at - @lines.size) * font.line_height
   }
 }
 
-// All that's asked of a label's text, apart from its size.
-pub spec fn Block.is_setting_of(self, lines: [Words], frame: Frame) -> Bool {
-  @has_every_word(lines)
+spec fn Paragraph.is_setting_of(self, passage: Passage, frame: Frame, scale: Scale) -> Bool {
+  @size == scale.size_of(passage.style.percent)
+    and @size >= scale.smallest
+    and @has_every_word(passage.lines)
     and @is_inside(frame.area)
     and @has_no_gap()
-    and any way: Part { @is_broken_at(lines, frame, way) }
+    and any part: Part { @is_broken_at(passage.lines, frame, part) }
 }
 
-// Whether that's a true reason to turn the lines down. `none_fits` says that no allowed size fits.
-pub spec fn Problem.is_true_of(self, lines: [Words], none_fits: Bool) -> Bool {
+// Where its bands begin and end, in specks below the label's center.
+spec fn Paragraph.top(self) -> Int { @middle - @lines.size * @size.units * (font.line_height / 2) }
+spec fn Paragraph.bottom(self) -> Int { 2 * @middle - @top() }
+
+// Each paragraph comes right below the one before, and together they're centered from top to
+// bottom.
+spec fn are_stacked(paragraphs: [Paragraph]) -> Bool {
+  paragraphs.size > 0
+    and paragraphs[0].top() == -paragraphs[paragraphs.size - 1].bottom()
+    and every at in 1..paragraphs.size { paragraphs[at].top() == paragraphs[at - 1].bottom() }
+}
+
+// All that's asked of a label's text, apart from its size.
+pub spec fn Block.is_setting_of(self, passages: [Passage], frame: Frame, smallest: Points) -> Bool {
+  @paragraphs.size == passages.size
+    and are_stacked(@paragraphs)
+    and every at, paragraph in @paragraphs {
+      paragraph.is_setting_of(passages[at], frame, Scale { label: @size, smallest })
+    }
+}
+
+// Whether that's a true reason to turn the text down. `none_fits` says that no allowed size fits.
+pub spec fn Problem.is_true_of(self, passages: [Passage], none_fits: Bool) -> Bool {
   match self {
-    :blank => texts_in(lines).is_empty()
-    :no_lettering(character) => lacks_lettering(lines, character)
+    :blank => every passage in passages { texts_in(passage.lines).is_empty() }
+    :no_lettering(character) => any passage in passages {
+      lacks_lettering(passage.lines, character)
+    }
     :word_too_wide(_, _) | :too_much_text(_) => none_fits
   }
 }
 
-pub fn set(lines: [Words], frame: Frame, sizes: Sizes) -> Block {
+pub fn set(passages: [Passage], frame: Frame, sizes: Sizes) -> Block {
   require not sizes.is_empty()
+
+  spec least = sizes[sizes.size - 1]
   claim if succeeds {
-    result.is_setting_of(lines, frame) and not result.lines.is_empty()
+    result.is_setting_of(passages, frame, least)
+      and any paragraph in result.paragraphs { not paragraph.lines.is_empty() }
   }
 
   claim if succeeds { sizes.has(result.size) }
   claim if succeeds {
-    every size in sizes { size <= result.size or not can_fit(lines, frame, size) }
+    every size in sizes {
+      size <= result.size or not can_fit(passages, frame, Scale { label: size, smallest: least })
+    }
   }
 
   claim if fails problem {
-    problem.is_true_of(lines, every size in sizes { not can_fit(lines, frame, size) })
+    problem.is_true_of(passages, every size in sizes {
+      not can_fit(passages, frame, Scale { label: size, smallest: least })
+    })
   }
 
-  Measured { texts, words } = measure(lines)
-  if words.is_empty() { fail Problem.blank }
-  runs = [Run { percent: 100, words }]
-  found =
-    stack.largest_fit(runs, frame, sizes) else fail explain(texts, frame, sizes[sizes.size - 1])
-  lay_out(texts, words, frame, found.way[0])
+  var texts = List<List<Str>>(), runs = List<Run>()
+  for passage in passages {
+    var measured = measure(passage.lines)
+    texts.push(take measured.texts)
+    runs.push(Run { percent: passage.style.percent, words: take measured.words })
+  }
+
+  if runs.all(run => run.words.is_empty()) { fail Problem.blank }
+  found = stack.largest_fit(runs, frame, sizes)
+    else fail explain(texts, runs, frame, sizes[sizes.size - 1])
+
+  paragraphs =
+    List.filled_by(runs.size, at => lay_out(texts[at], runs[at].words, frame, found.way[at]))
+  Block { size: found.size, paragraphs }
 }
 
 // Joins the words of each line that `found` has, and says where the line goes.
-fn lay_out(texts: [Str], words: [Word], frame: Frame, found: Part) -> Block {
+fn lay_out(texts: [Str], words: [Word], frame: Frame, found: Part) -> Paragraph {
   proved require are_widths(words, texts) and frame.fits(words, found.slot, found.breaks)
-  proved require found.slot.middle() == 0
-  claim result.size == found.slot.size and result.lines.size == found.breaks.size - 1
+  claim result.size == found.slot.size and result.middle == found.slot.middle()
+  claim result.lines.size == found.slot.count
   claim every at, line in result.lines {
     found.breaks[at] < found.breaks[at + 1] <= texts.size
       and line.text == texts[found.breaks[at]..found.breaks[at + 1]].join(" ")
@@ -221,7 +274,7 @@ fn lay_out(texts: [Str], words: [Word], frame: Frame, found: Part) -> Block {
   claim result.is_inside(frame.area)
   claim result.has_no_gap()
 
-  count = found.breaks.size - 1
+  count = found.slot.count
   var placed = List<Line>()
   for line in 0..count {
     invariant placed.size == line
@@ -239,14 +292,16 @@ fn lay_out(texts: [Str], words: [Word], frame: Frame, found: Part) -> Block {
     placed.push(Line { text, left, baseline: fit.baseline(line, count) })
   }
 
-  Block { size: found.slot.size, lines: placed }
+  Paragraph { size: found.slot.size, middle: found.slot.middle(), lines: placed }
 }
 
 // Blames the widest word if it wouldn't fit even alone, on a label that's tall enough for a line.
-fn explain(words: [Str], frame: Frame, smallest: Points) -> Problem {
-  widest = words.max_by(word => font.width(word)) else panic("there's a word")
-  if fits_alone(0, frame, smallest) and not fits_alone(font.width(widest), frame, smallest) {
-    :word_too_wide(widest, smallest)
+// When the label has the smallest size, so has every line.
+fn explain(texts: [List<Str>], runs: [Run], frame: Frame, smallest: Points) -> Problem {
+  widths = runs.flat_map(run => run.words.map(word => word.width))
+  widest = widths.find_max_by(width => width) else panic("there's a word")
+  if fits_alone(0, frame, smallest) and not fits_alone(widths[widest], frame, smallest) {
+    :word_too_wide(texts.flat_map(each => copy each)[widest], smallest)
   } else {
     :too_much_text(smallest)
   }

@@ -3,8 +3,9 @@ const address_label = Frame {
   align: :left,
 }
 
-fn set_text(lines: [Text], frame: Frame, sizes: Sizes) -> Block {
-  set(lines.map(line => words_of(line)), frame, sizes)
+// Sets lines that are all in the usual style.
+fn set_text(lines: [Text], frame: Frame, sizes: Sizes) -> Paragraph {
+  copy set([Passage { lines: lines.map(line => words_of(line)) }], frame, sizes).paragraphs[0]
 }
 
 test "a long line wraps, and an empty one leaves no gap" {
@@ -37,7 +38,7 @@ table Sample | text: Str {
 }
 
 // Each word says whether the layout starts a new line with it.
-type Passage = List<(Sample, Bool)> where 1 <= it.size <= 7
+type Wording = List<(Sample, Bool)> where 1 <= it.size <= 7
 type Millimeters = Int where 4 <= it <= 30
 type Outline = rectangle(half_width: Millimeters, half_height: Millimeters) | circle(Millimeters)
 
@@ -73,9 +74,9 @@ fn millimeters(font_units: Int, size: Points) -> F64 {
 }
 
 // Bit n of `extra_breaks` also starts a line with word n.
-fn broken(passage: Passage, extra_breaks: Int) -> List<Text> {
+fn broken(wording: Wording, extra_breaks: Int) -> List<Text> {
   var lines = List<Text>()
-  for at, (word, starts_line) in passage {
+  for at, (word, starts_line) in wording {
     if at == 0 or starts_line or ((extra_breaks >> at) & 1) == 1 {
       lines.push(word.text)
     } else {
@@ -97,25 +98,25 @@ fn fits_centered(lines: [Text], outline: Outline, size: Points, margin: F64) -> 
 
 // The program rounds to whole font units, each under 0.01 mm at these sizes. So it may turn down a
 // size that fits by less than two of those.
-test "no way of breaking the lines fits at a larger size" (passage: Passage, outline: Outline) {
-  chosen: Points? = set_text(broken(passage, 0), outline.frame(:center), model_sizes).size catch _ {
+test "no way of breaking the lines fits at a larger size" (wording: Wording, outline: Outline) {
+  chosen: Points? = set_text(broken(wording, 0), outline.frame(:center), model_sizes).size catch _ {
     none
   }
 
   for size in model_sizes {
     if chosen is some(taken) and size <= taken { break }
-    for breaks in 0..1 << passage.size {
-      expect not fits_centered(broken(passage, breaks), outline, size, 0.02)
+    for breaks in 0..1 << wording.size {
+      expect not fits_centered(broken(wording, breaks), outline, size, 0.02)
     }
   }
 }
 
 test "every word is set, in order, inside the outline" (
-  passage: Passage,
+  wording: Wording,
   outline: Outline,
   align: fit.Align,
 ) {
-  lines = broken(passage, 0)
+  lines = broken(wording, 0)
   block = set_text(lines, outline.frame(align), model_sizes) catch _ { return }
   expect block.lines.map(line => line.text).join(" ") == lines.join(" ")
   for line in block.lines {

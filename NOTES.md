@@ -35,8 +35,8 @@ None.
   the most words on the first line, then on the second, and so on.
 - Each line takes a band 1.2 times its own size tall. The bands touch, and together they're centered
   from top to bottom.
-- A bold letter is wider by as much as its pen is, and a space isn't. The few bold letters whose ink
-  would leave their band, such as a capital with two accents, are squeezed to stay in it.
+- A bold letter is wider by as much as its pen is, and a space isn't. The tips of the tallest accents
+  and the lowest tails are pulled in a little, so that bold ink stays in its band.
 - Text that can't be broken counts as one word in a report, which quotes all of it.
 - The allowed sizes step down from the largest, and always include the smallest.
 - Runs of spaces become one, and invisible characters such as a soft hyphen are dropped.

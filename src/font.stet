@@ -2,8 +2,12 @@
 import ./accents
 import ./strokes { Segment }
 
-pub const pen_width = 72
-const pen_reach = pen_width / 2
+pub table Weight | pen_width: Int {
+  regular        | 72
+  bold           | 108
+}
+
+const pen_reach = Weight.regular.pen_width / 2
 pub const space_width = 270
 
 // Every glyph's ink stays within this much above and below the baseline.
@@ -16,6 +20,9 @@ pub data Glyph { width: Size, path: List<Segment> }
 
 const drawings: Str = embed "glyphs.txt"
 const glyphs: Map<Char, Glyph> = all_glyphs()
+
+const bold_glyphs: Map<Char, Glyph> =
+  Map.of_pairs(glyphs.map((character, regular) => (character, emboldened(regular))))
 
 // The first and last codes of the blocks of Unicode that have accented Latin letters.
 const accented_blocks: List<(u32, u32)> = [(0xc0, 0x24f), (0x1e00, 0x1eff)]
@@ -63,14 +70,35 @@ fn drawn_glyphs() -> Map<Char, Glyph> {
   all
 }
 
-pub fn can_draw(character: Char) -> Bool { glyphs.has(character) }
+// Makes room for the bold pen at each side. A line's band is no taller for being bold, so the tips
+// of the tallest accents and the lowest tails are pulled in.
+fn emboldened(regular: Glyph) -> Glyph {
+  if regular.path.is_empty() { return regular }
+  reach = Weight.bold.pen_width / 2
+  extra = reach - pen_reach
+  path = strokes.map_points(regular.path, point => strokes.Point {
+    x: point.x + extra,
+    y: point.y.clamp(reach - descent, ascent - reach),
+  })
 
-pub fn glyph(character: Char) -> read Glyph {
-  glyphs.get(character) else panic("text is checked with can_draw before it's lettered")
+  Glyph { width: regular.width + 2 * extra, path }
 }
 
-spec fn advance(code: Int) -> Int {
-  if Char.of(code) is some(character) and glyphs.get(character) is some(found) {
+fn Weight.find(self, character: Char) -> read Glyph? {
+  match self {
+    :regular => glyphs.get(character)
+    :bold => bold_glyphs.get(character)
+  }
+}
+
+pub fn can_draw(character: Char) -> Bool { glyphs.has(character) }
+
+pub fn glyph(character: Char, weight: Weight) -> read Glyph {
+  weight.find(character) else panic("text is checked with can_draw before it's lettered")
+}
+
+spec fn advance(code: Int, weight: Weight) -> Int {
+  if Char.of(code) is some(character) and weight.find(character) is some(found) {
     found.width
   } else {
     0
@@ -78,27 +106,30 @@ spec fn advance(code: Int) -> Int {
 }
 
 // A text is as wide as all of its glyphs together.
-pub spec fn total_width(text: [u8]) -> Int { utf8_chars(text).sum(code => advance(code)) }
+pub spec fn total_width(text: [u8], weight: Weight) -> Int {
+  utf8_chars(text).sum(code => advance(code, weight))
+}
 
-pub fn width(text: Str) -> Size {
-  claim result == total_width(text)
+pub fn width(text: Str, weight: Weight) -> Size {
+  claim result == total_width(text, weight)
 
   var total = 0
   for character in text.chars {
-    invariant total + total_width(_rest) == total_width(text)
+    invariant total + total_width(_rest, weight) == total_width(text, weight)
 
-    total += glyph(character).width
+    total += glyph(character, weight).width
   }
 
   total
 }
 
-const has_space: Bool = glyphs.get(' ') is some(space) and space.width == space_width
+const has_space: Bool = Weight.all.all(weight => weight.find(' ')?.width == space_width)
 
 // Wrapping measures each word alone, and this is why a whole line comes to the same.
-pub proof fn space_adds_its_width(left: [u8], right: [u8]) {
+pub proof fn space_adds_its_width(left: [u8], right: [u8], weight: Weight) {
   require is_utf8(left)
-  claim total_width(left + " " + right) == total_width(left) + space_width + total_width(right)
+  claim total_width(left + " " + right, weight)
+    == total_width(left, weight) + space_width + total_width(right, weight)
 
   prove has_space
 

@@ -7,17 +7,27 @@ test "all of printable ASCII can be drawn" {
 
 // Fitting looks only at widths and line heights, so this is what keeps the ink inside a label.
 test "every glyph's ink stays inside its own box" {
-  expect glyphs.keys().filter(character => not glyph(character).is_inside_its_box()) == []
+  weight = each(Weight.all)
+  expect glyphs.keys().filter(each => not glyph(each, weight).is_inside_its_box(weight)) == []
 }
 
-fn Glyph.is_inside_its_box(self) -> Bool {
+fn Glyph.is_inside_its_box(self, weight: Weight) -> Bool {
   ink = strokes.bounds(@path)
-  reach = pen_width / 2
+  reach = weight.pen_width / 2
   @path.is_empty()
     or (reach <= ink.left
       and ink.right + reach <= @width
       and -descent <= ink.bottom - reach
       and ink.top + reach <= ascent)
+}
+
+test "a bold letter is the same drawing, from a pen one and a half times as wide" {
+  expect 2 * Weight.bold.pen_width == 3 * Weight.regular.pen_width
+  for byte in u8(' ')..=u8('~') {
+    expect glyph(Char(byte), :bold).path == strokes.shifted(glyph(Char(byte), :regular).path, 18, 0)
+  }
+
+  expect glyphs.all((character, regular) => glyph(character, :bold).path.size == regular.path.size)
 }
 
 test "no character is drawn twice in glyphs.txt" {
@@ -26,8 +36,10 @@ test "no character is drawn twice in glyphs.txt" {
 }
 
 test "letters have their own widths" {
-  expect width("i") < width("n") < width("m")
-  expect width("in m") == width("i") + width("n") + space_width + width("m")
+  weight = each(Weight.all)
+  expect width("i", weight) < width("n", weight) < width("m", weight)
+  expect width("in m", weight)
+    == width("i", weight) + width("n", weight) + space_width + width("m", weight)
 }
 
 test "names from across Europe and Vietnam can be drawn, in either case" {
@@ -36,7 +48,8 @@ test "names from across Europe and Vietnam can be drawn, in either case" {
 }
 
 test "an accent is drawn, and replaces the dot of an i" {
-  expect glyph('é').path.size > glyph('e').path.size
-  expect glyph('é').path != glyph('è').path
-  expect glyph('í').path.size == glyph('ı').path.size + 2
+  weight = each(Weight.all)
+  expect glyph('é', weight).path.size > glyph('e', weight).path.size
+  expect glyph('é', weight).path != glyph('è', weight).path
+  expect glyph('í', weight).path.size == glyph('ı', weight).path.size + 2
 }

@@ -67,7 +67,12 @@ const four_labels = `
 // of the label's center to 12.7 mm right of it, and from 25.4 mm above it to 25.4 mm below.
 fn two_lines() -> Block {
   upper = typeset.Line { text: "i", left: -500, baseline: font.ascent - 1000 }
-  lower = typeset.Line { text: "i", left: 500 - font.width("i"), baseline: 1000 - font.descent }
+  lower = typeset.Line {
+    text: "i",
+    left: 500 - font.width("i", :regular),
+    baseline: 1000 - font.descent,
+  }
+
   Block { size: 72, paragraphs: [typeset.Paragraph { size: 72, lines: [upper, lower] }] }
 }
 
@@ -98,10 +103,28 @@ test "text that's turned off the page is refused, if it's at a position that's p
 test "small print may be moved up to the edge of the page by its own box" {
   // At 36 points, the box ends 12.7 mm right of the center, and 12.7 mm below a middle 12.7 mm
   // down.
-  line = typeset.Line { text: "i", left: 1000 - font.width("i"), baseline: 1000 - font.descent }
+  line = typeset.Line {
+    text: "i",
+    left: 1000 - font.width("i", :regular),
+    baseline: 1000 - font.descent,
+  }
+
   small = typeset.Paragraph { size: 36, middle: 360_000, lines: [line] }
   outcomes: List<Outcome> = [:labels(Block { size: 72, paragraphs: [small] }, 4)]
   (right, down, pages) = each((12_300, 4600, 1), (12_301, 0, 0), (0, 4601, 0))
   aim = Correction { ..correction.unchanged, to: Point { x: right, y: down } }
   expect (Job(sheet.parse(four_labels), aim, outcomes, []).page_count() catch _ { 0 }) == pages
+}
+
+test "bold text reaches the edge of the page by its own width" {
+  line = typeset.Line { text: "iii", left: 500 - font.width("iii", :bold), baseline: 0 }
+  block = Block {
+    size: 72,
+    paragraphs: [typeset.Paragraph { size: 72, weight: :bold, lines: [line] }],
+  }
+
+  (right, pages) = each((12_300, 1), (12_301, 0))
+  aim = Correction { ..correction.unchanged, to: Point { x: right, y: 0 } }
+  expect (Job(sheet.parse(four_labels), aim, [:labels(block, 2)], []).page_count() catch _ { 0 })
+    == pages
 }

@@ -4,7 +4,7 @@ import ./fit { Align, Frame, Points, Sizes, Tenths }
 import ./shape { Shape }
 import ./stack { Percent }
 
-pub data Line { text: Text, size_percent: Percent = 100, wrap: Bool = true }
+pub data Line { text: Text, size_percent: Percent = 100, bold: Bool = false, wrap: Bool = true }
 
 // A line that needs no settings may be written as just its text.
 pub type Entry = plain(Text) | styled(Line)

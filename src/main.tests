@@ -305,7 +305,7 @@ test "the size on the page is the largest that the layout allows and that fits" 
   var expected: Int? = none
   for size in smallest..=largest {
     is_allowed = size == smallest or (largest - size) % step == 0
-    fits = font.width(word) * size * 254 <= (200 - 2 * padding) * 7_200_000
+    fits = font.width(word, :regular) * size * 254 <= (200 - 2 * padding) * 7_200_000
       and 1200 * size * 254 <= (100 - 2 * padding) * 7_200_000
     if is_allowed and fits { expected = size }
   }
@@ -622,6 +622,7 @@ test "a mistake in a line's settings is refused by the setting's name" with scen
     (`{"text": "x", "size_percent": 101}`, `"lines[1].size_percent"`),
     (`{"text": "x", "size_percent": 50.5}`, `"lines[1].size_percent"`),
     (`{"text": "x", "size_percent": "50"}`, `"lines[1].size_percent"`),
+    (`{"text": "x", "bold": 1}`, `"lines[1].bold"`),
     (`5`, `"lines[1]"`),
   )
   with_list("", () => {
@@ -646,5 +647,89 @@ test "small print doesn't go below the smallest size to make a record fit" with 
     result = print_with("Name,Note\nJam,\"" + "plums\n".repeat(8) + "plums\"\n", wanted)
     expect (result.exit_code, result.stdout) == (1, "")
     expect result.stderr.contains("row 2 (Jam): the text doesn't fit even at 9 pt")
+  })
+}
+
+const round_sheet: Str = embed "../examples/a4-round-12.json"
+
+fn number_after(text: Str, opening: Str, closing: u8) -> F64? {
+  (try text.cut_text(opening).1).cut(closing).0.to_float()
+}
+
+// The lines of each label on a page, with the size and the pen that they're drawn in.
+fn styles_on(page: Str) -> List<List<Text>> {
+  drawn = read_file("out/{page}.svg") else panic("the page was written")
+  drawn.split_text("\n<g transform='translate(").list()[2..].map(label => {
+    label_scale = number_after(label, "scale(", ')') else panic("a label has a size")
+    label.split_text("<path d='").list()[1..].map(path => {
+      size = label_scale * (number_after(path, "scale(", ')') else 1.0) * 72_000.0 / 25.4
+      pen = number_after(path, "stroke-width='", '\'') else 72.0
+      title = path.cut_text("<title>").1 else panic("a line has a title")
+      "{size.to_fixed(2)} pt, pen {pen}: {title.cut('<').0}"
+    })
+  })
+}
+
+test "a jar has a bold title, and two sizes of small print" with scenarios {
+  list = "Preserve,Note,Made\nPlum Jam,Keep in the fridge and eat within six weeks,August 2026\n"
+    + "Plum Jam,,August 2026\n"
+  wanted = `
+    {"lines": [{"text": "{Preserve}", "bold": true}, {"text": "{Note}", "size_percent": 55},
+    {"text": "Made {Made}", "size_percent": 40, "wrap": false}],
+    "largest_size": 18, "smallest_size": 8, "padding_mm": 3}
+    `
+  with_list("", () => {
+    expect print_with(list, wanted, "--used 1,3", round_sheet) == CommandResult {
+      stdout: """
+        page-001.svg: 2 labels at 2,4
+        2 labels on 1 sheet.
+        The last sheet will have 8 left. Next time, give it as --used 1-4
+
+        """,
+    }
+
+    (title, made) = ("18.00 pt, pen 108: Plum Jam", "8.00 pt, pen 72: Made August 2026")
+    expect styles_on("page-001") == [
+      [
+        title,
+        "9.90 pt, pen 72: Keep in the fridge and eat within",
+        "9.90 pt, pen 72: six weeks",
+        made,
+      ],
+      [title, made],
+    ]
+  })
+}
+
+test "lines with settings are previewed and corrected as others are" with scenarios {
+  wanted = `
+    {"lines": [{"text": "{Name}", "bold": true},
+    {"text": "{Town}", "size_percent": 10, "wrap": true, "bold": false}], "keep_together": []}
+    `
+  options = "--preview --copies 2 --used 1-20 --measured 21,19.5,22.5,20.5"
+  with_list("", () => {
+    expect print_with("Name,Town\nAnn,Ely\n", wanted, options) == CommandResult {
+      stdout: """
+        preview-001.svg: 1 label at 21
+        preview-002.svg: 1 label at 1
+        2 labels on 2 sheets.
+        The last sheet will have 20 left. Next time, give it as --used 1
+
+        """,
+    }
+
+    expect styles_on(each("preview-001", "preview-002"))
+      == [["12.00 pt, pen 108: Ann", "6.00 pt, pen 72: Ely"]]
+  })
+}
+
+test "the word that's blamed is the widest as it's printed, in bold or not" with scenarios {
+  // Only in bold is the first of these too wide for the label.
+  (name, town) = ("i".repeat(90), "i".repeat(95))
+  with_list("", () => {
+    wanted =
+      address_layout(`"lines": ["{Town}", {"text": "{Name}", "bold": true, "size_percent": 50}]`)
+    expect print_with("Name,Town\n{name},{town}", wanted).stderr
+      .contains(": \"{name}\" is too wide even at 7 pt")
   })
 }

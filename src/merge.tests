@@ -49,8 +49,8 @@ test "the layout's alignment and padding place every line" {
     and block.paragraphs[0].lines.map(line => line.left)
       == ["Ann Lee", "Ely"].map(text => match align {
         :left => -10_000
-        :center => -font.width(text) / 2
-        :right => 10_000 - font.width(text)
+        :center => -font.width(text, :regular) / 2
+        :right => 10_000 - font.width(text, :regular)
       })
 }
 

@@ -2,7 +2,7 @@
 import markup
 import ./correction { Correction }
 import ./fit { Points }
-import ./font
+import ./font { Weight }
 import ./shape { Shape }
 import ./sheet { Point, Sheet }
 import ./strokes
@@ -31,10 +31,10 @@ fn Pen.step(edit self, command: Str, origin: strokes.Point, points: [strokes.Poi
   }
 }
 
-fn path_data(line: Line) -> Text {
+fn path_data(line: Line, weight: Weight) -> Text {
   var pen = Pen {}, origin = strokes.Point { x: line.left, y: line.baseline }
   for character in line.text.chars {
-    glyph = font.glyph(character)
+    glyph = font.glyph(character, weight)
     for segment in glyph.path {
       match segment {
         :move(to) => pen.step("m", origin, [to])
@@ -52,14 +52,17 @@ fn path_data(line: Line) -> Text {
 // Each line is a path, whose title lets a person search the page or have it read aloud. It's drawn
 // in its own font units, and placed in those of the label's size.
 fn path(line: Line, paragraph: Paragraph, label_size: Points) -> Html {
-  if paragraph.size == label_size and paragraph.middle == 0 {
-    return "<path d='{path_data(line)}'><title>{line.text}</title></path>\n"
+  data = path_data(line, paragraph.weight)
+  title: Html = "<title>{line.text}</title>"
+  if paragraph.size == label_size and paragraph.middle == 0 and paragraph.weight is :regular {
+    return "<path d='{data}'>{title}</path>\n"
   }
 
   down = F64(paragraph.middle) / F64(label_size.units)
   scale = F64(paragraph.size.units) / F64(label_size.units)
   transform = "translate(0 {down.to_fixed(3)}) scale({scale.to_fixed(9)})"
-  "<path d='{path_data(line)}' transform='{transform}'><title>{line.text}</title></path>\n"
+  pen_width = paragraph.weight.pen_width
+  "<path d='{data}' transform='{transform}' stroke-width='{pen_width}'>{title}</path>\n"
 }
 
 pub fn lettering(block: Block, center: Point) -> Html {
@@ -71,7 +74,7 @@ pub fn lettering(block: Block, center: Point) -> Html {
     for line in paragraph.lines { paths.push(path(line, paragraph, block.size)) }
   }
 
-  "<g transform='{transform}' stroke-width='{font.pen_width}'>\n{paths}</g>\n"
+  "<g transform='{transform}' stroke-width='{Weight.regular.pen_width}'>\n{paths}</g>\n"
 }
 
 pub table Fill | color: Str {

@@ -3,7 +3,7 @@ fn block_of(size: Points, lines: [Line]) -> Block {
 }
 
 test "a path starts at the line's place, and moves on from letter to letter" {
-  expect path_data(Line { text: "L L", left: -500, baseline: 330 })
+  expect path_data(Line { text: "L L", left: -500, baseline: 330 }, :regular)
     == "m-380 -330l0 660l370 0m440 -660l0 660l370 0"
 }
 
@@ -35,10 +35,10 @@ fn read_path(data: Str) -> List<(u8, List<Int>)> {
 }
 
 // The strokes that the line's glyphs are made of, in the same form.
-fn strokes_of(line: Line) -> List<(u8, List<Int>)> {
+fn strokes_of(line: Line, weight: Weight) -> List<(u8, List<Int>)> {
   var steps = List<(u8, List<Int>)>(), left = line.left
   for character in line.text.chars {
-    for segment in font.glyph(character).path {
+    for segment in font.glyph(character, weight).path {
       (command, points): (u8, List<strokes.Point>) = match segment {
         :move(to) => ('m', [to])
         :line(to) => ('l', [to])
@@ -48,16 +48,18 @@ fn strokes_of(line: Line) -> List<(u8, List<Int>)> {
       steps.push((command, points.flat_map(point => [left + point.x, line.baseline - point.y])))
     }
 
-    left += font.width("{character}")
+    left += font.width("{character}", weight)
   }
 
   steps
 }
 
 fn expect_all_drawn(lines: [Line]) {
-  drawn = lettering(block_of(10, lines), Point { x: 0, y: 0 }).xml()
+  weight = each(Weight.all)
+  block = Block { size: 10, paragraphs: [Paragraph { size: 10, weight, lines }] }
+  drawn = lettering(block, Point { x: 0, y: 0 }).xml()
   paths = drawn.split_text("<path d='").list()[1..].map(path => read_path(path.cut('\'').0))
-  expect paths == lines.map(line => strokes_of(line))
+  expect paths == lines.map(line => strokes_of(line, weight))
 }
 
 const alphabet: List<Char> = drawable_characters()
@@ -93,7 +95,7 @@ test "the ink is black, from a round pen as wide as the one that the glyphs leav
   expect drawn.contains(
     "fill='none' stroke='black' stroke-linecap='round' stroke-linejoin='round'>"
   )
-  expect drawn.contains("scale(0.002645833)' stroke-width='{font.pen_width}'>")
+  expect drawn.contains("scale(0.002645833)' stroke-width='{Weight.regular.pen_width}'>")
 }
 
 test "a page is known by its opening lines, and other drawings aren't taken for one" {
@@ -120,6 +122,6 @@ test "a smaller paragraph is scaled down, and moved to its own middle" {
   expect lettering(block, Point { x: 0, y: 0 })
     .xml()
     .contains(
-      "<path d='m-380 -330l0 660l370 0' transform='translate(0 -600.000) scale(0.550000000)'>"
+      "<path d='m-380 -330l0 660l370 0' transform='translate(0 -600.000) scale(0.550000000)' stroke-width='72'>"
     )
 }

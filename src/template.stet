@@ -39,7 +39,11 @@ pub fn parse<E>(wanted: Layout, find_column: fn(Str) -> Size fails E) -> Templat
       Piece.field(find_column(name), is_kept: kept.has(key))
     })
 
-    style = Style { percent: written.size_percent }
+    style = Style {
+      percent: written.size_percent,
+      weight: if written.bold { :bold } else { :regular },
+    }
+
     for pieces in split_at_breaks(whole) { lines.push(Line { pieces, wraps: written.wrap, style }) }
   }
 

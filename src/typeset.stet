@@ -2,7 +2,7 @@
 part proofs/typeset
 
 import ./fit { Frame, Points, Sizes }
-import ./font
+import ./font { Weight }
 import ./shape { Shape }
 import ./stack { Part, Percent, Run, Scale, Way }
 import ./wrap { Word }
@@ -16,7 +16,7 @@ pub type Words = List<Unbroken>
 // Lets the text be broken at any of its spaces.
 pub fn words_of(text: Str) -> Words { text.words().map(word => copy word) }
 
-pub data Style { percent: Percent = 100 }
+pub data Style { percent: Percent = 100, weight: Weight = :regular }
 
 // Neighboring lines that have one style.
 pub data Passage { style: Style = Style {}, lines: List<Words> }
@@ -25,7 +25,7 @@ pub data Passage { style: Style = Style {}, lines: List<Words> }
 pub data Line { text: Text, left: Int, baseline: Int }
 
 // A passage once it's set. Its middle is that many specks below the label's center.
-pub data Paragraph { size: Points, middle: Int = 0, lines: List<Line> }
+pub data Paragraph { size: Points, weight: Weight = :regular, middle: Int = 0, lines: List<Line> }
 
 // `size` is the label's, which each paragraph has a share of.
 pub data Block { size: Points, paragraphs: List<Paragraph> }
@@ -36,7 +36,7 @@ pub fn Block.corners(self) -> List<(Int, Int)> {
   for paragraph in @paragraphs {
     size = paragraph.size.units
     for line in paragraph.lines {
-      for x in [line.left, line.left + font.width(line.text)] {
+      for x in [line.left, line.left + font.width(line.text, paragraph.weight)] {
         for y in [line.baseline - font.ascent, line.baseline + font.descent] {
           corners.push((outward(x * size), outward(paragraph.middle + y * size)))
         }
@@ -79,16 +79,16 @@ spec fn texts_in_line(line: Words) -> List<List<u8>> { line.map(text => text.byt
 spec fn texts_in(lines: [Words]) -> [List<u8>] { lines.flat_map(line => texts_in_line(line)) }
 
 // `at` is the word's place in its line. Every width that the code can measure is a Size.
-spec fn word_of(text: [u8], at: Int) -> Word {
-  Word { width: Size.of(font.total_width(text)) else 0, starts_line: at == 0 }
+spec fn word_of(text: [u8], weight: Weight, at: Int) -> Word {
+  Word { width: Size.of(font.total_width(text, weight)) else 0, starts_line: at == 0 }
 }
 
-spec fn words_in_line(texts: [List<u8>]) -> List<Word> {
-  range_list(0, texts.size).map(at => word_of(texts[at], at))
+spec fn words_in_line(texts: [List<u8>], weight: Weight) -> List<Word> {
+  range_list(0, texts.size).map(at => word_of(texts[at], weight, at))
 }
 
-spec fn words_in(lines: [Words]) -> [Word] {
-  lines.flat_map(line => words_in_line(texts_in_line(line)))
+spec fn words_in(lines: [Words], weight: Weight) -> [Word] {
+  lines.flat_map(line => words_in_line(texts_in_line(line), weight))
 }
 
 spec fn lacks_lettering(lines: [Words], character: Char) -> Bool {
@@ -100,34 +100,36 @@ spec fn lacks_lettering(lines: [Words], character: Char) -> Bool {
 // A label's words, and what the fitting needs to know of each.
 data Measured { texts: List<Str>, words: List<Word> }
 
-spec fn are_widths(words: [Word], texts: [Str]) -> Bool {
-  words.size == texts.size
-    and every at, text in texts { text.size > 0 and words[at].width == font.total_width(text) }
+spec fn are_widths(words: [Word], texts: [Str], weight: Weight) -> Bool {
+  words.size == texts.size and every at, text in texts {
+    text.size > 0 and words[at].width == font.total_width(text, weight)
+  }
 }
 
-fn measure(lines: [Words]) -> Measured {
+fn measure(lines: [Words], weight: Weight) -> Measured {
   claim if succeeds { result.texts == texts_in(lines) }
-  claim if succeeds { result.words == words_in(lines) }
-  claim if succeeds { are_widths(result.words, result.texts) }
+  claim if succeeds { result.words == words_in(lines, weight) }
+  claim if succeeds { are_widths(result.words, result.texts, weight) }
   claim if fails problem {
     problem is :no_lettering(character) and lacks_lettering(lines, character)
   }
 
   var texts = List<Str>(), words = List<Word>()
   for done, line in lines {
-    invariant texts == texts_in(lines[..done]) and words == words_in(lines[..done])
-    invariant are_widths(words, texts)
+    invariant texts == texts_in(lines[..done]) and words == words_in(lines[..done], weight)
+    invariant are_widths(words, texts, weight)
 
     for at, text in line {
       invariant texts == texts_in(lines[..done]) + texts_in_line(line)[..at]
-      invariant words == words_in(lines[..done]) + words_in_line(texts_in_line(line))[..at]
+      invariant words
+        == words_in(lines[..done], weight) + words_in_line(texts_in_line(line), weight)[..at]
 
       for character in text.chars {
         if not font.can_draw(character) { fail Problem.no_lettering(character) }
       }
 
       texts.push(text)
-      words.push(Word { width: font.width(text), starts_line: at == 0 })
+      words.push(Word { width: font.width(text, weight), starts_line: at == 0 })
     }
   }
 
@@ -137,7 +139,8 @@ fn measure(lines: [Words]) -> Measured {
 // Whether those are the passages' words, as the fitting sees them.
 spec fn are_runs_of(runs: [Run], passages: [Passage]) -> Bool {
   runs.size == passages.size and every at, run in runs {
-    run.percent == passages[at].style.percent and run.words == words_in(passages[at].lines)
+    Passage { style, lines } = passages[at]
+    run.percent == style.percent and run.words == words_in(lines, style.weight)
   }
 }
 
@@ -157,7 +160,7 @@ spec fn Paragraph.has_every_word(self, lines: [Words]) -> Bool {
 // kept, and no word is split.
 spec fn Paragraph.is_broken_at(self, lines: [Words], frame: Frame, part: Part) -> Bool {
   (texts, breaks) = (texts_in(lines), part.breaks)
-  frame.fits(words_in(lines), part.slot, breaks)
+  frame.fits(words_in(lines, @weight), part.slot, breaks)
     and part.slot.size == @size
     and part.slot.middle() == @middle
     and breaks.size == @lines.size + 1
@@ -169,7 +172,14 @@ spec fn Paragraph.is_broken_at(self, lines: [Words], frame: Frame, part: Part) -
 
 spec fn Paragraph.is_inside(self, area: Shape) -> Bool {
   every line in @lines {
-    fit.is_inside(area, @size, @middle, line.left, font.total_width(line.text), line.baseline)
+    fit.is_inside(
+      area,
+      @size,
+      @middle,
+      line.left,
+      font.total_width(line.text, @weight),
+      line.baseline,
+    )
   }
 }
 
@@ -184,6 +194,7 @@ spec fn Paragraph.has_no_gap(self) -> Bool {
 spec fn Paragraph.is_setting_of(self, passage: Passage, frame: Frame, scale: Scale) -> Bool {
   @size == scale.size_of(passage.style.percent)
     and @size >= scale.smallest
+    and @weight == passage.style.weight
     and @has_every_word(passage.lines)
     and @is_inside(frame.area)
     and @has_no_gap()
@@ -246,7 +257,7 @@ pub fn set(passages: [Passage], frame: Frame, sizes: Sizes) -> Block {
 
   var texts = List<List<Str>>(), runs = List<Run>()
   for passage in passages {
-    var measured = measure(passage.lines)
+    var measured = measure(passage.lines, passage.style.weight)
     texts.push(take measured.texts)
     runs.push(Run { percent: passage.style.percent, words: take measured.words })
   }
@@ -255,15 +266,19 @@ pub fn set(passages: [Passage], frame: Frame, sizes: Sizes) -> Block {
   found = stack.largest_fit(runs, frame, sizes)
     else fail explain(texts, runs, frame, sizes[sizes.size - 1])
 
-  paragraphs =
-    List.filled_by(runs.size, at => lay_out(texts[at], runs[at].words, frame, found.way[at]))
+  paragraphs = List.filled_by(
+    runs.size,
+    at => lay_out(texts[at], runs[at].words, passages[at].style.weight, frame, found.way[at]),
+  )
   Block { size: found.size, paragraphs }
 }
 
 // Joins the words of each line that `found` has, and says where the line goes.
-fn lay_out(texts: [Str], words: [Word], frame: Frame, found: Part) -> Paragraph {
-  proved require are_widths(words, texts) and frame.fits(words, found.slot, found.breaks)
-  claim result.size == found.slot.size and result.middle == found.slot.middle()
+fn lay_out(texts: [Str], words: [Word], weight: Weight, frame: Frame, found: Part) -> Paragraph {
+  proved require are_widths(words, texts, weight) and frame.fits(words, found.slot, found.breaks)
+  claim result.size == found.slot.size
+    and result.weight == weight
+    and result.middle == found.slot.middle()
   claim result.lines.size == found.slot.count
   claim every at, line in result.lines {
     found.breaks[at] < found.breaks[at + 1] <= texts.size
@@ -284,15 +299,15 @@ fn lay_out(texts: [Str], words: [Word], frame: Frame, found: Part) -> Paragraph 
 
     (start, end) = (found.breaks[line], found.breaks[line + 1])
     text = texts[start..end].join(" ")
-    width = font.width(text)
-    proof joined_width(words, texts, start, end)
+    width = font.width(text, weight)
+    proof joined_width(words, texts, weight, start, end)
     proof fit.line_is_inside(frame, words, found.slot, found.breaks, line, width)
     proof if start > 0 { join_in_two(texts, start, end) }
     left = frame.line_start(found.slot, width)
     placed.push(Line { text, left, baseline: fit.baseline(line, count) })
   }
 
-  Paragraph { size: found.slot.size, middle: found.slot.middle(), lines: placed }
+  Paragraph { size: found.slot.size, weight, middle: found.slot.middle(), lines: placed }
 }
 
 // Blames the widest word if it wouldn't fit even alone, on a label that's tall enough for a line.

@@ -90,7 +90,7 @@ fn broken(wording: Wording, extra_breaks: Int) -> List<Text> {
 fn fits_centered(lines: [Text], outline: Outline, size: Points, margin: F64) -> Bool {
   height = millimeters(1200, size)
   lines.size.all_below(at => {
-    x = millimeters(font.width(lines[at]), size) / 2.0
+    x = millimeters(font.width(lines[at], :regular), size) / 2.0
     top = height * (F64(at) - F64(lines.size) / 2.0)
     outline.has(x, top, margin) and outline.has(x, top + height, margin)
   })
@@ -120,7 +120,7 @@ test "every word is set, in order, inside the outline" (
   block = set_text(lines, outline.frame(align), model_sizes) catch _ { return }
   expect block.lines.map(line => line.text).join(" ") == lines.join(" ")
   for line in block.lines {
-    for x in [line.left, line.left + font.width(line.text)] {
+    for x in [line.left, line.left + font.width(line.text, :regular)] {
       for y in [line.baseline - font.ascent, line.baseline + font.descent] {
         expect outline.has(millimeters(x, block.size), millimeters(y, block.size), 0.0)
       }

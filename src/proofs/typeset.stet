@@ -1,18 +1,18 @@
 // What joining words with spaces does to their text and their width.
 part of typeset
 
-proof fn joined_width(words: [Word], texts: [Str], start: Int, end: Int) {
-  require are_widths(words, texts) and 0 <= start < end <= texts.size
+proof fn joined_width(words: [Word], texts: [Str], weight: font.Weight, start: Int, end: Int) {
+  require are_widths(words, texts, weight) and 0 <= start < end <= texts.size
   decreases end - start
 
   spec joined = texts[start..end].join(" ")
   claim is_utf8(joined) and joined.size > 0
-  claim font.total_width(joined) == wrap.line_width(words, start, end)
+  claim font.total_width(joined, weight) == wrap.line_width(words, start, end)
 
   if end > start + 1 {
-    joined_width(words, texts, start, end - 1)
+    joined_width(words, texts, weight, start, end - 1)
     before = texts[start..end - 1].join(" ")
-    font.space_adds_its_width(before, texts[end - 1])
+    font.space_adds_its_width(before, texts[end - 1], weight)
   }
 }
 

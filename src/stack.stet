@@ -127,8 +127,27 @@ fn add_run(ways: Ways, run: Run, bounds: Bounds, frame: Frame, total: Size) -> W
   longer
 }
 
+// Whether the run fits in any place where those below it might leave it.
+fn might_fit(run: Run, bounds: Bounds, frame: Frame, total: Size) -> Bool {
+  for rest, _ in bounds.below {
+    if rest > total { continue }
+    for count in bounds.fewest..bounds.most(run, total - rest) + 1 {
+      above = total - rest - count * bounds.size.units
+      slot = Slot { size: bounds.size, count, above, total }
+      if frame.wrap_in(run.words, slot) is not none { return true }
+    }
+  }
+
+  false
+}
+
 // The best of the ways whose lines' sizes add up to just that total.
 fn best_with_total(runs: [Run], bounds: [Bounds], frame: Frame, total: Size) -> Way? {
+  // Otherwise a wide line near the bottom is only met after all that's above it has been set.
+  for at in reverse 1..runs.size {
+    if not might_fit(runs[at], bounds[at], frame, total) { return none }
+  }
+
   var ways = Map<Size, Way>()
   ways[0] = []
   for at, run in runs { ways = add_run(ways, run, bounds[at], frame, total) }

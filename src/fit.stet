@@ -23,6 +23,8 @@ pub data Frame { area: Shape, align: Align }
 pub data Slot { size: Points, count: Size, above: Size, total: Size }
   where above + count * size.units <= total
 
+pub spec fn Slot.end(self) -> Int { @above + @count * @size.units }
+
 // A font unit is a thousandth of the size, whose units are tenths of a point. So lines of all sizes
 // can be measured exactly in specks, which are the font units of a tenth of a point. There are 72
 // points in an inch, which is 25,400 micrometers.
@@ -85,6 +87,11 @@ fn Frame.flush_edge(self, slot: Slot) -> Size {
 }
 
 fn Frame.room(self, slot: Slot, line: Size) -> Int {
+  proved require line < slot.count and slot.total <= @max_total()
+  claim never panics
+
+  prove (line + 1) * slot.size.units <= slot.count * slot.size.units
+  prove 0 <= slot.outer_edge(line) <= half_height(slot.total)
   own = reach(@area, slot.size, slot.outer_edge(line))
   match @align {
     :center => 2 * own
@@ -93,6 +100,8 @@ fn Frame.room(self, slot: Slot, line: Size) -> Int {
 }
 
 fn Frame.rooms(self, slot: Slot) -> List<Int> {
+  proved require slot.total <= @max_total()
+  claim never panics
   claim result.size == slot.count and every line, room in result { room == @room(slot, line) }
 
   List.filled_by(slot.count, line => @room(slot, line))
@@ -208,7 +217,25 @@ pub proof fn line_is_inside(
 
 // No way of breaking the words fits in fewer lines, since no line is wider than the shape.
 pub fn Frame.fewest_lines(self, words: [Word], size: Points) -> Size {
-  wrap.fewest_lines(words, 2 * to_font_units(@area.half_width, size))
+  claim every slot: Slot {
+    every breaks: List<Size> {
+      if slot.size == size and @fits(words, slot, breaks) { result <= slot.count <= words.size }
+    }
+  }
+
+  widest = 2 * to_font_units(@area.half_width, size)
+  fewest = wrap.fewest_lines(words, widest)
+  prove every slot: Slot {
+    every breaks: List<Size> {
+      if slot.size == size and @fits(words, slot, breaks) { fewest <= slot.count <= words.size }
+    }
+  } by {
+    prove every line in 0..slot.count { @room(slot, line) <= widest }
+    prove @rooms(slot).all(room => room <= widest)
+    wrap.no_line_is_empty(words, @rooms(slot), breaks, slot.count)
+  }
+
+  fewest
 }
 
 // Wraps the words in exactly the slot's lines, if there's any way to.

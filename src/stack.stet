@@ -31,26 +31,19 @@ pub type Way = List<Part>
 
 // What the sizes of the lines in the first `count` parts add up to.
 pub spec fn depth(way: [Part], count: Int) -> Int {
-  if count <= 0 or count > way.size { return 0 }
-  slot = way[count - 1].slot
-  slot.above + slot.count * slot.size.units
+  if 0 < count <= way.size { way[count - 1].slot.end() } else { 0 }
 }
 
 pub spec fn line_count(way: [Part]) -> Int { way.sum(part => part.slot.count) }
 
-// Whether the first runs fit that way, each right below the last, in a text with that total.
-spec fn begins(way: [Part], runs: [Run], frame: Frame, scale: Scale, total: Int) -> Bool {
-  way.size <= runs.size and every at, part in way {
+// Whether the runs fit that way, each right below the last, and centered from top to bottom.
+pub spec fn fits(way: [Part], runs: [Run], frame: Frame, scale: Scale) -> Bool {
+  way.size == runs.size and every at, part in way {
     part.slot.size == scale.size_of(runs[at].percent)
       and part.slot.above == depth(way, at)
-      and part.slot.total == total
+      and part.slot.total == depth(way, way.size)
       and frame.fits(runs[at].words, part.slot, part.breaks)
   }
-}
-
-// Whether all of the runs fit that way, centered from top to bottom.
-pub spec fn fits(way: [Part], runs: [Run], frame: Frame, scale: Scale) -> Bool {
-  way.size == runs.size and begins(way, runs, frame, scale, depth(way, way.size))
 }
 
 // How many words each line has, from the top.
@@ -66,6 +59,12 @@ fn count_lines(way: [Part]) -> Size {
 
 // Fewer lines are better, then more words on the first line, then on the second, and so on.
 fn is_better(way: [Part], other: [Part]) -> Bool {
+  claim if result {
+    line_count(way) <= line_count(other)
+  } else {
+    line_count(other) <= line_count(way)
+  }
+
   (lines, other_lines) = (count_lines(way), count_lines(other))
   lines < other_lines or (lines == other_lines and line_lengths(way) > line_lengths(other))
 }
@@ -77,14 +76,60 @@ type Totals = Map<Size, Size>
 // fewest lines that it might take, and what the runs below it might add up to.
 data Bounds { size: Points, fewest: Size, below: Totals }
 
+// Whether the bounds leave that slot open to the run.
+spec fn Bounds.admit(self, run: Run, slot: Slot) -> Bool {
+  slot.size == @size
+    and @fewest <= slot.count <= run.words.size
+    and @below.has(slot.total - slot.end())
+}
+
+spec fn admit_all(bounds: [Bounds], runs: [Run], way: [Part]) -> Bool {
+  bounds.size == runs.size == way.size
+    and every at, part in way { bounds[at].admit(runs[at], part.slot) }
+}
+
+// Whether the total is there, with no more than that many lines.
+spec fn has_total(totals: Totals, total: Int, lines: Int) -> Bool {
+  totals.get(total) is some(fewest) and fewest <= lines
+}
+
 // The most lines that the run could have, if their sizes add up to no more than `space`.
-fn Bounds.most(self, run: Run, space: Int) -> Int { min(run.words.size, space / @size.units) }
+fn Bounds.most(self, run: Run, space: Int) -> Int {
+  min(run.words.size, space.floor_div(@size.units))
+}
 
 // What the run and those below it might add up to.
 fn Bounds.totals(self, run: Run, max_total: Size) -> Totals {
+  claim every total, _ in result { total <= max_total }
+  claim every slot: Slot {
+    if @admit(run, slot)
+        and slot.total <= max_total
+        and @below.get(slot.total - slot.end()) is some(lines) {
+      has_total(result, slot.total - slot.above, lines + slot.count)
+    }
+  }
+
   var totals = Map<Size, Size>()
   for rest, lines in @below {
+    invariant every slot: Slot {
+      under = slot.total - slot.end()
+      if @admit(run, slot)
+          and slot.total <= max_total
+          and not _rest.has(under)
+          and @below.get(under) is some(known) {
+        has_total(totals, slot.total - slot.above, known + slot.count)
+      }
+    }
+
+    spec before = totals
     for count in @fewest..@most(run, max_total - rest) + 1 {
+      invariant every total, known in before { has_total(totals, total, known) }
+      invariant every slot: Slot {
+        if @admit(run, slot) and slot.total - slot.end() == rest and slot.count < count {
+          has_total(totals, slot.total - slot.above, lines + slot.count)
+        }
+      }
+
       edit fewest = totals.get_or_insert(rest + count * @size.units, lines + count)
       fewest = min(fewest, lines + count)
     }
@@ -95,12 +140,44 @@ fn Bounds.totals(self, run: Run, max_total: Size) -> Totals {
 
 // Returns each run's bounds, and what all of the runs might add up to.
 fn survey(runs: [Run], frame: Frame, scale: Scale) -> (List<Bounds>, Totals) {
+  claim result.0.size == runs.size
+    and every at, own in result.0 { own.size == scale.size_of(runs[at].percent) }
+  claim every total, _ in result.1 { total <= frame.max_total() }
+
+  // They rule out no way that fits.
+  claim every way: Way {
+    if fits(way, runs, frame, scale) {
+      admit_all(result.0, runs, way) and has_total(result.1, depth(way, way.size), line_count(way))
+    }
+  }
+
   var bounds = List<Bounds>(), totals = Map<Size, Size>()
   totals[0] = 0
   for at in reverse 0..runs.size {
+    invariant bounds.size == runs.size - at
+    invariant every later, own in bounds { own.size == scale.size_of(runs[at + later].percent) }
+    invariant every total, _ in totals { total <= frame.max_total() }
+    invariant every way: Way {
+      if fits(way, runs, frame, scale) {
+        has_total(totals, depth(way, way.size) - depth(way, at), line_count(way[at..]))
+          and every later, own in bounds { own.admit(runs[at + later], way[at + later].slot) }
+      }
+    }
+
     size = scale.size_of(runs[at].percent)
     own = Bounds { size, fewest: frame.fewest_lines(runs[at].words, size), below: totals }
     totals = own.totals(runs[at], frame.max_total())
+    prove every way: Way {
+      if fits(way, runs, frame, scale) {
+        own.admit(runs[at], way[at].slot)
+          and has_total(totals, depth(way, way.size) - depth(way, at), line_count(way[at..]))
+      }
+    } by {
+      prove way[at].slot.end() == depth(way, at + 1)
+      prove line_count(way[at..]) == way[at].slot.count + line_count(way[at + 1..])
+      prove own.admit(runs[at], way[at].slot)
+    }
+
     bounds.insert(0, own)
   }
 
@@ -110,10 +187,55 @@ fn survey(runs: [Run], frame: Frame, scale: Scale) -> (List<Bounds>, Totals) {
 // For each depth at which the runs so far can end, the best way that ends there.
 type Ways = Map<Size, Way>
 
+// Whether a way ends at that depth, with no more than that many lines.
+spec fn has_way(ways: Ways, end: Int, lines: Int) -> Bool {
+  ways.get(end) is some(way) and line_count(way) <= lines
+}
+
+// Whether the run fits that way, in a text with that total, and the bounds leave it open.
+spec fn is_open(part: Part, run: Run, bounds: Bounds, frame: Frame, total: Int) -> Bool {
+  part.slot.total == total
+    and bounds.admit(run, part.slot)
+    and frame.fits(run.words, part.slot, part.breaks)
+}
+
 fn add_run(ways: Ways, run: Run, bounds: Bounds, frame: Frame, total: Size) -> Ways {
+  require total <= frame.max_total()
+  claim every end, way in result {
+    way.last() is some(part)
+      and is_open(part, run, bounds, frame, total)
+      and part.slot.end() == end
+      and ways.get(part.slot.above) is some(before)
+      and way == before + [part]
+  }
+
+  claim every part: Part {
+    if is_open(part, run, bounds, frame, total) and ways.get(part.slot.above) is some(before) {
+      has_way(result, part.slot.end(), line_count(before) + part.slot.count)
+    }
+  }
+
   var longer = Map<Size, Way>()
   for above, way in ways {
+    invariant every part: Part {
+      if is_open(part, run, bounds, frame, total)
+          and not _rest.has(part.slot.above)
+          and ways.get(part.slot.above) is some(before) {
+        has_way(longer, part.slot.end(), line_count(before) + part.slot.count)
+      }
+    }
+
+    spec earlier = longer
     for count in bounds.fewest..bounds.most(run, total - above) + 1 {
+      invariant every end, known in earlier { has_way(longer, end, line_count(known)) }
+      invariant every part: Part {
+        if is_open(part, run, bounds, frame, total)
+            and part.slot.above == above
+            and part.slot.count < count {
+          has_way(longer, part.slot.end(), line_count(way) + part.slot.count)
+        }
+      }
+
       end = above + count * bounds.size.units
       if not bounds.below.has(total - end) { continue }
       slot = Slot { size: bounds.size, count, above, total }
@@ -129,9 +251,23 @@ fn add_run(ways: Ways, run: Run, bounds: Bounds, frame: Frame, total: Size) -> W
 
 // Whether the run fits in any place where those below it might leave it.
 fn might_fit(run: Run, bounds: Bounds, frame: Frame, total: Size) -> Bool {
+  require total <= frame.max_total()
+  claim every part: Part {
+    if is_open(part, run, bounds, frame, total) { result }
+  }
+
   for rest, _ in bounds.below {
-    if rest > total { continue }
+    invariant every part: Part {
+      if is_open(part, run, bounds, frame, total) { _rest.has(total - part.slot.end()) }
+    }
+
     for count in bounds.fewest..bounds.most(run, total - rest) + 1 {
+      invariant every part: Part {
+        if is_open(part, run, bounds, frame, total) and total - part.slot.end() == rest {
+          part.slot.count >= count
+        }
+      }
+
       above = total - rest - count * bounds.size.units
       slot = Slot { size: bounds.size, count, above, total }
       if frame.wrap_in(run.words, slot) is not none { return true }
@@ -141,8 +277,29 @@ fn might_fit(run: Run, bounds: Bounds, frame: Frame, total: Size) -> Bool {
   false
 }
 
+// Whether each part is open to its run, and right below the last.
+spec fn are_open(way: [Part], runs: [Run], bounds: [Bounds], frame: Frame, total: Int) -> Bool {
+  way.size <= runs.size == bounds.size and every at, part in way {
+    part.slot.above == depth(way, at) and is_open(part, runs[at], bounds[at], frame, total)
+  }
+}
+
+spec fn is_whole(way: [Part], runs: [Run], bounds: [Bounds], frame: Frame, total: Int) -> Bool {
+  way.size == runs.size
+    and depth(way, way.size) == total
+    and are_open(way, runs, bounds, frame, total)
+}
+
 // The best of the ways whose lines' sizes add up to just that total.
 fn best_with_total(runs: [Run], bounds: [Bounds], frame: Frame, total: Size) -> Way? {
+  require total <= frame.max_total() and bounds.size == runs.size
+  claim if result is some(way) { is_whole(way, runs, bounds, frame, total) }
+  claim every other: Way {
+    if is_whole(other, runs, bounds, frame, total) {
+      result is some(way) and line_count(way) <= line_count(other)
+    }
+  }
+
   // Otherwise a wide line near the bottom is only met after all that's above it has been set.
   for at in reverse 1..runs.size {
     if not might_fit(runs[at], bounds[at], frame, total) { return none }
@@ -150,7 +307,20 @@ fn best_with_total(runs: [Run], bounds: [Bounds], frame: Frame, total: Size) -> 
 
   var ways = Map<Size, Way>()
   ways[0] = []
-  for at, run in runs { ways = add_run(ways, run, bounds[at], frame, total) }
+  for at, run in runs {
+    invariant every end, way in ways {
+      way.size == at and end == depth(way, at) and are_open(way, runs, bounds, frame, total)
+    }
+
+    invariant every other: Way {
+      if is_whole(other, runs, bounds, frame, total) {
+        has_way(ways, depth(other, at), line_count(other[..at]))
+      }
+    }
+
+    ways = add_run(ways, run, bounds[at], frame, total)
+  }
+
   ways.swap_remove(total)
 }
 
@@ -165,6 +335,13 @@ fn best_way(runs: [Run], frame: Frame, scale: Scale) -> Way? {
   (bounds, totals) = survey(runs, frame, scale)
   var best: Way? = none
   for total, fewest in totals {
+    invariant if best is some(way) { fits(way, runs, frame, scale) }
+    invariant every other: Way {
+      if fits(other, runs, frame, scale) and not _rest.has(depth(other, other.size)) {
+        best is some(way) and line_count(way) <= line_count(other)
+      }
+    }
+
     if best is some(known) and count_lines(known) < fewest { continue }
     way = best_with_total(runs, bounds, frame, total) else continue
     if best is some(known) and not is_better(way, known) { continue }

@@ -144,6 +144,33 @@ spec fn are_runs_of(runs: [Run], passages: [Passage]) -> Bool {
   }
 }
 
+// Each passage's words, and what the fitting needs to know of them.
+data Prepared { texts: List<List<Str>>, runs: List<Run> }
+
+fn prepare(passages: [Passage]) -> Prepared {
+  claim if succeeds {
+    are_runs_of(result.runs, passages)
+      and result.texts.size == passages.size
+      and every at, passage in passages {
+        result.texts[at] == texts_in(passage.lines)
+          and are_widths(result.runs[at].words, result.texts[at], passage.style.weight)
+      }
+  }
+
+  claim if fails problem {
+    problem is :no_lettering(_) and problem.is_true_of(passages, false)
+  }
+
+  var texts = List<List<Str>>(), runs = List<Run>()
+  for passage in passages {
+    var measured = measure(passage.lines, passage.style.weight)
+    texts.push(take measured.texts)
+    runs.push(Run { percent: passage.style.percent, words: take measured.words })
+  }
+
+  Prepared { texts, runs }
+}
+
 // Whether the passages fit at that scale, if they're broken between the right words.
 pub spec fn can_fit(passages: [Passage], frame: Frame, scale: Scale) -> Bool {
   any runs: List<Run> {
@@ -255,21 +282,31 @@ pub fn set(passages: [Passage], frame: Frame, sizes: Sizes) -> Block {
     })
   }
 
-  var texts = List<List<Str>>(), runs = List<Run>()
-  for passage in passages {
-    var measured = measure(passage.lines, passage.style.weight)
-    texts.push(take measured.texts)
-    runs.push(Run { percent: passage.style.percent, words: take measured.words })
+  Prepared { texts, runs } = prepare(passages)
+  if runs.all(run => run.words.is_empty()) { fail Problem.blank }
+  smallest = sizes[sizes.size - 1]
+  best = stack.largest_fit(runs, frame, sizes)
+  prove every size in sizes {
+    if can_fit(passages, frame, Scale { label: size, smallest }) {
+      best is some(found) and found.size >= size
+    }
+  } by {
+    same_runs_fit(runs, passages, frame, Scale { label: size, smallest })
   }
 
-  if runs.all(run => run.words.is_empty()) { fail Problem.blank }
-  found = stack.largest_fit(runs, frame, sizes)
-    else fail explain(texts, runs, frame, sizes[sizes.size - 1])
-
+  found = best else fail explain(texts, runs, frame, smallest)
   paragraphs = List.filled_by(
     runs.size,
     at => lay_out(texts[at], runs[at].words, passages[at].style.weight, frame, found.way[at]),
   )
+
+  prove every at, paragraph in paragraphs {
+    paragraph.is_setting_of(passages[at], frame, Scale { label: found.size, smallest })
+  } by {
+    prove paragraph.is_broken_at(passages[at].lines, frame, found.way[at])
+  }
+
+  proof parts_are_stacked(paragraphs, found.way, runs, frame, Scale { label: found.size, smallest })
   Block { size: found.size, paragraphs }
 }
 
@@ -313,6 +350,8 @@ fn lay_out(texts: [Str], words: [Word], weight: Weight, frame: Frame, found: Par
 // Blames the widest word if it wouldn't fit even alone, on a label that's tall enough for a line.
 // When the label has the smallest size, so has every line.
 fn explain(texts: [List<Str>], runs: [Run], frame: Frame, smallest: Points) -> Problem {
+  claim result is :word_too_wide(_, _) | :too_much_text(_)
+
   widths = runs.flat_map(run => run.words.map(word => word.width))
   widest = widths.find_max_by(width => width) else panic("there's a word")
   if fits_alone(0, frame, smallest) and not fits_alone(widths[widest], frame, smallest) {

@@ -31,6 +31,15 @@ pub spec fn is_wrapping(words: [Word], rooms: [Int], breaks: [Size]) -> Bool {
     and every line, room in rooms { line_fits(words, breaks[line], breaks[line + 1], room) }
 }
 
+// So there are never more lines than words.
+pub proof fn no_line_is_empty(words: [Word], rooms: [Int], breaks: [Size], count: Size) {
+  require is_wrapping(words, rooms, breaks) and count <= rooms.size
+  decreases count
+  claim count <= breaks[count]
+
+  if count > 0 { no_line_is_empty(words, rooms, breaks, count - 1) }
+}
+
 // For each place between words, where a line that ends there starts, or none if none can end there.
 type Starts = List<Size?>
 
@@ -157,6 +166,15 @@ pub fn fewest_lines(words: [Word], widest: Int) -> Size {
 
   var start = 0, count = 0
   while start < words.size and count <= words.size {
+    invariant start <= words.size
+    invariant every rooms: List<Int> {
+      every breaks: List<Size> {
+        if is_wrapping(words, rooms, breaks) and rooms.all(room => room <= widest) {
+          count <= rooms.size and breaks[count] <= start
+        }
+      }
+    }
+
     start = furthest_end(words, start, widest)
     count += 1
   }

@@ -1,4 +1,5 @@
-// What joining words with spaces does to their text and their width.
+// What joining words with spaces does to their text and their width, and what a fit of runs says of
+// their passages.
 part of typeset
 
 proof fn joined_width(words: [Word], texts: [Str], weight: font.Weight, start: Int, end: Int) {
@@ -22,4 +23,37 @@ proof fn join_in_two(texts: [Str], middle: Int, end: Int) {
   claim texts[..end].join(" ") == texts[..middle].join(" ") + " " + texts[middle..end].join(" ")
 
   if end > middle + 1 { join_in_two(texts, middle, end - 1) }
+}
+
+proof fn same_runs_fit(runs: [Run], passages: [Passage], frame: Frame, scale: Scale) {
+  require are_runs_of(runs, passages) and can_fit(passages, frame, scale)
+  claim any way: Way { stack.fits(way, runs, frame, scale) }
+
+  prove every other: List<Run> {
+    if are_runs_of(other, passages) { other == runs }
+  }
+}
+
+proof fn parts_are_stacked(
+  paragraphs: [Paragraph],
+  way: [Part],
+  runs: [Run],
+  frame: Frame,
+  scale: Scale,
+) {
+  require stack.fits(way, runs, frame, scale) and 0 < paragraphs.size == way.size
+  require every at, paragraph in paragraphs {
+    slot = way[at].slot
+    paragraph.size == slot.size
+      and paragraph.middle == slot.middle()
+      and paragraph.lines.size == slot.count
+  }
+
+  claim are_stacked(paragraphs)
+
+  spec total = stack.depth(way, way.size)
+  prove every at, paragraph in paragraphs {
+    paragraph.top() == (2 * stack.depth(way, at) - total) * (font.line_height / 2)
+      and paragraph.bottom() == (2 * stack.depth(way, at + 1) - total) * (font.line_height / 2)
+  }
 }

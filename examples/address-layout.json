@@ -1,5 +1,11 @@
 {
-  "lines": ["{Name}", "{Company}", "{Street}", "{Town} {Postcode}"],
+  "lines": [
+    { "text": "{Name}", "bold": true },
+    { "text": "{Company}", "size_percent": 80 },
+    "{Street}",
+    "{Town} {Postcode}"
+  ],
+  "keep_together": ["Postcode"],
   "largest_size": 13,
   "smallest_size": 7,
   "padding_mm": 3

@@ -18,6 +18,7 @@ import xml.etree.ElementTree as xml
 EXAMPLES = pathlib.Path(__file__).resolve().parent.parent / "examples"
 SVG = "{http://www.w3.org/2000/svg}"
 PADDING = 1.0
+SMALLEST_SIZE = 6
 TOLERANCE = 0.01
 
 # A point is a complex number of millimeters, and a transform (a, b) takes z to a * z + b.
@@ -80,7 +81,7 @@ def clearance(sheet, scale, position, ink):
     return min(width / 2 - abs(offset.real), height / 2 - abs(offset.imag))
 
 
-def check(name, align, chance):
+def check(name, align, lines, chance):
     sheet_file = EXAMPLES / f"{name}.json"
     sheet = json.loads(sheet_file.read_text())
     scale = 25.4 if sheet.get("unit") == "inch" else 1
@@ -97,7 +98,7 @@ def check(name, align, chance):
     records = [(text, chance.randint(0, 3)) for text in texts]
     with open("list.csv", "w", encoding="utf-8", newline="") as file:
         csv.writer(file).writerows([("Text", "Copies"), *records])
-    layout = {"lines": ["{Text}"], "largest_size": 60, "padding_mm": PADDING, "align": align}
+    layout = {"lines": lines, "largest_size": 60, "padding_mm": PADDING, "align": align}
     pathlib.Path("layout.json").write_text(json.dumps(layout))
     drawer = [chance.sample(range(per_sheet), per_sheet // 2) for _ in range(2)]
     used = [f"--used={','.join(str(at + 1) for at in gone)}" for gone in drawer]
@@ -111,16 +112,28 @@ def check(name, align, chance):
         free = [at for at in range(per_sheet) if at not in gone]
         assert len(drawing) <= len(free), f"{page} has too many labels"
         for label, position in zip(drawing, free):
-            a, b = inner_transform(label, inner_transform(drawing, printer))
-            ink = [a * point + b for path in label for point in points_along(path)]
-            pen_radius = abs(a) * float(label.get("stroke-width")) / 2
-            gap = min(clearance(sheet, scale, position, point) for point in ink) - pen_radius
-            assert gap >= PADDING - TOLERANCE, f"{name} {align}, {page} at {position + 1}: {gap}"
+            for path in label:
+                a, b = inner_transform(path, inner_transform(label, inner_transform(drawing, printer)))
+                ink = [a * point + b for point in points_along(path)]
+                pen_radius = abs(a) * float(path.get("stroke-width", label.get("stroke-width"))) / 2
+                gap = min(clearance(sheet, scale, position, point) for point in ink) - pen_radius
+                assert gap >= PADDING - TOLERANCE, f"{name} {align}, {page} at {position + 1}: {gap}"
+                assert abs(a) * 1000 / 25.4 * 72 >= SMALLEST_SIZE - TOLERANCE
             printed.append(" ".join(title.text for title in label.iter(SVG + "title")))
 
-    assert printed == [text for text, copies in records for _ in range(copies)]
+    whole = " ".join(line if isinstance(line, str) else line["text"] for line in lines)
+    assert printed == [whole.format(Text=text) for text, copies in records for _ in range(copies)]
+
+
+# The first and last lines have the letters whose bold ink comes nearest to the edges of their box.
+STYLED = [
+    {"text": "Ễ_Ǻ", "bold": True},
+    {"text": "{Text}", "size_percent": 57},
+    {"text": "jÇ ș_", "size_percent": 31, "bold": True, "wrap": False},
+]
 
 
 for name in ("a4-21", "letter-30", "a4-round-12"):
     for align in ("left", "center", "right"):
-        check(name, align, random.Random(name + align))
+        for lines in (["{Text}"], STYLED):
+            check(name, align, lines, random.Random(name + align))

@@ -29,3 +29,25 @@ code=0
 print_list --sheet "$examples/a4-round-12.json" 2> err || code=$?
 test "$code" = 1
 grep -qF "the text doesn't fit even at 7 pt" err
+
+# Round labels with three sizes.
+{
+  echo 'Preserve,Note,Made'
+  seq 5000 | sed 's/.*/Green Tomato Chutney &,Keep in the fridge once it is open and eat within six weeks,October 2026/'
+} > list.csv
+"$PROGRAM" print list.csv --layout "$examples/jar-layout.json" --sheet "$examples/a4-round-12.json" \
+  --out pages --replace > out
+grep -qF '5,000 labels on 417 sheets.' out
+test "$(cat pages/* | grep -c '<title>Made October 2026<')" = 5000
+
+# Many lines that can each be broken in several ways, above one that's too wide for the bottom of a
+# round label at the larger sizes. Trying every mix of their line counts would never end.
+lines=$(for percent in 60 45 35 60 45 35 60 45 35 60 45 35; do
+  printf '{"text": "a b c d e f", "size_percent": %s}, ' "$percent"
+done)
+cat > layout.json <<END
+{"lines": [$lines {"text": "Made by hand in {Made}", "wrap": false}], "largest_size": 24, "smallest_size": 3}
+END
+"$PROGRAM" print list.csv --layout layout.json --sheet "$examples/a4-round-12.json" --out pages \
+  --replace > out
+test "$(cat pages/* | grep -c '<title>Made by hand in October 2026<')" = 5000

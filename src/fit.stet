@@ -23,6 +23,7 @@ pub data Frame { area: Shape, align: Align }
 pub data Slot { size: Points, count: Size, above: Size, total: Size }
   where above + count * size.units <= total
 
+// What the sizes add up to, down to the slot's last line.
 pub spec fn Slot.end(self) -> Int { @above + @count * @size.units }
 
 // A font unit is a thousandth of the size, whose units are tenths of a point. So lines of all sizes

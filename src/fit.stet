@@ -91,8 +91,6 @@ fn Frame.room(self, slot: Slot, line: Size) -> Int {
   proved require line < slot.count and slot.total <= @max_total()
   claim never panics
 
-  prove (line + 1) * slot.size.units <= slot.count * slot.size.units
-  prove 0 <= slot.outer_edge(line) <= half_height(slot.total)
   own = reach(@area, slot.size, slot.outer_edge(line))
   match @align {
     :center => 2 * own
@@ -232,7 +230,6 @@ pub fn Frame.fewest_lines(self, words: [Word], size: Points) -> Size {
     }
   } by {
     prove every line in 0..slot.count { @room(slot, line) <= widest }
-    prove @rooms(slot).all(room => room <= widest)
     wrap.no_line_is_empty(words, @rooms(slot), breaks, slot.count)
   }
 

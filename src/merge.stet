@@ -118,7 +118,6 @@ pub fn merge(list: Table, wanted: Layout, label: Shape, quantity: Quantity) -> L
     copies_column: quantity.column_in(list),
   }
 
-  prove form.sizes[form.sizes.size - 1] == wanted.smallest_size
   list.records.map(record => form.outcome(record))
 }
 

@@ -156,7 +156,6 @@ fn survey(runs: [Run], frame: Frame, scale: Scale) -> (List<Bounds>, Totals) {
   for at in reverse 0..runs.size {
     invariant bounds.size == runs.size - at
     invariant every later, own in bounds { own.size == scale.size_of(runs[at + later].percent) }
-    invariant every total, _ in totals { total <= frame.max_total() }
     invariant every way: Way {
       if fits(way, runs, frame, scale) {
         has_total(totals, depth(way, way.size) - depth(way, at), line_count(way[at..]))

@@ -120,7 +120,6 @@ fn measure(lines: [Words], weight: Weight) -> Measured {
     invariant are_widths(words, texts, weight)
 
     for at, text in line {
-      invariant texts == texts_in(lines[..done]) + texts_in_line(line)[..at]
       invariant words
         == words_in(lines[..done], weight) + words_in_line(texts_in_line(line), weight)[..at]
 

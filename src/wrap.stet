@@ -166,7 +166,6 @@ pub fn fewest_lines(words: [Word], widest: Int) -> Size {
 
   var start = 0, count = 0
   while start < words.size and count <= words.size {
-    invariant start <= words.size
     invariant every rooms: List<Int> {
       every breaks: List<Size> {
         if is_wrapping(words, rooms, breaks) and rooms.all(room => room <= widest) {

@@ -28,10 +28,6 @@ proof fn join_in_two(texts: [Str], middle: Int, end: Int) {
 proof fn same_runs_fit(runs: [Run], passages: [Passage], frame: Frame, scale: Scale) {
   require are_runs_of(runs, passages) and can_fit(passages, frame, scale)
   claim any way: Way { stack.fits(way, runs, frame, scale) }
-
-  prove every other: List<Run> {
-    if are_runs_of(other, passages) { other == runs }
-  }
 }
 
 proof fn parts_are_stacked(
@@ -50,10 +46,4 @@ proof fn parts_are_stacked(
   }
 
   claim are_stacked(paragraphs)
-
-  spec total = stack.depth(way, way.size)
-  prove every at, paragraph in paragraphs {
-    paragraph.top() == (2 * stack.depth(way, at) - total) * (font.line_height / 2)
-      and paragraph.bottom() == (2 * stack.depth(way, at + 1) - total) * (font.line_height / 2)
-  }
 }

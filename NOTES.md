@@ -19,11 +19,18 @@ None.
 9. A run that's refused for its list or its measurements writes and removes nothing. Nor does one
    that's refused for its layout.
 10. What I keep together is never split. The label shrinks, or the record is reported.
+11. A label's number is its place among its record's labels, however they fall on the sheets.
+12. A layout without `{#copy}` or `{#copies}` isn't changed or slowed by them.
 
 ## Other rules
 - One bad record stops the run, unless `--skip-problems` is given.
 - A line whose fields are all empty, such as `Attn: {Contact}`, is closed up along with its fixed
-  words.
+  words. `{#copy}` and `{#copies}` are never empty, so a line with one stays, fixed words and all.
+- Each numbered label has the largest size that fits its own text, so box 10 may be smaller than
+  box 9. If any of a record's labels can't be printed, none is, and the record is reported once, for
+  the first of those.
+- `keep_together` may name `#copy` and `#copies`, like any field. `--copies-column` always names a
+  column.
 - A record whose printed fields are all empty still gets the layout's fixed lines, such as
   `AIR MAIL`, if there are any.
 - The list is strict CSV, so a quote in an unquoted cell, as in `Ann "Nan" Lee`, refuses it. So does
@@ -42,7 +49,8 @@ None.
 - Runs of spaces become one, and invisible characters such as a soft hyphen are dropped.
 - Column names match whatever their case. A name that two columns share can't be used.
 - The list's separator is the one with which the header has the most of the columns that the run
-  asks for. Of those, it's the one that makes the most columns, and then the comma.
+  asks for. Of those, it's the one that makes the most columns, and then the comma. A layout with
+  `{#copy}` or `{#copies}` asks for that column too, though it can do without.
 - In the rule on ditto marks, a line break is anything that starts a new line on a label, such as a
   vertical tab. Any other white space is a space, except a tab in a list that's separated by tabs.
   A row that isn't valid CSV is refused for that, before its cells are looked at.

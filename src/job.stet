@@ -2,7 +2,7 @@
 import markup
 import ./correction { Correction }
 import ./merge { Outcome }
-import ./plan { Cell }
+import ./plan { Cell, Label }
 import ./sheet { Point, Sheet }
 import ./svg
 import ./typeset { Block }
@@ -11,14 +11,17 @@ import ./used
 pub type Job { sheet: Sheet, aim: Correction, outcomes: List<Outcome>, cells: List<Cell> }
   // Each record has exactly its number of labels, in the list's order, on whole sheets.
   claim every record, outcome in @outcomes {
-    plan.printed(@cells).count(each => each == record)
+    plan.count_for(plan.printed(@cells), record)
       == if outcome is :labels(_, copies) { copies } else { 0 }
   }
 
-  claim plan.printed(@cells).is_sorted()
+  claim plan.are_in_order(plan.printed(@cells))
+
+  // A label's number is its place among its record's labels, across used positions and sheets.
+  claim plan.are_numbered(plan.printed(@cells))
   claim every cell in @cells {
-    if cell is :label(record) {
-      0 <= record < @outcomes.size and @outcomes[record] is :labels(_, _)
+    if cell is :label(label) {
+      0 <= label.record < @outcomes.size and @outcomes[label.record] is :labels(_, _)
     }
   }
 
@@ -46,7 +49,7 @@ pub fn Job.new(sheet: Sheet, aim: Correction, take outcomes: List<Outcome>, gone
   per_sheet = sheet.positions()
   job = Job { sheet, aim, outcomes, cells: plan.place(order, gone, per_sheet) }
   for at, cell in job.cells {
-    if cell is :label(record) and not job.is_on_page(job.block(record), at % per_sheet) {
+    if cell is :label(label) and not job.is_on_page(job.block(label), at % per_sheet) {
       fail OffThePage { sheet: at / per_sheet + 1, position: at % per_sheet + 1 }
     }
   }
@@ -73,8 +76,8 @@ fn Job.cells_on(self, page: Size) -> [Cell] {
   @cells[page * @sheet.positions()..(page + 1) * @sheet.positions()]
 }
 
-fn Job.block(self, record: Int) -> read Block {
-  :labels(block, _) = @outcomes[record] else panic("only records with labels are placed")
+fn Job.block(self, label: Label) -> read Block {
+  :labels(block, _) = @outcomes[label.record] else panic("only records with labels are placed")
   block
 }
 
@@ -94,8 +97,8 @@ pub fn Job.draw(self, page: Size, kind: Kind) -> Text {
       and identical(aim, @aim)
       and if kind is :page {
         drawings.size == label_count(cells) and every position, cell in cells {
-          if cell is :label(record) {
-            @outcomes[record] is :labels(block, _)
+          if cell is :label(label) {
+            @outcomes[label.record] is :labels(block, _)
               and identical(
                 drawings[label_count(cells[..position])],
                 svg.lettering(block, @sheet.center(position)),
@@ -110,8 +113,8 @@ pub fn Job.draw(self, page: Size, kind: Kind) -> Text {
     invariant if kind is :page {
       cells = @cells_on(page)
       drawings.size == label_count(cells[..position]) and every done in 0..position {
-        if cells[done] is :label(record) {
-          @outcomes[record] is :labels(block, _)
+        if cells[done] is :label(label) {
+          @outcomes[label.record] is :labels(block, _)
             and label_count(cells[..done]) < drawings.size
             and identical(
               drawings[label_count(cells[..done])],
@@ -128,7 +131,7 @@ pub fn Job.draw(self, page: Size, kind: Kind) -> Text {
       )
     }
 
-    if cell is :label(record) { drawings.push(svg.lettering(@block(record), center)) }
+    if cell is :label(label) { drawings.push(svg.lettering(@block(label), center)) }
   }
 
   svg.page(@sheet, @aim, drawings)

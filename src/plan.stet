@@ -6,12 +6,26 @@ pub const max_copies = 1_000_000
 
 pub type Copies = Int where 0 <= it <= max_copies
 
-// What becomes of one position. A label holds its record's index.
-pub type Cell = gone | label(Int) | spare
+// `record` is its record's index, and `number` its place among that record's labels, from 1.
+pub data Label { record: Int, number: Int }
 
-// The records of the labels, in the order that they're printed.
-pub spec fn printed(cells: [Cell]) -> [Int] {
-  cells.filter_map(cell => if cell is :label(record) { record } else { none })
+// What becomes of one position.
+pub type Cell = gone | label(Label) | spare
+
+// The labels, in the order that they're printed.
+pub spec fn printed(cells: [Cell]) -> [Label] {
+  cells.filter_map(cell => if cell is :label(label) { label } else { none })
+}
+
+pub spec fn count_for(labels: [Label], record: Int) -> Int {
+  labels.count(label => label.record == record)
+}
+
+pub spec fn are_in_order(labels: [Label]) -> Bool { labels.map(label => label.record).is_sorted() }
+
+// Each label's number is one more than how many of its record's come before it.
+pub spec fn are_numbered(labels: [Label]) -> Bool {
+  every at, label in labels { label.number == count_for(labels[..at], label.record) + 1 }
 }
 
 pub spec fn marks_what_is_gone(cells: [Cell], gone: [Bool]) -> Bool {
@@ -31,15 +45,18 @@ pub spec fn wastes_nothing(cells: [Cell], per_sheet: Int) -> Bool {
       or any at in max(cells.size - per_sheet, 0)..cells.size { cells[at] is :label(_) })
 }
 
-// Lists each record's index once for each label that it gets.
-pub fn print_order(copies: [Copies]) -> List<Int> {
-  claim every record, count in copies { result.count(each => each == record) == count }
-  claim every record in result { 0 <= record < copies.size }
-  claim result.is_sorted()
+// Lists the labels that each record gets.
+pub fn print_order(copies: [Copies]) -> List<Label> {
+  claim every record, count in copies { count_for(result, record) == count }
+  claim every label in result {
+    0 <= label.record < copies.size and 1 <= label.number <= copies[label.record]
+  }
 
-  var order = List<Int>()
+  claim are_in_order(result) and are_numbered(result)
+
+  var order = List<Label>()
   for record, count in copies {
-    for _ in 0..count { order.push(record) }
+    for done in 0..count { order.push(Label { record, number: done + 1 }) }
   }
 
   order
@@ -49,7 +66,7 @@ pub fn print_order(copies: [Copies]) -> List<Int> {
 fn is_gone(gone: [Bool], position: Size) -> Bool { position < gone.size and gone[position] }
 
 // Puts the labels on the free positions, and returns the cells of all the sheets that it takes.
-pub fn place(order: [Int], gone: [Bool], per_sheet: Int) -> List<Cell> {
+pub fn place(order: [Label], gone: [Bool], per_sheet: Int) -> List<Cell> {
   require per_sheet > 0
 
   // Every label is printed once, in order.
@@ -61,7 +78,7 @@ pub fn place(order: [Int], gone: [Bool], per_sheet: Int) -> List<Cell> {
   claim result.size % per_sheet == 0 and wastes_nothing(result, per_sheet)
 
   var cells = List<Cell>()
-  for record in order {
+  for label in order {
     invariant cells.is_empty() or cells[cells.size - 1] is :label(_)
 
     while is_gone(gone, cells.size) {
@@ -70,7 +87,7 @@ pub fn place(order: [Int], gone: [Bool], per_sheet: Int) -> List<Cell> {
       cells.push(:gone)
     }
 
-    cells.push(:label(record))
+    cells.push(:label(label))
   }
 
   end = cells.size

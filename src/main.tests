@@ -733,3 +733,30 @@ test "the word that's blamed is the widest as it's printed, in bold or not" with
       .contains(": \"{name}\" is too wide even at 7 pt")
   })
 }
+
+test "a label says how many its record gets, from its cell or from the option" with scenarios {
+  with_list("Name,N\nAnn,02\nBo,", () => {
+    write_file("layout", `{"lines": ["{Name}: {#Copies}"]}`)
+    expect run_command("{print_list} --copies-column N --copies 3").exit_code == 0
+    expect labels_on("page-001")
+      == ["30 20: Ann: 2", "70 20: Ann: 2", "30 50: Bo: 3", "70 50: Bo: 3", "30 80: Bo: 3"]
+  })
+}
+
+test "a column named #copies is still that column, and helps to tell the separator" with scenarios {
+  with_list(" #COPIES;Town, County, Postcode\nmany;Ely\n;Soham", () => {
+    write_file("layout", `{"lines": ["Box", "of {#copies}"]}`)
+    expect run_command(print_list).exit_code == 0
+    expect labels_on("page-001") == ["30 20: Box/of many", "70 20: Box"]
+
+    write_file("list", "#copies,#Copies\n1,2")
+    expect run_command(print_list) == refusal(`the list has more than one column "#copies"`)
+  })
+}
+
+test "the counts can only come from a real column" with scenarios {
+  with_list("Name\nAnn", () => {
+    expect run_command("{print_list} --copies-column #copies")
+      == refusal(`the list has no column "#copies", only Name`)
+  })
+}

@@ -6,7 +6,7 @@ import ./plan { Copies }
 import ./records { Record, Table }
 import ./shape { Shape }
 import ./stack { Scale }
-import ./template { Template }
+import ./template { Source, Template }
 import ./typeset { Block, Passage }
 
 // How many labels each record gets: what its cell in `column` says, or `usual` if that's empty.
@@ -97,13 +97,16 @@ pub fn merge(list: Table, wanted: Layout, label: Shape, quantity: Quantity) -> L
   claim if succeeds {
     template_for(list, wanted) returns pattern
       and wanted.frame(label) returns frame
+      and quantity.column_in(list) returns column
       and every at, record in list.records {
         match result[at] {
-          :labels(block, _) => is_best_label(block, pattern.merge(record.cells), wanted, frame)
-          :rejected(:unset(problem)) => {
-            text = pattern.merge(record.cells)
-            problem.is_true_of(text, fits_at_no_size(text, wanted, frame))
-          }
+          :labels(block, copies) =>
+            is_best_label(block, pattern.merge(record.cells, copies), wanted, frame)
+          :rejected(:unset(problem)) => copies_asked(record, column, quantity.usual) is some(copies)
+            and {
+              text = pattern.merge(record.cells, copies)
+              problem.is_true_of(text, fits_at_no_size(text, wanted, frame))
+            }
           else => true
         }
       }
@@ -129,7 +132,15 @@ pub fn needed_columns(wanted: Layout, quantity: Quantity) -> List<Text> {
 }
 
 fn template_for(list: Table, wanted: Layout) -> Template {
-  template.parse(wanted, name => list.column(name))
+  template.parse(wanted, name => source_in(list, name))
+}
+
+// A column comes before a number of the same name.
+fn source_in(list: Table, name: Str) -> Source {
+  match unicode.name_key(name) {
+    "#copies" if not list.has_column(name) => :copies
+    else => :column(list.column(name))
+  }
 }
 
 fn Quantity.column_in(self, list: Table) -> Size? { @column.map(name => list.column(name)) }
@@ -142,7 +153,7 @@ fn Form.outcome(self, record: Record) -> Outcome {
   copies = parse_copies(cell, @usual_copies) else return :rejected(:bad_copies(cell))
   if copies == 0 { return :not_wanted }
 
-  block = typeset.set(@template.merge(record.cells), @frame, @sizes) catch problem {
+  block = typeset.set(@template.merge(record.cells, copies), @frame, @sizes) catch problem {
     return :rejected(:unset(problem))
   }
 

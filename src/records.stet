@@ -94,6 +94,10 @@ pub fn parse(text: Str, needed: [Text] = []) -> Table {
   Table { columns, records }
 }
 
+pub fn Table.has_column(self, name: Str) -> Bool {
+  @columns.any(column => unicode.name_key(column) == unicode.name_key(name))
+}
+
 // Finds a column by its name, whatever its case and the spaces around it.
 pub fn Table.column(self, name: Str) -> Size {
   claim if succeeds { result < @columns.size }

@@ -1,12 +1,16 @@
 // The layout's lines, such as "{Town} {Postcode}", and how a record's cells are merged into them.
 import unicode
 import ./layout { Layout }
+import ./plan { Copies }
 import ./typeset { Passage, Style, Words }
 
 const no_break_space = '\u{a0}'
 
-// A field holds the index of its column, and whether its cell is kept together.
-type Piece = words(Text) | field(Size, is_kept: Bool)
+// What a field shows: the cell at a column's index, or how many labels the record gets.
+pub type Source = column(Size) | copies
+
+// A field says whether its text is kept together.
+type Piece = words(Text) | field(Source, is_kept: Bool)
 
 data Line { pieces: List<Piece>, wraps: Bool, style: Style }
 
@@ -28,7 +32,7 @@ NothingToKeep is Shown {
   }
 }
 
-pub fn parse<E>(wanted: Layout, find_column: fn(Str) -> Size fails E) -> Template {
+pub fn parse<E>(wanted: Layout, find_source: fn(Str) -> Source fails E) -> Template {
   kept = wanted.keep_together.map(name => unicode.name_key(name))
   var lines = List<Line>(), fields = Set<Text>()
   for entry in wanted.lines {
@@ -36,7 +40,7 @@ pub fn parse<E>(wanted: Layout, find_column: fn(Str) -> Size fails E) -> Templat
     whole = parse_line(written.text, name => {
       key = unicode.name_key(name)
       fields.add(key)
-      Piece.field(find_column(name), is_kept: kept.has(key))
+      Piece.field(find_source(name), is_kept: kept.has(key))
     })
 
     style = Style {
@@ -54,12 +58,12 @@ pub fn parse<E>(wanted: Layout, find_column: fn(Str) -> Size fails E) -> Templat
   Template { lines }
 }
 
-// The names of the columns that the lines' fields ask for.
+// The names of the columns that the lines' fields ask for, even those that they can do without.
 pub fn column_names(wanted: Layout) -> List<Text> {
   var names = List<Text>()
   _ = parse(wanted, name => {
     names.push(name)
-    names.size - 1
+    Source.column(names.size - 1)
   })
 
   names
@@ -104,14 +108,14 @@ fn parse_line<E>(line: Str, field_named: fn(Str) -> Piece fails E) -> List<Piece
 }
 
 // Returns the label's lines, none of which is empty. A line break in a cell starts a new one.
-pub fn Template.merge(self, cells: [Text]) -> List<Passage> {
+pub fn Template.merge(self, cells: [Text], copies: Copies) -> List<Passage> {
   claim every passage in result {
     not passage.lines.is_empty() and every line in passage.lines { not line.is_empty() }
   }
 
   var passages = List<Passage>()
   for line in @lines {
-    for words in take line.merge(cells) {
+    for words in take line.merge(cells, copies) {
       if words.is_empty() { continue }
       if passages.last()?.style == line.style {
         passages[passages.size - 1].lines.push(words)
@@ -126,15 +130,16 @@ pub fn Template.merge(self, cells: [Text]) -> List<Passage> {
 
 // There are none if the line has fields and they're all empty, so that "Attn:" isn't left on its
 // own.
-fn Line.merge(self, cells: [Text]) -> List<Words> {
+fn Line.merge(self, cells: [Text], copies: Copies) -> List<Words> {
   var draft = Draft {}, has_field = false, has_value = false
   for piece in @pieces {
     match piece {
       :words(words) => draft.add(words, may_break: @wraps)
-      :field(column, is_kept) => {
+      :field(source, is_kept) => {
+        value = source.value(cells, copies)
         has_field = true
-        has_value = has_value or not tidy(cells[column]).is_empty()
-        draft.add(unicode.trim(cells[column]), may_break: @wraps and not is_kept)
+        has_value = has_value or not tidy(value).is_empty()
+        draft.add(value, may_break: @wraps and not is_kept)
       }
     }
   }
@@ -142,6 +147,13 @@ fn Line.merge(self, cells: [Text]) -> List<Words> {
   if has_field and not has_value { return [] }
   draft.end_line()
   take draft.lines
+}
+
+fn Source.value(self, cells: [Text], copies: Copies) -> Text {
+  match self {
+    :column(at) => unicode.trim(cells[at])
+    :copies => "{copies}"
+  }
 }
 
 // Gathers text into lines of words. A word runs on to the next space where its line may be broken.

@@ -11,8 +11,7 @@ import ./used
 pub type Job { sheet: Sheet, aim: Correction, outcomes: List<Outcome>, cells: List<Cell> }
   // Each record has exactly its number of labels, in the list's order, on whole sheets.
   claim every record, outcome in @outcomes {
-    plan.count_for(plan.printed(@cells), record)
-      == if outcome is :labels(_, copies) { copies } else { 0 }
+    plan.count_for(plan.printed(@cells), record) == outcome.count()
   }
 
   claim plan.are_in_order(plan.printed(@cells))
@@ -21,7 +20,7 @@ pub type Job { sheet: Sheet, aim: Correction, outcomes: List<Outcome>, cells: Li
   claim plan.are_numbered(plan.printed(@cells))
   claim every cell in @cells {
     if cell is :label(label) {
-      0 <= label.record < @outcomes.size and @outcomes[label.record] is :labels(_, _)
+      0 <= label.record < @outcomes.size and 1 <= label.number <= @outcomes[label.record].count()
     }
   }
 
@@ -77,8 +76,11 @@ fn Job.cells_on(self, page: Size) -> [Cell] {
 }
 
 fn Job.block(self, label: Label) -> read Block {
-  :labels(block, _) = @outcomes[label.record] else panic("only records with labels are placed")
-  block
+  match @outcomes[label.record] {
+    :labels(block, _) => block
+    :numbered(blocks) => blocks[label.number - 1]
+    :not_wanted | :rejected(_) => panic("only records with labels are placed")
+  }
 }
 
 // A preview also shows the sheet itself, so it's for the screen or for plain paper.
@@ -87,8 +89,8 @@ pub type Kind = page | preview
 spec fn label_count(cells: [Cell]) -> Int { cells.count(cell => cell is :label(_)) }
 
 pub fn Job.draw(self, page: Size, kind: Kind) -> Text {
-  // A page has its sheet's labels and nothing else, each with its own record's block at the center
-  // of its own position.
+  // A page has its sheet's labels and nothing else, each with the block for its own record and
+  // number at the center of its own position.
   claim last svg.page returned drawn and result == drawn
   claim before svg.page(paper, aim, drawings) {
     first = page * @sheet.positions()
@@ -98,7 +100,7 @@ pub fn Job.draw(self, page: Size, kind: Kind) -> Text {
       and if kind is :page {
         drawings.size == label_count(cells) and every position, cell in cells {
           if cell is :label(label) {
-            @outcomes[label.record] is :labels(block, _)
+            @outcomes[label.record].label(label.number) is some(block)
               and identical(
                 drawings[label_count(cells[..position])],
                 svg.lettering(block, @sheet.center(position)),
@@ -114,7 +116,7 @@ pub fn Job.draw(self, page: Size, kind: Kind) -> Text {
       cells = @cells_on(page)
       drawings.size == label_count(cells[..position]) and every done in 0..position {
         if cells[done] is :label(label) {
-          @outcomes[label.record] is :labels(block, _)
+          @outcomes[label.record].label(label.number) is some(block)
             and label_count(cells[..done]) < drawings.size
             and identical(
               drawings[label_count(cells[..done])],

@@ -128,3 +128,18 @@ test "bold text reaches the edge of the page by its own width" {
   expect (Job(sheet.parse(four_labels), aim, [:labels(block, 2)], []).page_count() catch _ { 0 })
     == pages
 }
+
+test "each numbered label is kept on the page by its own box" {
+  small = Block {
+    size: 6,
+    paragraphs: [typeset.Paragraph { size: 6, lines: two_lines().paragraphs[0].lines }],
+  }
+
+  aim = Correction { ..correction.unchanged, to: Point { x: 12_301, y: 0 } }
+  paper = sheet.parse(four_labels)
+  expect Job(paper, aim, [:numbered([two_lines(), small])], []) succeeds
+  expect Job(paper, aim, [:numbered([small, two_lines()])], []) fails OffThePage {
+    sheet: 1,
+    position: 2,
+  }
+}

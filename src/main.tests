@@ -50,15 +50,22 @@ type Few = Int where 0 <= it <= 7
 test "the pages match a person sticking labels on one at a time" (
   counts: [Few; 3],
   drawer: [[Bool; 6]; 2],
+  is_numbered: Bool,
 ) with scenarios {
   var list = "Name,N\n", waiting = Deque<Text>(), options = "--copies-column N"
   for record, count in counts {
     list.add("R{record},{count}\n")
-    for _ in 0..count { waiting.push_back("R{record}") }
+    for number in 1..=count {
+      waiting.push_back(if is_numbered { "R{record}/{number} of {count}" } else { "R{record}" })
+    }
   }
 
   for gone in drawer { options.add(" --used {used.format(gone)}") }
   with_list(list, () => {
+    if is_numbered {
+      write_file("layout", `{"lines": ["{Name}", "{#copy} of {#copies}"]}`)
+    }
+
     expect run_command("{print_list} {options}").exit_code == 0
     var page = 0
     while waiting.size > 0 {
@@ -758,5 +765,139 @@ test "the counts can only come from a real column" with scenarios {
   with_list("Name\nAnn", () => {
     expect run_command("{print_list} --copies-column #copies")
       == refusal(`the list has no column "#copies", only Name`)
+  })
+}
+
+// The text of each label on a page.
+fn texts_on(page: Str) -> List<Text> {
+  labels_on(page).map(label => copy (label.cut_text(": ").1 else panic("a label has a place")))
+}
+
+test "each record's boxes are numbered from 1, in their line's own style" with scenarios {
+  wanted = `{"lines": [{"text": "{Room}", "bold": true}, "Box {#copy} of {#copies}"]}`
+  with_list("", () => {
+    expect print_with("Room,Boxes\nKitchen,3\nStudy,1\n", wanted, "--copies-column Boxes --used 2")
+      == CommandResult {
+        stdout: """
+          page-001.svg: 4 labels at 1,3-5
+          4 labels on 1 sheet.
+          The last sheet will have 16 left. Next time, give it as --used 1-5
+
+          """,
+      }
+
+    expect styles_on("page-001").map(lines => lines.join("/"))
+      == [
+        ("Kitchen", "1 of 3"),
+        ("Kitchen", "2 of 3"),
+        ("Kitchen", "3 of 3"),
+        ("Study", "1 of 1"),
+      ].map(((room, box)) => "12.00 pt, pen 108: {room}/12.00 pt, pen 72: Box {box}")
+  })
+}
+
+test "the numbers run on across used positions and sheets" with scenarios {
+  wanted = `{"lines": ["{Room}", "Box {#copy} of {#copies}"]}`
+  with_list("", () => {
+    expect print_with("Room\nAttic\n", wanted, "--copies 12 --used 1-16 --used 1,3")
+      == CommandResult {
+        stdout: """
+          page-001.svg: 5 labels at 17-21
+          page-002.svg: 7 labels at 2,4-9
+          12 labels on 2 sheets.
+          The last sheet will have 12 left. Next time, give it as --used 1-9
+
+          """,
+      }
+
+    boxes = List.filled_by(12, at => "Attic/Box {at + 1} of 12")
+    expect texts_on("page-001") == boxes[..5] and texts_on("page-002") == boxes[5..]
+  })
+}
+
+test "a repeated row starts again at 1, in a preview too" with scenarios {
+  list = "Room,Note,Copies\nHall,Fragile,\nHall,Fragile,\nShed,Heavy,0\nLoft,,03\n"
+  wanted = `{"lines": ["{Note} {#Copy}/{#COPIES}"]}`
+  with_list("", () => {
+    expect print_with(list, wanted, "--copies 2 --copies-column Copies --preview")
+      == CommandResult {
+        stdout: """
+          preview-001.svg: 7 labels at 1-7
+          7 labels on 1 sheet.
+          The last sheet will have 14 left. Next time, give it as --used 1-7
+
+          """,
+      }
+
+    expect texts_on("preview-001")
+      == ["Fragile 1/2", "Fragile 2/2", "Fragile 1/2", "Fragile 2/2", "1/3", "2/3", "3/3"]
+  })
+}
+
+test "a column named #copy is still that column" with scenarios {
+  wanted = `{"lines": ["{#copy} of {#copies}"]}`
+  with_list("", () => {
+    result = print_with("Name,#copy\nAnn,Second\nBob,Ω\n", wanted, "--skip-problems")
+    expect result.exit_code == 1 and result.stderr.contains("row 3 (Bob): there's no lettering for")
+    expect result.stdout == """
+      page-001.svg: 1 label at 1
+      1 label on 1 sheet.
+      The last sheet will have 20 left. Next time, give it as --used 1
+
+      """
+    expect texts_on("page-001") == ["Second of 1"]
+  })
+}
+
+test "any other name that begins with # is a column" with scenarios {
+  wanted = `{"lines": ["{Room}", "Box {#copy} of {#boxes}"]}`
+  with_list("", () => {
+    expect print_with("Room\nAttic\n", wanted)
+      == refusal(`the list has no column "#boxes", only Room`)
+    expect print_with("Room,#boxes\nAttic,9\n", wanted).exit_code == 0
+    expect texts_on("page-001") == ["Attic/Box 1 of 9"]
+  })
+}
+
+test "a numbered line that's too wide is quoted with its numbers" with scenarios {
+  wanted = `{"lines": [{"text": "Box {#copy} of {#copies} for {Company}", "wrap": false}], "smallest_size": 7}`
+  with_list("", () => {
+    result = print_with("Name,Company\nBob,{society}\n", wanted)
+    expect (result.exit_code, result.stdout) == (1, "")
+    expect result.stderr.contains(
+      "row 2 (Bob): \"Box 1 of 1 for {society}\" is too wide even at 7 pt"
+    )
+  })
+}
+
+// At 12 points, the label has room for this word with one digit after it, and not with two.
+const long_word = "W".repeat(15)
+
+test "each numbered label has the largest size that fits its own number" with scenarios {
+  with_list("", () => {
+    wanted = `{"lines": ["{Name}{#copy}"]}`
+    expect print_with("Name\n{long_word}", wanted, "--copies 10").exit_code == 0
+    expect styles_on("page-001")[8..]
+      == [["12.00 pt, pen 72: {long_word}9"], ["11.50 pt, pen 72: {long_word}10"]]
+  })
+}
+
+test "a record gets no labels if a later one won't fit, and is reported once" with scenarios {
+  list = "Name,N\nAnn,1\n{long_word},12\nCy,2"
+  wanted = `{"lines": ["{Name}{#copy}"], "smallest_size": 12}`
+  report = "labels: row 3 ({long_word}): \"{long_word}10\" is too wide even at 12 pt\n"
+    + "labels: 1 record can't be printed,"
+  with_list("", () => {
+    expect print_with(list, wanted, "--copies-column N") == CommandResult {
+      exit_code: 1,
+      stderr: "{report} so no pages were written. --skip-problems prints the rest\n",
+    }
+
+    expect read_file("out/page-001.svg") is none
+
+    skipping = print_with(list, wanted, "--copies-column N --skip-problems")
+    expect (skipping.exit_code, skipping.stderr)
+      == (1, "{report} and the pages have only the rest\n")
+    expect texts_on("page-001") == ["Ann1", "Cy1", "Cy2"]
   })
 }

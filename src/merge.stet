@@ -1,4 +1,4 @@
-// Works out what each record of the list comes to: its label and how many of it, or its problem.
+// Works out what each record of the list comes to: its labels, or its problem.
 import unicode
 import ./fit { Frame, Points, Sizes }
 import ./layout { Layout }
@@ -6,7 +6,7 @@ import ./plan { Copies }
 import ./records { Record, Table }
 import ./shape { Shape }
 import ./stack { Scale }
-import ./template { Source, Template }
+import ./template { Place, Source, Template }
 import ./typeset { Block, Passage }
 
 // How many labels each record gets: what its cell in `column` says, or `usual` if that's empty.
@@ -25,11 +25,38 @@ Problem is Shown {
   }
 }
 
-pub type Outcome = labels(Block, Copies) | not_wanted | rejected(Problem)
+type Blocks = List<Block> where it.size <= plan.max_copies
+
+// Labels that are all alike share one block, and numbered ones have one each.
+pub type Outcome = labels(Block, Copies) | numbered(Blocks) | not_wanted | rejected(Problem)
+
+// How many labels the record gets.
+pub spec fn Outcome.count(self) -> Int {
+  if self is :labels(_, copies) {
+    copies
+  } else if self is :numbered(blocks) {
+    blocks.size
+  } else {
+    0
+  }
+}
+
+// What's on the record's label with that number, if it has one.
+pub spec fn Outcome.label(self, number: Int) -> Block? {
+  if not (1 <= number <= @count()) { return none }
+  if self is :labels(block, _) {
+    block
+  } else if self is :numbered(blocks) {
+    blocks[number - 1]
+  } else {
+    none
+  }
+}
 
 pub fn Outcome.copies(self) -> Copies {
   match self {
     :labels(_, copies) => copies
+    :numbered(blocks) => blocks.size
     :not_wanted | :rejected(_) => 0
   }
 }
@@ -75,7 +102,7 @@ spec fn copies_asked(record: Record, column: Size?, usual: Copies) -> Int? {
 // A record gets the labels that it asks for, unless it's rejected.
 spec fn Outcome.has_count(self, asked: Int?) -> Bool {
   match self {
-    :labels(_, copies) => asked == copies and copies > 0
+    :labels(_, _) | :numbered(_) => asked == @count() and @count() > 0
     :not_wanted => asked == 0
     :rejected(:bad_copies(_)) => asked is none
     :rejected(:unset(_)) => asked is some(count) and count > 0
@@ -93,21 +120,23 @@ pub fn merge(list: Table, wanted: Layout, label: Shape, quantity: Quantity) -> L
     }
   }
 
-  // Each label is made from its own record, and a record's text is rejected only for a true reason.
+  // Each label is made from its own record and its own number, and a record's text is rejected only
+  // for a reason that's true of one of its labels.
   claim if succeeds {
     template_for(list, wanted) returns pattern
       and wanted.frame(label) returns frame
       and quantity.column_in(list) returns column
       and every at, record in list.records {
         match result[at] {
-          :labels(block, copies) =>
-            is_best_label(block, pattern.merge(record.cells, copies), wanted, frame)
           :rejected(:unset(problem)) => copies_asked(record, column, quantity.usual) is some(copies)
-            and {
-              text = pattern.merge(record.cells, copies)
+            and any number in 1..=copies {
+              text = pattern.merge(record.cells, Place { number, copies })
               problem.is_true_of(text, fits_at_no_size(text, wanted, frame))
             }
-          else => true
+          else => every number in 1..=result[at].count() {
+            text = pattern.merge(record.cells, Place { number, copies: result[at].count() })
+            result[at].label(number) is some(block) and is_best_label(block, text, wanted, frame)
+          }
         }
       }
   }
@@ -138,6 +167,7 @@ fn template_for(list: Table, wanted: Layout) -> Template {
 // A column comes before a number of the same name.
 fn source_in(list: Table, name: Str) -> Source {
   match unicode.name_key(name) {
+    "#copy" if not list.has_column(name) => :number
     "#copies" if not list.has_column(name) => :copies
     else => :column(list.column(name))
   }
@@ -153,11 +183,25 @@ fn Form.outcome(self, record: Record) -> Outcome {
   copies = parse_copies(cell, @usual_copies) else return :rejected(:bad_copies(cell))
   if copies == 0 { return :not_wanted }
 
-  block = typeset.set(@template.merge(record.cells, copies), @frame, @sizes) catch problem {
-    return :rejected(:unset(problem))
+  @labels(record.cells, copies) catch problem { :rejected(:unset(problem)) }
+}
+
+// It fails if any one of the labels can't be set, so a record never gets just some of them.
+fn Form.labels(self, cells: [Text], copies: Copies) -> Outcome {
+  if not @template.shows_number() {
+    return :labels(@block(cells, Place { number: 1, copies }), copies)
   }
 
-  :labels(block, copies)
+  var blocks = List<Block>()
+  for done in 0..copies {
+    blocks.push(@block(cells, Place { number: done + 1, copies }))
+  }
+
+  :numbered(blocks)
+}
+
+fn Form.block(self, cells: [Text], place: Place) -> Block {
+  typeset.set(@template.merge(cells, place), @frame, @sizes)
 }
 
 fn parse_copies(cell: Str, usual: Copies) -> Copies? {

@@ -62,3 +62,11 @@ test "a merge needs the layout's columns, and the one with the counts" {
   expect needed_columns(wanted, Quantity {}) == ["Name", "Town", "Postcode"]
   expect needed_columns(wanted, Quantity { column: "N" }) == ["Name", "Town", "Postcode", "N"]
 }
+
+test "a record is set only once, unless its labels show their numbers" {
+  label = Shape { half_width: 30_000, half_height: 15_000, radius: 0 }
+  (list, line) = each(("Name\nAnn", `{Name}`), ("Name\nAnn", `{#copies}`), ("#copy\nA", `{#copy}`))
+  expect merge(records.parse(list), Layout { lines: [:plain(line)] }, label, Quantity {
+    usual: 1_000_000,
+  }) is [:labels(_, 1_000_000)]
+}

@@ -1,13 +1,15 @@
 // The layout's lines, such as "{Town} {Postcode}", and how a record's cells are merged into them.
 import unicode
 import ./layout { Layout }
-import ./plan { Copies }
 import ./typeset { Passage, Style, Words }
 
 const no_break_space = '\u{a0}'
 
-// What a field shows: the cell at a column's index, or how many labels the record gets.
-pub type Source = column(Size) | copies
+// Which of its record's labels one is, as in box 2 of 12.
+pub data Place { number: Int, copies: Int }
+
+// What a field shows: the cell at a column's index, or a part of the label's place.
+pub type Source = column(Size) | number | copies
 
 // A field says whether its text is kept together.
 type Piece = words(Text) | field(Source, is_kept: Bool)
@@ -107,15 +109,20 @@ fn parse_line<E>(line: Str, field_named: fn(Str) -> Piece fails E) -> List<Piece
   pieces
 }
 
+// If it doesn't, a record's labels are all alike.
+pub fn Template.shows_number(self) -> Bool {
+  @lines.any(line => line.pieces.any(piece => piece is :field(:number, _)))
+}
+
 // Returns the label's lines, none of which is empty. A line break in a cell starts a new one.
-pub fn Template.merge(self, cells: [Text], copies: Copies) -> List<Passage> {
+pub fn Template.merge(self, cells: [Text], place: Place) -> List<Passage> {
   claim every passage in result {
     not passage.lines.is_empty() and every line in passage.lines { not line.is_empty() }
   }
 
   var passages = List<Passage>()
   for line in @lines {
-    for words in take line.merge(cells, copies) {
+    for words in take line.merge(cells, place) {
       if words.is_empty() { continue }
       if passages.last()?.style == line.style {
         passages[passages.size - 1].lines.push(words)
@@ -130,13 +137,13 @@ pub fn Template.merge(self, cells: [Text], copies: Copies) -> List<Passage> {
 
 // There are none if the line has fields and they're all empty, so that "Attn:" isn't left on its
 // own.
-fn Line.merge(self, cells: [Text], copies: Copies) -> List<Words> {
+fn Line.merge(self, cells: [Text], place: Place) -> List<Words> {
   var draft = Draft {}, has_field = false, has_value = false
   for piece in @pieces {
     match piece {
       :words(words) => draft.add(words, may_break: @wraps)
       :field(source, is_kept) => {
-        value = source.value(cells, copies)
+        value = source.value(cells, place)
         has_field = true
         has_value = has_value or not tidy(value).is_empty()
         draft.add(value, may_break: @wraps and not is_kept)
@@ -149,10 +156,11 @@ fn Line.merge(self, cells: [Text], copies: Copies) -> List<Words> {
   take draft.lines
 }
 
-fn Source.value(self, cells: [Text], copies: Copies) -> Text {
+fn Source.value(self, cells: [Text], place: Place) -> Text {
   match self {
     :column(at) => unicode.trim(cells[at])
-    :copies => "{copies}"
+    :number => "{place.number}"
+    :copies => "{place.copies}"
   }
 }
 

@@ -3,17 +3,17 @@ data NoSuchColumn {}
 // The columns are a, b and c.
 fn template_of(wanted: Layout) -> Template {
   parse(wanted, name => match name {
+    "#copy" => Source.number
     "#copies" => Source.copies
     else => Source.column("abc".find_bytes(name) else fail NoSuchColumn {})
   })
 }
 
-// Every label here is one of this many.
-const count = 1200
+const place = Place { number: 1002, copies: 1200 }
 
 fn merged_words(lines: [Text], cells: [Text], keep_together: [Text] = []) -> List<Words> {
   wanted = Layout { lines: lines.map(line => layout.Entry.plain(line)), keep_together }
-  template_of(wanted).merge(cells, count).flat_map(passage => copy passage.lines)
+  template_of(wanted).merge(cells, place).flat_map(passage => copy passage.lines)
 }
 
 fn merged(lines: [Text], cells: [Text], keep_together: [Text] = []) -> List<Text> {
@@ -108,7 +108,7 @@ test "a column's name may have a line break in it, as a spreadsheet's heading ca
     fail NoSuchColumn {}
   })
 
-  expect pattern.merge(["CB7"], count)[0].lines == [["to", "CB7"]]
+  expect pattern.merge(["CB7"], place)[0].lines == [["to", "CB7"]]
 }
 
 test "a line may be broken at any space but a no-break one" {
@@ -145,7 +145,7 @@ test "only a field of the layout can be kept together" {
 
 test "a line that doesn't wrap is one word, up to each line break in it" {
   wanted = layout.parse(`{"lines": [{"text": "c/o  {a} x\nAttn: {b}", "wrap": false}, "{c}"]}`)
-  expect template_of(wanted).merge(["Acme Ltd\nUnit 4", "", "Mill Lane"], count)[0].lines
+  expect template_of(wanted).merge(["Acme Ltd\nUnit 4", "", "Mill Lane"], place)[0].lines
     == [["c/o Acme Ltd"], ["Unit 4 x"], ["Mill", "Lane"]]
 }
 
@@ -153,7 +153,7 @@ test "every line that comes from one of the layout's has its style" {
   wanted = layout.parse(
     `{"lines": ["{a}", {"text": "{b}\nx", "size_percent": 50}, {"text": "{c}", "size_percent": 70}, "y"]}`
   )
-  expect template_of(wanted).merge(["Jam", "Keep cool\nEat soon", ""], count) == [
+  expect template_of(wanted).merge(["Jam", "Keep cool\nEat soon", ""], place) == [
     Passage { lines: [["Jam"]] },
     Passage { style: Style { percent: 50 }, lines: [["Keep", "cool"], ["Eat", "soon"], ["x"]] },
     Passage { lines: [["y"]] },
@@ -163,4 +163,12 @@ test "every line that comes from one of the layout's has its style" {
 test "the count is plain digits, and its line is never closed up" {
   expect merged([`Attn: {b} {#copies}`, `{b}`, `({#copies}{#copies}) {{#copies}}`], ["", "", ""])
     == ["Attn: 1200", `(12001200) {#copies}`]
+}
+
+test "the label's number goes wherever a field can" {
+  expect merged_words(
+    [`{#copy}/{#copies} {#copy}`, `Attn: {b}` + "\n" + `{b} {#copy}`, `{a}{#copy}`],
+    ["Old Hall", "", ""],
+    ["#COPY", "a"],
+  ) == [["1002/1200", "1002"], ["1002"], ["Old Hall1002"]]
 }

@@ -135,23 +135,42 @@ pub fn Template.merge(self, cells: [Text], place: Place) -> List<Passage> {
   passages
 }
 
-// There are none if the line has fields and they're all empty, so that "Attn:" isn't left on its
-// own.
+// Fills in the line and divides it into words.
 fn Line.merge(self, cells: [Text], place: Place) -> List<Words> {
-  var draft = Draft {}, has_field = false, has_value = false
-  for piece in @pieces {
-    match piece {
-      :words(words) => draft.add(words, may_break: @wraps)
-      :field(source, is_kept) => {
-        value = source.value(cells, place)
-        has_field = true
-        has_value = has_value or not tidy(value).is_empty()
-        draft.add(value, may_break: @wraps and not is_kept)
-      }
-    }
+  divide(@pieces.map(piece => piece.fill(cells, place)), @wraps)
+}
+
+// A piece once it's filled in.
+data Span { text: Text, is_field: Bool = false, is_kept: Bool = false }
+
+fn Piece.fill(self, cells: [Text], place: Place) -> Span {
+  match self {
+    :words(text) => Span { text }
+    :field(source, is_kept) => Span { text: source.value(cells, place), is_field: true, is_kept }
+  }
+}
+
+// A line whose fields are all empty is left out, so that "Attn:" isn't left on its own.
+fn is_closed_up(spans: [Span]) -> Bool {
+  spans.any(span => span.is_field)
+    and spans.all(span => not span.is_field or tidy(span.text).is_empty())
+}
+
+// The text between one line break and the next, with its spaces tidied.
+fn tidy_lines(spans: [Span]) -> List<Text> {
+  var whole = ""
+  for span in spans { whole.add(span.text) }
+  unicode.split_where(whole, is_line_break).map(line => tidy(line))
+}
+
+fn divide(spans: [Span], wraps: Bool) -> List<Words> {
+  if is_closed_up(spans) { return [] }
+  if wraps and not spans.any(span => span.is_kept) {
+    return tidy_lines(spans).map(line => typeset.words_of(line))
   }
 
-  if has_field and not has_value { return [] }
+  var draft = Draft {}
+  for span in spans { draft.add(span.text, may_break: wraps and not span.is_kept) }
   draft.end_line()
   take draft.lines
 }

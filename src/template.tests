@@ -139,6 +139,12 @@ test "keeping cells together doesn't change the text" (picks: [List<u8>; 3]) {
   expect merged(lines, cells, each(["a"], ["b", "c"], ["a", "b", "c"])) == merged(lines, cells)
 }
 
+test "a kept cell doesn't change how the rest of its line is divided" (picks: [List<u8>; 2]) {
+  cells: List<Text> = [awkward_text(picks[0]), awkward_text(picks[1]), "x"]
+  lines: List<Text> = [`{a}{b} {c} {a}`]
+  expect merged_words(lines, cells, ["c"]) == merged_words(lines, cells)
+}
+
 test "only a field of the layout can be kept together" {
   expect merged([`{a} b {{b}}`], ["", "", ""], ["a", "b"]) fails NothingToKeep { name: "b" }
 }

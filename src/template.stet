@@ -152,8 +152,16 @@ fn Piece.fill(self, cells: [Text], place: Place) -> Span {
 
 // A line whose fields are all empty is left out, so that "Attn:" isn't left on its own.
 fn is_closed_up(spans: [Span]) -> Bool {
-  spans.any(span => span.is_field)
-    and spans.all(span => not span.is_field or tidy(span.text).is_empty())
+  spans.any(span => span.is_field) and spans.all(span => not span.is_field or is_blank(span.text))
+}
+
+// Whether tidying would leave nothing of it.
+fn is_blank(text: Str) -> Bool {
+  for character in text.chars {
+    if not character.is_space() and not unicode.is_default_ignorable(character) { return false }
+  }
+
+  true
 }
 
 // The text between one line break and the next, with its spaces tidied.

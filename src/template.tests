@@ -133,6 +133,11 @@ fn awkward_text(picks: [u8]) -> Text {
   picks.map(pick => "{awkward[Int(pick) % awkward.size]}").join("")
 }
 
+test "a cell is blank just when tidying leaves nothing of it" (picks: List<u8>, other: Text) {
+  text = each(awkward_text(picks), other)
+  expect is_blank(text) == tidy(text).is_empty()
+}
+
 test "keeping cells together doesn't change the text" (picks: [List<u8>; 3]) {
   cells = picks.map(each => awkward_text(each))
   lines: List<Text> = [`{a}{b} {c}`, `({c}) {a}`]

@@ -134,8 +134,10 @@ pub fn merge(list: Table, wanted: Layout, label: Shape, quantity: Quantity) -> L
               problem.is_true_of(text, fits_at_no_size(text, wanted, frame))
             }
           else => every number in 1..=result[at].count() {
-            text = pattern.merge(record.cells, Place { number, copies: result[at].count() })
-            result[at].label(number) is some(block) and is_best_label(block, text, wanted, frame)
+            place = Place { number, copies: result[at].count() }
+            if pattern.merge(record.cells, place) returns text {
+              result[at].label(number) is some(block) and is_best_label(block, text, wanted, frame)
+            }
           }
         }
       }
@@ -150,6 +152,7 @@ pub fn merge(list: Table, wanted: Layout, label: Shape, quantity: Quantity) -> L
     copies_column: quantity.column_in(list),
   }
 
+  proof sizes_are_allowed(form, wanted)
   list.records.map(record => form.outcome(record))
 }
 
@@ -176,6 +179,16 @@ fn source_in(list: Table, name: Str) -> Source {
 fn Quantity.column_in(self, list: Table) -> Size? { @column.map(name => list.column(name)) }
 
 fn Form.outcome(self, record: Record) -> Outcome {
+  claim result.has_count(copies_asked(record, @copies_column, @usual_copies))
+  claim (result is :rejected(:cell_count(_, _))) == (record.cells.size != @columns)
+  claim @has_best_labels(result, record.cells)
+  claim if result is :rejected(:unset(problem)) {
+    copies_asked(record, @copies_column, @usual_copies) is some(copies)
+      and any number in 1..=copies {
+        @is_reason(problem, @template.merge(record.cells, Place { number, copies }))
+      }
+  }
+
   // A stray or missing separator puts the cells under the wrong columns.
   if record.cells.size != @columns { return :rejected(:cell_count(record.cells.size, @columns)) }
 
@@ -186,14 +199,83 @@ fn Form.outcome(self, record: Record) -> Outcome {
   @labels(record.cells, copies) catch problem { :rejected(:unset(problem)) }
 }
 
+// The block has the text whole, at the largest of the form's sizes that fits.
+spec fn Form.is_best(self, block: Block, text: [Passage]) -> Bool {
+  opaque
+  least = @sizes.last() else return false
+  block.is_setting_of(text, @frame, least) and @sizes.has(block.size) and every size in @sizes {
+    size <= block.size or not typeset.can_fit(text, @frame, Scale { label: size, smallest: least })
+  }
+}
+
+// Whether that's a true reason to turn the text down.
+spec fn Form.is_reason(self, problem: typeset.Problem, text: [Passage]) -> Bool {
+  opaque
+  least = @sizes.last() else return false
+  problem.is_true_of(text, every size in @sizes {
+    not typeset.can_fit(text, @frame, Scale { label: size, smallest: least })
+  })
+}
+
+spec fn Form.has_best_labels(self, outcome: Outcome, cells: [Text]) -> Bool {
+  every number in 1..=outcome.count() {
+    if @template.merge(cells, Place { number, copies: outcome.count() }) returns text {
+      outcome.label(number) is some(block) and @is_best(block, text)
+    }
+  }
+}
+
+// What holds of the form's sizes holds of those that the layout allows.
+proof fn sizes_are_allowed(form: Form, wanted: Layout) {
+  require form.sizes.last() == wanted.smallest_size
+  require every size: Points { form.sizes.has(size) == wanted.allows(size) }
+  claim every text: List<Passage> {
+    every block: Block {
+      if form.is_best(block, text) { is_best_label(block, text, wanted, form.frame) }
+    }
+  }
+
+  claim every text: List<Passage> {
+    every problem: typeset.Problem {
+      if form.is_reason(problem, text) {
+        problem.is_true_of(text, fits_at_no_size(text, wanted, form.frame))
+      }
+    }
+  }
+}
+
 // It fails if any one of the labels can't be set, so a record never gets just some of them.
 fn Form.labels(self, cells: [Text], copies: Copies) -> Outcome {
+  require copies > 0
+  claim if succeeds {
+    result is :labels(_, _) | :numbered(_) and result.count() == copies
+  }
+
+  claim if succeeds { @has_best_labels(result, cells) }
+  claim if fails problem {
+    any number in 1..=copies {
+      @is_reason(problem, @template.merge(cells, Place { number, copies }))
+    }
+  }
+
   if not @template.shows_number() {
-    return :labels(@block(cells, Place { number: 1, copies }), copies)
+    first = Place { number: 1, copies }
+    block = @block(cells, first)
+    prove every number in 1..=copies {
+      if @template.merge(cells, Place { number, copies }) returns text { @is_best(block, text) }
+    } by {
+      template.labels_are_alike(@template, cells, first, Place { number, copies })
+    }
+
+    return :labels(block, copies)
   }
 
   var blocks = List<Block>()
   for done in 0..copies {
+    invariant blocks.size == done and every number in 1..=done {
+      @is_best(blocks[number - 1], @template.merge(cells, Place { number, copies }))
+    }
+
     blocks.push(@block(cells, Place { number: done + 1, copies }))
   }
 
@@ -201,6 +283,9 @@ fn Form.labels(self, cells: [Text], copies: Copies) -> Outcome {
 }
 
 fn Form.block(self, cells: [Text], place: Place) -> Block {
+  claim if succeeds { @is_best(result, @template.merge(cells, place)) }
+  claim if fails problem { @is_reason(problem, @template.merge(cells, place)) }
+
   typeset.set(@template.merge(cells, place), @frame, @sizes)
 }
 

@@ -109,9 +109,17 @@ fn parse_line<E>(line: Str, field_named: fn(Str) -> Piece fails E) -> List<Piece
   pieces
 }
 
-// If it doesn't, a record's labels are all alike.
+// Whether any field is the label's number. If none is, a record's labels are all alike.
 pub fn Template.shows_number(self) -> Bool {
   @lines.any(line => line.pieces.any(piece => piece is :field(:number, _)))
+}
+
+// So one block can stand for all of them.
+pub proof fn labels_are_alike(pattern: Template, cells: [Text], one: Place, other: Place) {
+  require not pattern.shows_number() and one.copies == other.copies
+  claim if pattern.merge(cells, one) returns text and pattern.merge(cells, other) returns same {
+    text == same
+  }
 }
 
 // Returns the label's lines, none of which is empty. A line break in a cell starts a new one.
@@ -120,9 +128,82 @@ pub fn Template.merge(self, cells: [Text], place: Place) -> List<Passage> {
     not passage.lines.is_empty() and every line in passage.lines { not line.is_empty() }
   }
 
+  claim result == arrange(@fill(cells, place))
+
+  arrange(@fill(cells, place))
+}
+
+// A piece and a line, once they're filled in.
+data Span { text: Text, is_field: Bool = false, is_kept: Bool = false }
+data Filled { spans: List<Span>, wraps: Bool, style: Style }
+
+// Fixed words are as they were written, and the numbers are the label's own, in plain digits.
+spec fn Span.is_from(self, piece: Piece, cells: [Text], place: Place) -> Bool {
+  match piece {
+    :words(text) => @text == text and not @is_field and not @is_kept
+    :field(source, is_kept) => @is_field and @is_kept == is_kept and match source {
+      :column(at) => at < cells.size and @text == unicode.trim(cells[at])
+      :number => @text == signed_decimal(place.number)
+      :copies => @text == signed_decimal(place.copies)
+    }
+  }
+}
+
+fn Template.fill(self, cells: [Text], place: Place) -> List<Filled> {
+  claim result.size == @lines.size and every row, line in @lines {
+    Filled { spans, wraps, style } = result[row]
+    wraps == line.wraps
+      and style == line.style
+      and spans.size == line.pieces.size
+      and every at, piece in line.pieces { spans[at].is_from(piece, cells, place) }
+  }
+
+  @lines.map(line => Filled {
+    spans: line.pieces.map(piece => piece.fill(cells, place)),
+    wraps: line.wraps,
+    style: line.style,
+  })
+}
+
+fn Piece.fill(self, cells: [Text], place: Place) -> Span {
+  match self {
+    :words(text) => Span { text }
+    :field(source, is_kept) => Span { text: source.value(cells, place), is_field: true, is_kept }
+  }
+}
+
+fn Source.value(self, cells: [Text], place: Place) -> Text {
+  match self {
+    :column(at) => unicode.trim(cells[at])
+    :number => "{place.number}"
+    :copies => "{place.copies}"
+  }
+}
+
+spec fn without_empty(lines: [Words]) -> [Words] { lines.filter(words => not words.is_empty()) }
+
+// Divides the lines into words, and gathers neighbors that have one style.
+fn arrange(lines: [Filled]) -> List<Passage> {
+  claim every passage in result {
+    not passage.lines.is_empty() and every line in passage.lines { not line.is_empty() }
+  }
+
+  // The label has the lines just as they were divided, in order, less those that have no words.
+  claim result.flat_map(passage => passage.lines)
+    == lines.flat_map(line => without_empty(divide(line.spans, line.wraps)))
+
   var passages = List<Passage>()
-  for line in @lines {
-    for words in take line.merge(cells, place) {
+  for done, line in lines {
+    invariant every each in lines[..done] { divide(each.spans, each.wraps) returns _ }
+    invariant passages.flat_map(passage => passage.lines)
+      == lines[..done].flat_map(each => without_empty(divide(each.spans, each.wraps)))
+
+    spec before = passages.flat_map(passage => passage.lines)
+    divided = divide(line.spans, line.wraps)
+    spec all = divided
+    for at, words in take divided {
+      invariant passages.flat_map(passage => passage.lines) == before + without_empty(all[..at])
+
       if words.is_empty() { continue }
       if passages.last()?.style == line.style {
         passages[passages.size - 1].lines.push(words)
@@ -133,21 +214,6 @@ pub fn Template.merge(self, cells: [Text], place: Place) -> List<Passage> {
   }
 
   passages
-}
-
-// Fills in the line and divides it into words.
-fn Line.merge(self, cells: [Text], place: Place) -> List<Words> {
-  divide(@pieces.map(piece => piece.fill(cells, place)), @wraps)
-}
-
-// A piece once it's filled in.
-data Span { text: Text, is_field: Bool = false, is_kept: Bool = false }
-
-fn Piece.fill(self, cells: [Text], place: Place) -> Span {
-  match self {
-    :words(text) => Span { text }
-    :field(source, is_kept) => Span { text: source.value(cells, place), is_field: true, is_kept }
-  }
 }
 
 // A line whose fields are all empty is left out, so that "Attn:" isn't left on its own.
@@ -172,6 +238,13 @@ fn tidy_lines(spans: [Span]) -> List<Text> {
 }
 
 fn divide(spans: [Span], wraps: Bool) -> List<Words> {
+  // A line that wraps and has no kept field is divided at every ordinary space and nowhere else.
+  claim if wraps and (every span in spans { not span.is_kept }) and not is_closed_up(spans) {
+    texts = tidy_lines(spans)
+    result.size == texts.size
+      and every at, text in texts { typeset.is_divided_at_spaces(text, result[at]) }
+  }
+
   if is_closed_up(spans) { return [] }
   if wraps and not spans.any(span => span.is_kept) {
     return tidy_lines(spans).map(line => typeset.words_of(line))
@@ -181,14 +254,6 @@ fn divide(spans: [Span], wraps: Bool) -> List<Words> {
   for span in spans { draft.add(span.text, may_break: wraps and not span.is_kept) }
   draft.end_line()
   take draft.lines
-}
-
-fn Source.value(self, cells: [Text], place: Place) -> Text {
-  match self {
-    :column(at) => unicode.trim(cells[at])
-    :number => "{place.number}"
-    :copies => "{place.copies}"
-  }
 }
 
 // Gathers text into lines of words. A word runs on to the next space where its line may be broken.

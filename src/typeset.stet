@@ -13,8 +13,17 @@ pub type Unbroken = Text where it.size > 0
 // A line's text, with a space between one word and the next. It may be broken at those.
 pub type Words = List<Unbroken>
 
+// The words are what's between the text's ordinary spaces, all of it and in order.
+pub spec fn is_divided_at_spaces(text: [u8], words: Words) -> Bool {
+  texts_in_line(words) == text.parts(' ').filter(part => part.size > 0)
+}
+
 // Lets the text be broken at any of its spaces.
-pub fn words_of(text: Str) -> Words { text.words().map(word => copy word) }
+pub fn words_of(text: Str) -> Words {
+  claim is_divided_at_spaces(text, result)
+
+  text.split(' ').filter(part => part.size > 0).map(word => copy word)
+}
 
 pub data Style { percent: Percent = 100, weight: Weight = :regular }
 

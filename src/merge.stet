@@ -261,6 +261,8 @@ fn Form.labels(self, cells: [Text], copies: Copies) -> Outcome {
   if not @template.shows_number() {
     first = Place { number: 1, copies }
     block = @block(cells, first)
+
+    // The first label's block is the best for the others too, since they have the same text.
     prove every number in 1..=copies {
       if @template.merge(cells, Place { number, copies }) returns text { @is_best(block, text) }
     } by {

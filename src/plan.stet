@@ -56,13 +56,6 @@ pub fn print_order(copies: [Copies]) -> List<Label> {
 
   var order = List<Label>()
   for record, count in copies {
-    invariant every earlier in 0..record { count_for(order, earlier) == copies[earlier] }
-    invariant every label in order {
-      0 <= label.record < record and 1 <= label.number <= copies[label.record]
-    }
-
-    invariant are_in_order(order) and are_numbered(order)
-
     for done in 0..count {
       invariant every earlier in 0..record { count_for(order, earlier) == copies[earlier] }
       invariant count_for(order, record) == done

@@ -51,3 +51,20 @@ END
 "$PROGRAM" print list.csv --layout layout.json --sheet "$examples/a4-round-12.json" --out pages \
   --replace > out
 test "$(cat pages/* | grep -c '<title>Made by hand in October 2026<')" = 5000
+
+# The numbers run on over hundreds of sheets, in order and without commas.
+printf 'Room\nAttic\n' > list.csv
+echo '{"lines": ["{Room}", "Box {#copy} of {#copies}"]}' > layout.json
+"$PROGRAM" print list.csv --layout layout.json --sheet "$examples/a4-21.json" --out pages --replace \
+  --copies 5000 --used 1-20 --used 1-21 --used 2,4 > out
+seq 5000 | sed 's/.*/<title>Box & of 5000</' > expected
+cat pages/* | grep -o '<title>Box [^<]*<' | cmp - expected
+
+# Of the most labels that a record may have, only the last is too wide.
+echo '{"lines": ["WWWWWWWWWWWW{#copy}"], "smallest_size": 12}' > layout.json
+code=0
+"$PROGRAM" print list.csv --layout layout.json --sheet "$examples/a4-21.json" --out none \
+  --copies 1000000 2> err || code=$?
+test "$code" = 1
+grep -qF '"WWWWWWWWWWWW1000000" is too wide even at 12 pt' err
+test ! -e none

@@ -901,3 +901,18 @@ test "a record gets no labels if a later one won't fit, and is reported once" wi
     expect texts_on("page-001") == ["Ann1", "Cy1", "Cy2"]
   })
 }
+
+const towns = "Town,County,Postcode,Country\nEly,Cambs,CB7,UK\nEly,,,\n,Kent,,\nEly, ,,UK\n"
+  + "Ely,,CB7,\n\"Ely,\",,,\n"
+
+fn not_ours(file: Str) -> CommandResult {
+  refusal("--out is {file}, which this program didn't write. Move it, or use another name")
+}
+
+test "the test page doesn't write over the list" with scenarios {
+  with_list(towns, () => {
+    result = run_command("test-page --sheet sheet --out list")
+    expect read_file("list") == towns
+    expect result == not_ours("list")
+  })
+}

@@ -51,6 +51,37 @@ Print is cli.Cli {
 // The ways that a run can fail. Each one holds the message for the user.
 type Failure = bad_records(Text) | bad_input(Text) | write_failed(Text)
 
+// Whatever the command, a file is changed only by `pages.save`, which has claims of its own, or
+// once it's known that no ordinary file of anyone else's is there.
+claim never uses files except [files.read, pages.save, io.save_or_print]
+
+claim before io.save_or_print(out, _) {
+  if out is some(path) {
+    is_stream(path) or was_no_ordinary_file(path) or opened_as_page(path)
+  }
+}
+
+spec fn was_no_ordinary_file(path: Path) -> Bool {
+  any io.stat(seen) returned found { seen == path and found?.kind != :file }
+}
+
+spec fn opened_as_page(path: Path) -> Bool {
+  any io.File.read_exact(file, at, _) returned read_bytes {
+    file.name == path.display()
+      and at == 0
+      and read_bytes is some(opening)
+      and svg.is_own_page(opening)
+  }
+}
+
+// Whether it names a stream that's already open. That's written to and never replaced, even if the
+// shell has sent it to a file.
+fn is_stream(path: Path) -> Bool {
+  name = path.display()
+  number = name.strip_prefix("/dev/fd/") else name.strip_prefix("/proc/self/fd/")
+  name == "/dev/stdout" or name == "/dev/stderr" or number?.parse_digits(10) is not none
+}
+
 fn read_text(file: cli.File) -> Text {
   text = io.read_text(file.path()) catch e {
     hint = if e.reason is :not_utf8 { ". Save it again as UTF-8" } else { "" }

@@ -916,3 +916,43 @@ test "the test page doesn't write over the list" with scenarios {
     expect result == not_ours("list")
   })
 }
+
+// The opening lines of a page, as a user's folder may have them.
+const earlier_page = """
+  <svg xmlns='http://www.w3.org/2000/svg' width='210mm' height='297mm' viewBox='0 0 210 297'>
+  <style>@page \{ size: 210mm 297mm; margin: 0 }</style>
+  <g transform='translate(0 0) rotate(0.00000) translate(0 0)' fill='none' stroke='black' stroke-linecap='round' stroke-linejoin='round'>
+  </g>
+  </svg>
+
+  """
+
+type PageStart = Int where 0 <= it <= 180
+
+test "whatever a file holds, the test page leaves it alone unless it opens as a page" (
+  start: PageStart,
+  rest: List<u8>,
+) with scenarios {
+  contents = concat([earlier_page.bytes[..start], rest])
+  if svg.is_own_page(contents) { return }
+  with_list("", () => {
+    write_file("mine.svg", contents)
+    result = run_command("test-page --sheet sheet --out mine.svg")
+    expect scenarios.read_file_bytes("mine.svg") == contents
+    expect result == not_ours("mine.svg")
+  })
+}
+
+test "the test page may take the place of any of the program's own pages" with scenarios {
+  with_list("Name\nAnn", () => {
+    expect run_command("{print_list} --copies 6").exit_code == 0
+    expect run_command("{print_list} --preview").exit_code == 0
+    expect run_command("test-page --sheet sheet --out test.svg --measured 21,20,21,20").exit_code
+      == 0
+    write_file("earlier.svg", earlier_page)
+
+    file = each("out/page-001.svg", "out/preview-001.svg", "test.svg", "earlier.svg")
+    expect run_command("test-page --sheet sheet --out {file}") == CommandResult {}
+    expect read_file(file) == run_command("test-page --sheet sheet").stdout
+  })
+}

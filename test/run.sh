@@ -41,5 +41,41 @@ for make in 'ln -s page-001.svg' mkdir mkfifo; do
   rm -r pages/page-003.svg
 done
 
+test_page() { "$PROGRAM" test-page --sheet "$examples/a4-21.json" "$@"; }
+
+# The test page writes over no ordinary file of anyone else's, however it's reached.
+cp "$examples/addresses.csv" list.csv
+: > empty
+ln -s list.csv link
+ln -s link link-to-link
+ln list.csv hard-link
+for file in list.csv empty link link-to-link hard-link "/dev/..$PWD/list.csv"; do
+  expect_exit 2 test_page --out "$file"
+  expect_text err "which this program didn't write"
+done
+cmp list.csv "$examples/addresses.csv"
+cmp list.csv hard-link
+test ! -s empty
+
+# It follows a link to a new file, and then to its own page.
+test_page > expected
+ln -s test.svg link-to-page
+expect_exit 0 test_page --out link-to-page --measured 21,20,21,20
+expect_exit 0 test_page --out link-to-page
+cmp test.svg expected
+
+# It writes to devices and pipes, and to a stream that the shell has sent to a file.
+expect_exit 0 test_page --out /dev/null
+mkfifo pipe
+timeout 20 cat pipe > piped &
+expect_exit 0 test_page --out pipe
+wait $!
+cmp piped expected
+test_page --out /dev/stdout | cmp - expected
+for stream in /dev/stdout /dev/stderr /dev/fd/1 /dev/fd/3 /proc/self/fd/1; do
+  test_page --out "$stream" > sent 2>&1 3>&1
+  cmp sent expected
+done
+
 expect_exit 0 "$PROGRAM" --help
 expect_text out usage

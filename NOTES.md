@@ -15,7 +15,7 @@ None.
 7. Once I've given my measurements of the test page, my crooked printer puts the text on the labels.
    Measurements outside README.md's limits never reach a page, and those inside them correct every
    page, whatever the other options.
-8. Printing labels never removes or writes over a file that the program didn't write.
+8. No command removes or writes over a file that the program didn't write.
 9. A run that's refused for its list or its measurements writes and removes nothing. Nor does one
    that's refused for its layout.
 10. What I keep together is never split. The label shrinks, or the record is reported.
@@ -67,5 +67,8 @@ None.
   a micrometer. The two limits on readings are checked on the numbers as typed. The padding may have
   three places.
 - A page is known by its name and its opening lines, so one that was only edited further down is
-  still removed by `--replace`.
+  still removed by `--replace`. `test-page` knows one by its opening lines alone. A file that can't be
+  read is left alone, with exit code 3.
+- `/dev/stdout`, `/dev/stderr` and `/dev/fd/N` count as devices, even when the shell has sent them to a
+  file. A link of your own to one of them counts as whatever is at its far end.
 - If saving fails partway, the pages that were saved stay in the folder, and the run says so.

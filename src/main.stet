@@ -239,6 +239,15 @@ fn print(list_file: cli.File, options: Print) {
   }
 }
 
+// Whether saving there would write over an ordinary file that the program didn't write.
+fn is_other_file(path: Path) -> Bool {
+  if is_stream(path) { return false }
+  found = io.stat(path) else return false
+  if found.kind is not :file { return false }
+  opening = io.open(path).read_exact(0, min(found.size, svg.max_opening_size)) else return true
+  not svg.is_own_page(opening)
+}
+
 fn write_test_page(options: TestPage) {
   // The page is drawn with the user's correction, and nothing is written unless that was accepted.
   claim before svg.page(paper, aim, _) {
@@ -251,8 +260,16 @@ fn write_test_page(options: TestPage) {
   paper = read_sheet(options.sheet)
   page = test_page.draw(paper, read_correction(options.measured, paper))
   {
-    if options.out is some(out) and io.is_same_file(out.path(), options.sheet.path()) {
-      fail Failure.bad_input("--out is the file with the sheet's measurements")
+    if options.out is some(out) {
+      if io.is_same_file(out.path(), options.sheet.path()) {
+        fail Failure.bad_input("--out is the file with the sheet's measurements")
+      }
+
+      if is_other_file(out.path()) {
+        fail Failure.bad_input(
+          "--out is {out.text()}, which this program didn't write. Move it, or use another name"
+        )
+      }
     }
 
     io.save_or_print(options.out?.path(), add => add(page))

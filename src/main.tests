@@ -480,7 +480,7 @@ test "a run that's refused for its list or its measurements writes and removes n
   with_list("Name,Town\nAnn,Ely", () => {
     expect run_command("{print_list} --copies 7").exit_code == 0
     write_file("dittos", "Name,Town\nBob,\"\nCy,\"")
-    write_file("test.svg", "an earlier test page")
+    write_file("test.svg", earlier_page)
     names = ["out/page-001.svg", "out/page-002.svg", "test.svg", "new/page-001.svg", "new.svg"]
     found = names.map(name => read_file(name))
 

@@ -124,6 +124,9 @@ pub fn page(paper: Sheet, aim: Correction, drawings: [Html]) -> Text {
     """
 }
 
+// This many of a file's first bytes are enough for `is_own_page`, whatever the size of the paper.
+pub const max_opening_size = 4096
+
 // Whether a file opens as those that `page` draws do. A drawing program that saves one rewrites
 // these lines.
 pub fn is_own_page(contents: [u8]) -> Bool {

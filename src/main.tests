@@ -956,3 +956,22 @@ test "the test page may take the place of any of the program's own pages" with s
     expect read_file(file) == run_command("test-page --sheet sheet").stdout
   })
 }
+
+fn too_many(total: Str) -> CommandResult {
+  refusal(
+    "the run asks for {total} labels, and the limit is 1,000,000. Check --copies and --copies-column"
+  )
+}
+
+test "a record that can't be printed still counts toward the limit, but a bad count doesn't"
+    with scenarios {
+  with_list("Name,N\nПётр,999999\nAnn,\nBob,two\nCy,5,extra\n", () => {
+    command = "{print_list} --copies-column N --skip-problems"
+    expect run_command("{command} --copies 2") == too_many("1,000,001")
+    expect read_file("out/page-001.svg") is none
+
+    result = run_command(command)
+    expect result.exit_code == 1 and result.stderr.contains("3 records can't be printed")
+    expect texts_on("page-001") == ["Ann"]
+  })
+}

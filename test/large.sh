@@ -68,3 +68,15 @@ code=0
 test "$code" = 1
 grep -qF '"WWWWWWWWWWWW1000000" is too wide even at 12 pt' err
 test ! -e none
+
+# A column of ZIP codes is taken for the counts. That's refused before any label is fitted.
+echo '{"lines": ["{Name}", "Box {#copy} of {#copies}"]}' > layout.json
+for records in 12:1,080,078 200:18,020,100; do
+  { echo Name,Zip; seq 90001 $((90000 + ${records%:*})) | sed 's/^/Customer,/'; } > list.csv
+  code=0
+  timeout 5 "$PROGRAM" print list.csv --layout layout.json --sheet "$examples/a4-21.json" --out none \
+    --copies-column Zip 2> err || code=$?
+  test "$code" = 2
+  grep -qF "asks for ${records#*:} labels" err
+  test ! -e none
+done

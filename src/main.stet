@@ -205,6 +205,13 @@ fn print(list_file: cli.File, options: Print) {
       and (options.skip_problems or rejected_count(outcomes) == 0)
   }
 
+  // No file is touched for a run that asks for more than a million labels, or that gets more.
+  claim before save_pages(_, _) {
+    last merge.merge(list, _, _, quantity) returned outcomes
+      and quantity.is_within_limit(list)
+      and outcomes.sum(outcome => outcome.count()) <= 1_000_000
+  }
+
   claim never uses files except [files.read, save_pages]
   claim if succeeds {
     save_pages returned _ and last merge.merge returned outcomes and rejected_count(outcomes) == 0

@@ -975,3 +975,44 @@ test "a record that can't be printed still counts toward the limit, but a bad co
     expect texts_on("page-001") == ["Ann"]
   })
 }
+
+// A row of the list, and how many labels it asks for if --copies is 3.
+table Row       | written: Str  | asked: Int {
+  own_count     | "Ann, 2"      | 2
+  usual_count   | "Ann,"        | 3
+  no_labels     | "Ann,0"       | 0
+  blank         | ",5"          | 5
+  no_lettering  | "東京,70000"  | 70_000
+  bad_count     | "Ann,two"     | 0
+  huge_count    | "Ann,1000001" | 0
+  too_few_cells | "Ann"         | 0
+  extra_cell    | "Ann,4,x"     | 0
+}
+
+type Rows = List<Row> where it.size <= 8
+type Excess = Int where -2 <= it <= 2
+
+test "a run is refused just when it asks for over a million labels, and then changes nothing" (
+  rows: Rows,
+  excess: Excess,
+  skips_problems: Bool,
+) with scenarios {
+  // The last two records bring the total near the limit. They can't be printed, which keeps it
+  // quick.
+  total = 1_000_000 + excess
+  rest = total - rows.sum(row => row.asked) - 1000
+  list = "Name,N\n" + rows.map(row => "{row.written}\n").join("") + "Ω,1000\nΩ,{rest}"
+  with_list(list, () => {
+    write_file("earlier", "Name\nBo")
+    expect run_command("print earlier --layout layout --sheet sheet --out out").exit_code == 0
+
+    skip = if skips_problems { " --skip-problems" } else { "" }
+    result = run_command("{print_list} --copies-column N --copies 3 --replace{skip}")
+    if excess > 0 {
+      expect result == too_many(total.with_commas())
+      expect texts_on("page-001") == ["Bo"] and read_file("out/page-002.svg") is none
+    } else {
+      expect result.exit_code == 1
+    }
+  })
+}

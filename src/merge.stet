@@ -99,6 +99,19 @@ spec fn copies_asked(record: Record, column: Size?, usual: Copies) -> Int? {
   if cell.parse_digits(10) is some(count) and count <= 1_000_000 { count } else { none }
 }
 
+// Every record counts, unless it has a bad count or the wrong number of cells.
+spec fn total_asked(list: Table, column: Size?, usual: Copies) -> Int {
+  list.records.sum(record => if record.cells.size == list.columns.size {
+    copies_asked(record, column, usual) else 0
+  } else {
+    0
+  })
+}
+
+pub spec fn Quantity.is_within_limit(self, list: Table) -> Bool {
+  @column_in(list) returns column and total_asked(list, column, @usual) <= 1_000_000
+}
+
 // A record gets the labels that it asks for, unless it's rejected.
 spec fn Outcome.has_count(self, asked: Int?) -> Bool {
   match self {

@@ -21,6 +21,7 @@ None.
 10. What I keep together is never split. The label shrinks, or the record is reported.
 11. A label's number is its place among its record's labels, however they fall on the sheets.
 12. A layout without `{#copy}` or `{#copies}` isn't changed or slowed by them.
+13. A run that asks for more than 1,000,000 labels writes and removes nothing.
 
 ## Other rules
 - One bad record stops the run, unless `--skip-problems` is given.
@@ -56,6 +57,8 @@ None.
   A row that isn't valid CSV is refused for that, before its cells are looked at.
 - A row with nothing in it isn't a record. A record is reported if its label would be blank, if its
   count isn't a whole number, or if it has more or fewer cells than the header.
+- A run that's refused for its total reports none of its records' own problems. A count of over
+  1,000,000 in one cell is a bad count, so it isn't part of the total.
 - A record that gets 0 labels doesn't have to fit.
 - A sheet that has no labels left still gets a page, a blank one, so that pages and sheets stay in step.
 - Measurements that put the crosses more than 1% (and 1 mm) too near or too far apart are refused,

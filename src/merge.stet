@@ -9,6 +9,9 @@ import ./stack { Scale }
 import ./template { Place, Source, Template }
 import ./typeset { Block, Passage }
 
+// The limit on a whole run catches a column of ZIP codes that's taken for the counts.
+const max_labels = 1_000_000
+
 // How many labels each record gets: what its cell in `column` says, or `usual` if that's empty.
 pub data Quantity { usual: Copies = 1, column: Text? = none }
 
@@ -22,6 +25,15 @@ Problem is Shown {
         "\"{cell}\" isn't a number of labels from 0 to {plan.max_copies.with_commas()}"
       :unset(problem) => problem.text()
     }
+  }
+}
+
+pub data TooManyLabels { total: Int }
+
+TooManyLabels is Shown {
+  fn text(self) -> Text {
+    "the run asks for {@total.with_commas()} labels, and the limit is {max_labels.with_commas()}. "
+      + "Check --copies and --copies-column"
   }
 }
 
@@ -133,6 +145,17 @@ pub fn merge(list: Table, wanted: Layout, label: Shape, quantity: Quantity) -> L
     }
   }
 
+  // The run is refused for its size only if it's over the limit, and then with its true total.
+  claim if succeeds {
+    quantity.is_within_limit(list) and result.sum(outcome => outcome.count()) <= 1_000_000
+  }
+
+  claim if fails TooManyLabels(refused) {
+    quantity.column_in(list) returns column
+      and refused.total == total_asked(list, column, quantity.usual)
+      and refused.total > 1_000_000
+  }
+
   // Each label is made from its own record and its own number, and a record's text is rejected only
   // for a reason that's true of one of its labels.
   claim if succeeds {
@@ -165,8 +188,25 @@ pub fn merge(list: Table, wanted: Layout, label: Shape, quantity: Quantity) -> L
     copies_column: quantity.column_in(list),
   }
 
+  // This comes first, since fitting that many labels could take hours.
+  total = list.records.sum(record => form.labels_asked(record))
+  if total > max_labels { fail TooManyLabels { total } }
+
   proof sizes_are_allowed(form, wanted)
-  list.records.map(record => form.outcome(record))
+  outcomes = list.records.map(record => form.outcome(record))
+  proof gets_no_more_than_asked(outcomes, list.records, form)
+  outcomes
+}
+
+proof fn gets_no_more_than_asked(outcomes: [Outcome], rows: [Record], form: Form) {
+  require outcomes.size == rows.size
+  require every at, record in rows { outcomes[at].count() <= form.labels_asked(record) }
+  decreases rows.size
+  claim outcomes.sum(outcome => outcome.count()) <= rows.sum(record => form.labels_asked(record))
+
+  if rows.size > 0 {
+    gets_no_more_than_asked(outcomes[..rows.size - 1], rows[..rows.size - 1], form)
+  }
 }
 
 // The names of the columns that `merge` will look for.
@@ -191,6 +231,17 @@ fn source_in(list: Table, name: Str) -> Source {
 
 fn Quantity.column_in(self, list: Table) -> Size? { @column.map(name => list.column(name)) }
 
+// It's empty if there's no column of counts.
+fn Form.copies_cell(self, record: Record) -> Str {
+  if @copies_column is some(column) { unicode.trim(record.cells[column]) } else { "" }
+}
+
+// What the record adds to the run's total, even if its text can't be printed.
+fn Form.labels_asked(self, record: Record) -> Copies {
+  if record.cells.size != @columns { return 0 }
+  parse_copies(@copies_cell(record), @usual_copies) else 0
+}
+
 fn Form.outcome(self, record: Record) -> Outcome {
   claim result.has_count(copies_asked(record, @copies_column, @usual_copies))
   claim (result is :rejected(:cell_count(_, _))) == (record.cells.size != @columns)
@@ -205,7 +256,7 @@ fn Form.outcome(self, record: Record) -> Outcome {
   // A stray or missing separator puts the cells under the wrong columns.
   if record.cells.size != @columns { return :rejected(:cell_count(record.cells.size, @columns)) }
 
-  cell = if @copies_column is some(column) { unicode.trim(record.cells[column]) } else { "" }
+  cell = @copies_cell(record)
   copies = parse_copies(cell, @usual_copies) else return :rejected(:bad_copies(cell))
   if copies == 0 { return :not_wanted }
 

@@ -1016,3 +1016,12 @@ test "a run is refused just when it asks for over a million labels, and then cha
     }
   })
 }
+
+test "small print on a jar keeps its breaks where several ways fit" with scenarios {
+  list = "Preserve,Note\nPlum Jam,Keep in the fridge and eat within six weeks\n"
+  wanted = `{"lines": ["{Preserve}", {"text": "{Note}", "size_percent": 90}], "largest_size": 24, "size_step": 2}`
+  with_list("", () => {
+    expect print_with(list, wanted, "", round_sheet).exit_code == 0
+    expect texts_on("page-001") == ["Plum Jam/Keep in the/fridge and eat/within six/weeks"]
+  })
+}

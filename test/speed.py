@@ -3,6 +3,7 @@
 import json
 import os
 import pathlib
+import random
 import re
 import resource
 import subprocess
@@ -48,3 +49,21 @@ for label in (ROUND, UPRIGHT):
     for align in ("left", "right"):
         print_within(10, JAR, align, label, records=1, copies=500)
         print_within(10, JAR, align, label, records=500, copies=1)
+
+# Whatever the words, their shares, the shape and the alignment, 500 such labels take under a minute.
+chance = random.Random(1)
+words = " ".join(line["text"] for line in JAR).split()
+for _ in range(100):
+    texts = chance.choice([
+        [line["text"] for line in JAR],
+        [" ".join(chance.choices(words, k=chance.randint(1, 12))) for _ in range(chance.randint(2, 7))],
+    ])
+    lines = [{"text": text, "size_percent": chance.randint(10, 100)} for text in texts]
+    width, height = chance.randint(50, 100), chance.randint(50, 120)
+    radius = min(width, height) // chance.choice([2, 3, 10])
+    label = chance.choice([
+        {"shape": "round", "diameter": width},
+        {"shape": "rectangle", "width": width, "height": height, "corner_radius": radius},
+    ])
+    for align in ("left", "center", "right"):
+        print_within(1, lines, align, label, records=10, copies=1)

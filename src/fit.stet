@@ -170,6 +170,18 @@ proof fn first_is_narrowest(frame: Frame, slot: Slot, line: Size) {
   }
 }
 
+proof fn edge_comes_in(frame: Frame, slot: Slot, lower: Size) {
+  require lower <= slot.total <= frame.max_total()
+
+  spec edge = frame.flush_edge(slot)
+  spec before = reach(frame.area, slot.size, half_height(lower))
+  claim edge <= before
+
+  if before < edge {
+    no_holes(frame.area, slot.size, before + 1, half_height(lower), edge, half_height(slot.total))
+  }
+}
+
 // A point that's nearer the center than one inside the shape is inside it too.
 proof fn no_holes(area: Shape, size: Points, x: Int, y: Int, far_x: Int, far_y: Int) {
   require x <= far_x and y <= far_y
@@ -214,19 +226,45 @@ pub proof fn line_is_inside(
   room_is_exact(frame, slot, line, width)
 }
 
-// No way of breaking the words fits in fewer lines, since no line is wider than the shape.
-pub fn Frame.fewest_lines(self, words: [Word], size: Points) -> Size {
+// No line has more room than this, if the sizes of the label's lines add up to `total` or more. The
+// taller a flush text is, the nearer to the center its edge comes.
+fn Frame.most_room(self, size: Points, total: Size) -> Int {
+  require total <= @max_total()
   claim every slot: Slot {
-    every breaks: List<Size> {
-      if slot.size == size and @fits(words, slot, breaks) { result <= slot.count <= words.size }
+    every line in 0..slot.count {
+      if slot.size == size and total <= slot.total <= @max_total() { @room(slot, line) <= result }
+    }
+  } by {
+    if slot.size == size and total <= slot.total <= @max_total() {
+      edge_comes_in(self, slot, total)
     }
   }
 
-  widest = 2 * to_font_units(@area.half_width, size)
+  half = to_font_units(@area.half_width, size)
+  match @align {
+    :center => 2 * half
+    :left | :right => reach(@area, size, half_height(total)) + half
+  }
+}
+
+// No way of breaking the words fits in fewer lines, in a text with that total or more.
+pub fn Frame.fewest_lines(self, words: [Word], size: Points, total: Size) -> Size {
+  require total <= @max_total()
+  claim every slot: Slot {
+    every breaks: List<Size> {
+      if slot.size == size and slot.total >= total and @fits(words, slot, breaks) {
+        result <= slot.count <= words.size
+      }
+    }
+  }
+
+  widest = @most_room(size, total)
   fewest = wrap.fewest_lines(words, widest)
   prove every slot: Slot {
     every breaks: List<Size> {
-      if slot.size == size and @fits(words, slot, breaks) { fewest <= slot.count <= words.size }
+      if slot.size == size and slot.total >= total and @fits(words, slot, breaks) {
+        fewest <= slot.count <= words.size
+      }
     }
   } by {
     prove every line in 0..slot.count { @room(slot, line) <= widest }

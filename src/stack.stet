@@ -4,6 +4,9 @@
 // On a round label a line's room depends on how tall the whole text is, and that depends on where
 // every run is broken. So this tries each total that the lines' sizes could add up to. Once that's
 // chosen, all that a run needs to know of those above it is how far down they end.
+//
+// Most totals are ruled out before they're tried, as too small for the lines that they'd call for.
+// That matters most for flush text, all of whose lines lose room as it grows taller.
 import ./fit { Frame, Points, Sizes, Slot, Tenths }
 import ./wrap { Word }
 
@@ -67,6 +70,51 @@ fn is_better(way: [Part], other: [Part]) -> Bool {
 
   (lines, other_lines) = (count_lines(way), count_lines(other))
   lines < other_lines or (lines == other_lines and line_lengths(way) > line_lengths(other))
+}
+
+// The least that the lines' sizes can add up to, given that they add up to `total` or more.
+fn total_needed(runs: [Run], frame: Frame, scale: Scale, total: Size) -> Size {
+  require total <= frame.max_total()
+  claim every way: Way {
+    if fits(way, runs, frame, scale) and total <= depth(way, way.size) {
+      result <= depth(way, way.size)
+    }
+  }
+
+  var needed = 0
+  for at, run in runs {
+    invariant every way: Way {
+      if fits(way, runs, frame, scale) and total <= depth(way, way.size) {
+        needed <= depth(way, at)
+      }
+    }
+
+    size = scale.size_of(run.percent)
+    needed += frame.fewest_lines(run.words, size, total) * size.units
+  }
+
+  needed
+}
+
+// No way that fits has a smaller total. If the answer is none, no way fits.
+fn least_total(runs: [Run], frame: Frame, scale: Scale) -> Size? {
+  claim if result is some(least) { least <= frame.max_total() }
+  claim every way: Way {
+    if fits(way, runs, frame, scale) { result is some(least) and least <= depth(way, way.size) }
+  }
+
+  var least = 0
+  while least <= frame.max_total() {
+    invariant every way: Way {
+      if fits(way, runs, frame, scale) { least <= depth(way, way.size) }
+    }
+
+    needed = total_needed(runs, frame, scale, least)
+    if needed <= least { return least }
+    least = needed
+  }
+
+  none
 }
 
 // Each total that some runs' lines might add up to, with the fewest lines that make it.
@@ -139,7 +187,12 @@ fn Bounds.totals(self, run: Run, max_total: Size) -> Totals {
 }
 
 // Returns each run's bounds, and what all of the runs might add up to.
-fn survey(runs: [Run], frame: Frame, scale: Scale) -> (List<Bounds>, Totals) {
+fn survey(runs: [Run], frame: Frame, scale: Scale, least: Size) -> (List<Bounds>, Totals) {
+  require least <= frame.max_total()
+  proved require every way: Way {
+    if fits(way, runs, frame, scale) { least <= depth(way, way.size) }
+  }
+
   claim result.0.size == runs.size
     and every at, own in result.0 { own.size == scale.size_of(runs[at].percent) }
   claim every total, _ in result.1 { total <= frame.max_total() }
@@ -164,7 +217,7 @@ fn survey(runs: [Run], frame: Frame, scale: Scale) -> (List<Bounds>, Totals) {
     }
 
     size = scale.size_of(runs[at].percent)
-    own = Bounds { size, fewest: frame.fewest_lines(runs[at].words, size), below: totals }
+    own = Bounds { size, fewest: frame.fewest_lines(runs[at].words, size, least), below: totals }
     totals = own.totals(runs[at], frame.max_total())
     prove every way: Way {
       if fits(way, runs, frame, scale) {
@@ -331,7 +384,8 @@ fn best_way(runs: [Run], frame: Frame, scale: Scale) -> Way? {
     }
   }
 
-  (bounds, totals) = survey(runs, frame, scale)
+  least = try least_total(runs, frame, scale)
+  (bounds, totals) = survey(runs, frame, scale, least)
   var best: Way? = none
   for total, fewest in totals {
     invariant if best is some(way) { fits(way, runs, frame, scale) }
@@ -342,6 +396,7 @@ fn best_way(runs: [Run], frame: Frame, scale: Scale) -> Way? {
     }
 
     if best is some(known) and count_lines(known) < fewest { continue }
+    if total_needed(runs, frame, scale, total) > total { continue }
     way = best_with_total(runs, bounds, frame, total) else continue
     if best is some(known) and not is_better(way, known) { continue }
     best = way

@@ -87,6 +87,9 @@ fn Frame.flush_edge(self, slot: Slot) -> Size {
   reach(@area, slot.size, half_height(slot.total))
 }
 
+// Whether there's a flush edge that depends on how tall the text is.
+pub fn Frame.has_moving_edge(self) -> Bool { @align is not :center and @area.radius > 0 }
+
 fn Frame.room(self, slot: Slot, line: Size) -> Int {
   proved require line < slot.count and slot.total <= @max_total()
   claim never panics

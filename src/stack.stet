@@ -5,8 +5,8 @@
 // every run is broken. So this tries each total that the lines' sizes could add up to. Once that's
 // chosen, all that a run needs to know of those above it is how far down they end.
 //
-// Most totals are ruled out before they're tried, as too small for the lines that they'd call for.
-// That matters most for flush text, all of whose lines lose room as it grows taller.
+// All the lines of a flush text lose room as it grows taller. So most of its totals can be ruled
+// out before they're tried, as too small for the lines that they'd call for.
 import ./fit { Frame, Points, Sizes, Slot, Tenths }
 import ./wrap { Word }
 
@@ -384,7 +384,9 @@ fn best_way(runs: [Run], frame: Frame, scale: Scale) -> Way? {
     }
   }
 
-  least = try least_total(runs, frame, scale)
+  // Ruling totals out only pays if there are many, and the room depends on which it is.
+  rules_out = runs.size > 1 and frame.has_moving_edge()
+  least = if rules_out { try least_total(runs, frame, scale) } else { 0 }
   (bounds, totals) = survey(runs, frame, scale, least)
   var best: Way? = none
   for total, fewest in totals {
@@ -396,7 +398,7 @@ fn best_way(runs: [Run], frame: Frame, scale: Scale) -> Way? {
     }
 
     if best is some(known) and count_lines(known) < fewest { continue }
-    if total_needed(runs, frame, scale, total) > total { continue }
+    if rules_out and total_needed(runs, frame, scale, total) > total { continue }
     way = best_with_total(runs, bounds, frame, total) else continue
     if best is some(known) and not is_better(way, known) { continue }
     best = way

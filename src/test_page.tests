@@ -43,3 +43,24 @@ test "on small paper, the page says where its crosses are meant to be" {
   page = draw(sheet.parse(file), each(none, some(correction.unchanged)))
   expect page.contains(each("15 mm.<", "M0 15L18.75 15", "M15 90L15 71.25"))
 }
+
+test "a third cross is level with the top one, and its arm E runs to the right edge" {
+  page = draw(sheet.parse(a4_sheet), each(none, some(correction.unchanged)))
+  expect page.contains(each("M210 20L185 20", "M190 15L190 25"))
+  expect place_of("E", page) == "200 23.333"
+}
+
+// All of the page's text, as it's read.
+fn text_of(page: Str) -> Text {
+  page.split_text("<title>").list()[1..].map(title => title.cut('<').0).join(" ")
+}
+
+test "the page says what A and E add up to, unless the printer changes its width" {
+  (width, sum) = each(("210", "40"), ("80", "40"), ("60", "30"), ("50.5", "25.25"))
+  file = `{"page": {"width": WIDTH, "height": 297}, "label": {"shape": "round", "diameter": 50}, "columns": 1, "rows": 1, "left_margin": 0, "top_margin": 20}`
+  page = draw(sheet.parse(file.replace("WIDTH", width)), each(none, some(correction.unchanged)))
+  expect text_of(page).contains(
+    "A and E should add up to {sum} mm, within 2 mm. "
+      + "Otherwise the printer changes the page&#39;s width, which can&#39;t be corrected."
+  )
+}

@@ -2,7 +2,8 @@
 """Plays the office assistant and his crooked printer, knowing nothing but the SVG files.
 
 It prints the test page, measures the crosses, checks those measurements on a corrected test page,
-prints labels with them, and checks that all of the ink lands on the right labels.
+prints labels with them, and checks that all of the ink lands on the right labels. Then it checks that
+the test page shows up a printer that changes the page's width.
 """
 import cmath
 import csv
@@ -137,3 +138,50 @@ for name in ("a4-21", "letter-30", "a4-round-12"):
     for align in ("left", "center", "right"):
         for lines in (["{Text}"], STYLED):
             check(name, align, lines, random.Random(name + align))
+
+
+def seems_to_keep_width(printer, width):
+    """Whether test.svg passes the check of the width that it asks for. It does if it asks for none."""
+    drawing = xml.parse("test.svg").getroot().find(SVG + "g")
+    text = " ".join(title.text for title in drawing.iter(SVG + "title"))
+    asked = re.search(r"A and E should add up to ([\d.]+) mm, within ([\d.]+) mm", text)
+    if not asked:
+        return True
+    a, b = inner_transform(drawing, (1, 0))
+    rules = [numbers(path.get("d")) for path in drawing.findall(SVG + "path")]
+    left, right = (printer(a * complex(rules[at + 1][0], rules[at][1]) + b) for at in (0, 4))
+    return abs(left.real + width - right.real - float(asked[1])) <= float(asked[2])
+
+
+def check_width(width, height, stretch, chance):
+    """The printer also stretches the page from side to side, about any point."""
+    turn = cmath.rect(1, math.radians(chance.uniform(-0.5, 0.5)))
+    shift = complex(chance.uniform(-2, 2), chance.uniform(-2, 2))
+    fixed = chance.uniform(0, width)
+    inset = min(20, width / 4, height / 4)
+
+    def printer(point):
+        return turn * complex(fixed + (point.real - fixed) * stretch, point.imag) + shift
+
+    sheet = {"page": {"width": width, "height": height}, "label": {"shape": "round", "diameter": 30},
+             "columns": 1, "rows": 1, "left_margin": 0, "top_margin": 0}
+    pathlib.Path("sheet.json").write_text(json.dumps(sheet))
+    run("test-page", "--sheet", "sheet.json", "--out", "test.svg")
+    plain_passes = seems_to_keep_width(printer, width)
+    top, bottom = (printer(complex(inset, y)) for y in (inset, height - inset))
+    measured = ",".join(f"{mm:.3f}" for mm in (top.real, top.imag, bottom.real, height - bottom.imag))
+    run("test-page", "--sheet", "sheet.json", "--out", "test.svg", "--measured", measured)
+    corrected_passes = seems_to_keep_width(printer, width)
+
+    # How far out the corrected ink is, as near to the right edge as the first cross is to the left.
+    a, b = inner_transform(xml.parse("test.svg").getroot().find(SVG + "g"), (1, 0))
+    meant = complex(width - inset, height / 2)
+    error = abs(printer(a * meant + b) - meant)
+    if abs(error - 2) > 2 * TOLERANCE:
+        assert plain_passes == corrected_passes == (error < 2), f"{width} mm at {stretch}: {error} mm out"
+
+
+chance = random.Random("width")
+for paper in ((210, 297), (297, 210), (215.9, 279.4), (60, 90)):
+    for stretch in (1, 0.97, *(chance.uniform(0.98, 1.02) for _ in range(10)), 1.03):
+        check_width(*paper, stretch, chance)

@@ -13,6 +13,7 @@ None.
    reported.
 6. An empty line leaves no gap.
 7. Once I've given my measurements of the test page, my crooked printer puts the text on the labels.
+   If it changes the page's width, which can't be corrected, the test page shows that.
    Measurements outside README.md's limits never reach a page, and those inside them correct every
    page, whatever the other options.
 8. No command removes or writes over a file that the program didn't write.
@@ -61,7 +62,7 @@ None.
   1,000,000 in one cell is a bad count, so it isn't part of the total.
 - A record that gets 0 labels doesn't have to fit.
 - A sheet that has no labels left still gets a page, a blank one, so that pages and sheets stay in step.
-- Measurements that put the crosses more than 1% (and 1 mm) too near or too far apart are refused,
+- Measurements that put the left crosses more than 1% (and 1 mm) too near or too far apart are refused,
   since the page was scaled or a number was mistyped. Scaling isn't corrected.
 - On paper with a side under 80 mm, the crosses are a quarter of that side from the edges.
 - Numbers are checked against generous ranges, to catch slips: up to 1,000,000 labels for a record,

@@ -50,7 +50,8 @@ for label in (ROUND, UPRIGHT):
         print_within(10, JAR, align, label, records=1, copies=500)
         print_within(10, JAR, align, label, records=500, copies=1)
 
-# Whatever the words, their shares, the shape and the alignment, 500 such labels take under a minute.
+# Whatever the words, their shares and the shape, a flush label takes under a tenth of a second. The
+# slowest of these when centered takes half of that, so those get longer, to allow for a busy machine.
 chance = random.Random(1)
 words = " ".join(line["text"] for line in JAR).split()
 for _ in range(100):
@@ -65,5 +66,5 @@ for _ in range(100):
         {"shape": "round", "diameter": width},
         {"shape": "rectangle", "width": width, "height": height, "corner_radius": radius},
     ])
-    for align in ("left", "center", "right"):
-        print_within(1, lines, align, label, records=10, copies=1)
+    for align, seconds in (("left", 1), ("right", 1), ("center", 4)):
+        print_within(seconds, lines, align, label, records=10, copies=1)

@@ -1025,3 +1025,20 @@ test "small print on a jar keeps its breaks where several ways fit" with scenari
     expect texts_on("page-001") == ["Plum Jam/Keep in the/fridge and eat/within six/weeks"]
   })
 }
+
+test "a comma isn't left beside an empty field" with scenarios {
+  with_list("", () => {
+    expect print_with(towns, `{"lines": ["{Town}, {County} {Postcode}, {Country}"]}`)
+      == CommandResult {
+        stdout: """
+          page-001.svg: 6 labels at 1-6
+          6 labels on 1 sheet.
+          The last sheet will have 15 left. Next time, give it as --used 1-6
+
+          """,
+      }
+
+    expect texts_on("page-001")
+      == ["Ely, Cambs CB7, UK", "Ely", "Kent", "Ely, UK", "Ely, CB7", "Ely,"]
+  })
+}

@@ -183,3 +183,69 @@ test "the label's number goes wherever a field can" {
     ["#COPY", "a"],
   ) == [["1002/1200", "1002"], ["1002"], ["Old Hall1002"]]
 }
+
+test "fields with joins between them read as a list of those that have text" (
+  is_filled: List<Bool>,
+) {
+  empty = each("", " ", "\u{a0}", "\u{200b}", "\r\n")
+  fields = is_filled.map(has_text => if has_text { `{a}` } else { `{b}` })
+  listed = is_filled.filter(has_text => has_text).map(_ => "Ely").join(", ")
+  line = fields.join(each(", ", ",   "))
+  expect merged([line], ["Ely", empty, ""], if is_filled.has(true) { each([], ["a"]) } else { [] })
+    == if listed.is_empty() { [] } else { [listed] }
+}
+
+table Between  | written: Str | printed: Str | is_join: Bool {
+  join         | ", "         | ", "         | true
+  wide_join    | ",  "        | ", "         | true
+  nothing      | ""           | ""           | false
+  space        | " "          | " "          | false
+  bare_comma   | ","          | ","          | false
+  space_first  | " , "        | " , "        | false
+  two_commas   | ", , "       | ", , "       | false
+  with_word    | ", to "      | ", to "      | false
+  with_tab     | ",\t"        | ", "         | false
+  no_break     | ",\u{a0}"    | ",\u{a0}"    | false
+  brace_after  | `, {{`       | `, {`        | false
+  brace_before | `}}, `       | `}, `        | false
+  semicolon    | "; "         | "; "         | false
+}
+
+table Field | written: Str | printed: Str {
+  town      | `{a}`        | "Ely"
+  empty     | `{b}`        | ""
+  comma     | `{c}`        | ","
+  number    | `{#copy}`    | "1002"
+}
+
+// Each field comes after some fixed text, and `end` comes after the last.
+test "a join is printed just when it has text to join, and all else stays" (
+  parts: List<(Between, Field)>,
+  end: Between,
+  wrap: Bool,
+) {
+  var text = "", expected = "", has_text = false
+  for at, (between, field) in parts {
+    text.add(between.written + field.written)
+    if at > 0 and between.is_join {
+      if has_text and parts[at..].any(later => later.1 is not :empty) { expected.add(", ") }
+      has_text = false
+    } else {
+      expected.add(between.printed)
+    }
+
+    expected.add(field.printed)
+    has_text = has_text or field is not :empty
+  }
+
+  if parts.all(part => part.1 is :empty) { return }
+  wanted = Layout { lines: [:styled(layout.Line { text: text + end.written, wrap })] }
+  expect template_of(wanted).merge(["Ely", "", ","], place)[0].lines.map(words => words.join(" "))
+    == [tidy(expected + end.printed)]
+}
+
+test "a join goes by the fields of its own line of the layout" {
+  expect merged([`{a}, {b}` + "\n" + `{c}, ` + "\n" + `, {a}`], ["Ely", "", "UK"])
+    == ["Ely", "UK,", ", Ely"]
+  expect merged([`{a}, {b}, {c}`], ["Flat 2\nMill Lane", "", "Ely"]) == ["Flat 2", "Mill Lane, Ely"]
+}

@@ -9,9 +9,9 @@ None.
 3. The ink stays inside its label's padding, whether that's rectangular or round, with any mix of
    settings.
 4. The label has the largest size that I allowed and that fits, and no line is below my smallest size.
-5. No text is cut short or changed without my being told. A record that can't be printed whole is
-   reported.
-6. An empty line leaves no gap.
+5. Closing up aside, no text is cut short or changed without my being told. A record that can't be
+   printed whole is reported.
+6. An empty line leaves no gap, and an empty field leaves no stray join.
 7. Once I've given my measurements of the test page, my crooked printer puts the text on the labels.
    If it changes the page's width, which can't be corrected, the test page shows that.
    Measurements outside README.md's limits never reach a page, and those inside them correct every
@@ -28,6 +28,8 @@ None.
 - One bad record stops the run, unless `--skip-problems` is given.
 - A line whose fields are all empty, such as `Attn: {Contact}`, is closed up along with its fixed
   words. `{#copy}` and `{#copies}` are never empty, so a line with one stays, fixed words and all.
+- A join's spaces are U+0020 alone, so a comma and a tab or a no-break space is other fixed text. Its
+  line is the layout's, which a line break in the layout ends and one in a cell doesn't.
 - Each numbered label has the largest size that fits its own text, so box 10 may be smaller than
   box 9. If any of a record's labels can't be printed, none is, and the record is reported once, for
   the first of those.

@@ -128,9 +128,9 @@ pub fn Template.merge(self, cells: [Text], place: Place) -> List<Passage> {
     not passage.lines.is_empty() and every line in passage.lines { not line.is_empty() }
   }
 
-  claim result == arrange(@fill(cells, place))
+  claim result == arrange(without_stray_joins(@fill(cells, place)))
 
-  arrange(@fill(cells, place))
+  arrange(without_stray_joins(@fill(cells, place)))
 }
 
 // A piece and a line, once they're filled in.
@@ -180,6 +180,38 @@ fn Source.value(self, cells: [Text], place: Place) -> Text {
   }
 }
 
+fn Span.is_filled_field(self) -> Bool { @is_field and not is_blank(@text) }
+
+// A join is fixed text between two fields that's just a comma and one or more ordinary spaces.
+fn is_join(spans: [Span], at: Size) -> Bool {
+  0 < at < spans.size - 1
+    and spans[at - 1].is_field
+    and not spans[at].is_field
+    and spans[at + 1].is_field
+    and spans[at].text.strip_prefix(", ") is some(rest)
+    and rest.bytes.all(byte => byte == ' ')
+}
+
+// A join stays only if a field since the previous join has text, and so does some later field.
+// If no field has any, the whole line is closed up later.
+fn drop_stray_joins(edit spans: [Span]) {
+  last_filled = spans.find_last_where(span => span.is_filled_field()) else return
+  var follows_text = false
+  for at in 0..spans.size {
+    if is_join(spans, at) {
+      if not follows_text or at > last_filled { spans[at].text.clear() }
+      follows_text = false
+    } else if spans[at].is_filled_field() {
+      follows_text = true
+    }
+  }
+}
+
+fn without_stray_joins(take lines: List<Filled>) -> List<Filled> {
+  for edit line in lines { drop_stray_joins(edit line.spans) }
+  lines
+}
+
 spec fn without_empty(lines: [Words]) -> [Words] { lines.filter(words => not words.is_empty()) }
 
 // Divides the lines into words, and gathers neighbors that have one style.
@@ -218,7 +250,7 @@ fn arrange(lines: [Filled]) -> List<Passage> {
 
 // A line whose fields are all empty is left out, so that "Attn:" isn't left on its own.
 fn is_closed_up(spans: [Span]) -> Bool {
-  spans.any(span => span.is_field) and spans.all(span => not span.is_field or is_blank(span.text))
+  spans.any(span => span.is_field) and not spans.any(span => span.is_filled_field())
 }
 
 // Whether tidying would leave nothing of it.

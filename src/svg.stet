@@ -31,8 +31,12 @@ fn Pen.step(edit self, command: Str, origin: strokes.Point, points: [strokes.Poi
   }
 }
 
+// About how much of a path's data one letter takes.
+const usual_glyph_bytes = 100
+
 fn path_data(line: Line, weight: Weight) -> Text {
   var pen = Pen {}, origin = strokes.Point { x: line.left, y: line.baseline }
+  pen.data.reserve(line.text.size * usual_glyph_bytes)
   for character in line.text.chars {
     glyph = font.glyph(character, weight)
     for segment in glyph.path {

@@ -44,6 +44,8 @@ None.
   with no space between, as a bracket may, stays with it.
 - Of the ways that fit at the chosen size, the one with the fewest lines is taken, then the one with
   the most words on the first line, then on the second, and so on.
+- 500 jar labels of some 50 words in six sizes take at most 10 seconds, flush left or right, on a round
+  label or one with round ends, whether they're one numbered record or 500 records.
 - Each line takes a band 1.2 times its own size tall. The bands touch, and together they're centered
   from top to bottom.
 - A bold letter is wider by as much as its pen is, and a space isn't. The tips of the tallest accents

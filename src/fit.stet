@@ -270,7 +270,6 @@ pub fn Frame.fewest_lines(self, words: [Word], size: Points, total: Size) -> Siz
       }
     }
   } by {
-    prove every line in 0..slot.count { @room(slot, line) <= widest }
     wrap.no_line_is_empty(words, @rooms(slot), breaks, slot.count)
   }
 

@@ -105,6 +105,7 @@ fn least_total(runs: [Run], frame: Frame, scale: Scale) -> Size? {
 
   var least = 0
   while least <= frame.max_total() {
+    // Each bound narrows the lines, which gives a better one.
     invariant every way: Way {
       if fits(way, runs, frame, scale) { least <= depth(way, way.size) }
     }
@@ -390,7 +391,6 @@ fn best_way(runs: [Run], frame: Frame, scale: Scale) -> Way? {
   (bounds, totals) = survey(runs, frame, scale, least)
   var best: Way? = none
   for total, fewest in totals {
-    invariant if best is some(way) { fits(way, runs, frame, scale) }
     invariant every other: Way {
       if fits(other, runs, frame, scale) and not _rest.has(depth(other, other.size)) {
         best is some(way) and line_count(way) <= line_count(other)

@@ -1,4 +1,4 @@
-const a4_sheet: Str = embed "../examples/a4-21.json"
+import ./samples { a4_sheet, one_label_sheet }
 
 test "a straight printer needs no correction" {
   expect parse("20,20,20,20", sheet.parse(a4_sheet)).apply(Point { x: 5, y: 7 }) == (5.0, 7.0)
@@ -52,11 +52,7 @@ test "a crooked printer's ink lands within 0.01 mm of where it's wanted" (
 }
 
 fn paper_of(width: Int, height: Int) -> Sheet {
-  sheet.parse(
-    `{"page": {"width": WIDTH, "height": HEIGHT}, "label": {"shape": "round", "diameter": 1}, "columns": 1, "rows": 1, "left_margin": 0, "top_margin": 0}`
-      .replace("WIDTH", "{width}")
-      .replace("HEIGHT", "{height}")
-  )
+  sheet.parse(one_label_sheet("{width}", "{height}", diameter: "1"))
 }
 
 test "the crosses may be 1% too near or too far apart, and no more" {
@@ -158,7 +154,7 @@ test "on small paper, the limits go by where its crosses are" {
 
 test "a reading that's just at a limit is accepted, even between two micrometers" {
   // On paper that's 2.5 inches wide, the crosses are 5/8 inch from the edges, and this is 5/16.
-  file = `{"unit": "inch", "page": {"width": 2.5, "height": 4}, "label": {"shape": "round", "diameter": 1}, "columns": 1, "rows": 1, "left_margin": 0, "top_margin": 0}`
+  file = one_label_sheet("2.5", "4", diameter: "1", unit: "inch")
   expect parse("7.9375,15.875,7.9375,15.875", sheet.parse(file)) succeeds
 }
 

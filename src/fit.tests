@@ -1,13 +1,4 @@
-// At 72 points, 1,000 font units are an inch.
-const inch = 25_400
-
-fn box(half_width: shape.Length, half_height: shape.Length) -> Frame {
-  Frame { area: Shape { half_width, half_height, radius: 0 }, align: :left }
-}
-
-fn disc(radius: shape.Length, align: Align = :center) -> Frame {
-  Frame { area: Shape { half_width: radius, half_height: radius, radius }, align }
-}
+import ./samples { box, disc, inch }
 
 fn whole(size: Points, count: Size) -> Slot {
   Slot { size, count, above: 0, total: count * size.units }
@@ -21,7 +12,7 @@ test "a circle's lines are chords" {
 
 test "lines are placed around the center" {
   expect [0, 1].map(line => baseline(line, 2)) == [-270, 930]
-  expect Align.all.map(align => Frame { ..box(inch, inch), align }.line_start(whole(72, 1), 600))
+  expect Align.all.map(align => box(inch, inch, align).line_start(whole(72, 1), 600))
     == [-1000, -300, 400]
 }
 

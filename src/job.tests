@@ -2,10 +2,10 @@ import ./layout
 import ./records
 import ./fit
 import ./font
+import ./samples { a4_sheet, one_label_sheet }
 
 const sample_list: Str = embed "../examples/addresses.csv"
 const sample_layout: Str = embed "../examples/address-layout.json"
-const sample_sheet: Str = embed "../examples/a4-21.json"
 
 type FileIndex = Int where 0 <= it <= 2
 type Side = Int where 5 <= it <= 200
@@ -28,7 +28,7 @@ fn damaged(text: Str, position: u16, new_byte: u8?) -> Text {
 }
 
 test "the samples make a page" {
-  expect first_page(sample_list, sample_layout, sample_sheet)?.contains("Ann Lee") == true
+  expect first_page(sample_list, sample_layout, a4_sheet)?.contains("Ann Lee") == true
 }
 
 test "a damaged file is refused or printed, and never crashes the program" (
@@ -36,7 +36,7 @@ test "a damaged file is refused or printed, and never crashes the program" (
   position: u16,
   new_byte: u8?,
 ) {
-  var files: List<Text> = [sample_list, sample_layout, sample_sheet]
+  var files: List<Text> = [sample_list, sample_layout, a4_sheet]
   files[file] = damaged(files[file], position, new_byte)
   _ = first_page(files[0], files[1], files[2]) catch _ { none }
 }
@@ -45,15 +45,10 @@ test "text that fills a label that fills the page isn't taken to be off the page
   side: Side,
   align: fit.Align,
 ) {
-  square = `"width": SIDE.001, "height": SIDE.001`.replace("SIDE", "{side}")
-  measurements = `{"page": {S}, "label": {"shape": "rectangle", S}, "columns": 1, "rows": 1, "left_margin": 0, "top_margin": 0}`
+  measurements = one_label_sheet("{side}.001", "{side}.001")
   wanted =
     `{"lines": ["Ab"], "largest_size": 500, "size_step": 0.1, "padding_mm": 0, "align": "WAY"}`
-  expect first_page(
-    "Copies\n1",
-    wanted.replace("WAY", align.name),
-    measurements.replace("S", square),
-  ) is not none
+  expect first_page("Copies\n1", wanted.replace("WAY", align.name), measurements) is not none
 }
 
 // Four labels, whose centers are at x = 25 and 75, and y = 30 and 90. The page isn't square, so

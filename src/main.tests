@@ -1,6 +1,7 @@
 // These tests run the real main on a simulated machine.
 import server/scenarios { CommandResult, check_concurrent, read_file, run_command, write_file }
 import ./font
+import ./samples { a4_sheet, one_label_sheet, round_sheet }
 import ./svg
 
 // Six labels in two columns, whose centers are at x = 30 and 70, and y = 20, 50 and 80.
@@ -254,11 +255,7 @@ test "neither command takes measurements that can't be right" with scenarios {
   })
 }
 
-// One label, 200 by 100 mm.
-const poster_sheet = `
-  {"page": {"width": 200, "height": 100}, "columns": 1, "rows": 1,
-  "label": {"shape": "rectangle", "width": 200, "height": 100}, "left_margin": 0, "top_margin": 0}
-  `
+const poster_sheet = one_label_sheet("200", "100")
 
 // Prints the list on that label, and reads its size off the page, in tenths of a point. It's none
 // if the record is reported.
@@ -444,8 +441,6 @@ test "other cells with line breaks, separators or quotes are printed" with scena
     ]
   })
 }
-
-const a4_sheet: Str = embed "../examples/a4-21.json"
 
 test "neither command believes a mistyped measurement" with scenarios {
   (measured, problem) = each(
@@ -656,8 +651,6 @@ test "small print doesn't go below the smallest size to make a record fit" with 
     expect result.stderr.contains("row 2 (Jam): the text doesn't fit even at 9 pt")
   })
 }
-
-const round_sheet: Str = embed "../examples/a4-round-12.json"
 
 fn number_after(text: Str, opening: Str, closing: u8) -> F64? {
   (try text.cut_text(opening).1).cut(closing).0.to_float()

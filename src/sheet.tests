@@ -1,9 +1,7 @@
-const address_sheet: Str = embed "../examples/a4-21.json"
-const letter_sheet: Str = embed "../examples/letter-30.json"
-const round_sheet: Str = embed "../examples/a4-round-12.json"
+import ./samples { a4_sheet, letter_sheet, one_label_sheet, round_sheet }
 
 test "positions run across each row" {
-  sheet = parse(address_sheet)
+  sheet = parse(a4_sheet)
   expect sheet.positions() == 21
   expect sheet.center(0) == Point { x: 39_000, y: 34_200 }
   expect sheet.center(1) == Point { x: 105_000, y: 34_200 }
@@ -30,17 +28,17 @@ test "a round label is a square whose corners meet" {
 }
 
 test "labels may reach the edge of the page, but not pass it" {
-  expect parse(address_sheet.replace("210", "202.75")).positions() == 21
-  expect parse(address_sheet.replace("210", "202.74")) fails Error.too_wide
-  expect parse(address_sheet.replace(`"rows": 7`, `"rows": 8`)) fails Error.too_tall
+  expect parse(a4_sheet.replace("210", "202.75")).positions() == 21
+  expect parse(a4_sheet.replace("210", "202.74")) fails Error.too_wide
+  expect parse(a4_sheet.replace(`"rows": 7`, `"rows": 8`)) fails Error.too_tall
 }
 
 test "measurements that can't be right are refused" {
-  expect parse(address_sheet.replace("63.5", "0")) fails Error.no_size
-  expect parse(address_sheet.replace(`radius": 2`, `radius": 20`)) fails Error.corners_overlap
+  expect parse(a4_sheet.replace("63.5", "0")) fails Error.no_size
+  expect parse(a4_sheet.replace(`radius": 2`, `radius": 20`)) fails Error.corners_overlap
   expect parse(letter_sheet.replace("8.5", "850")) fails Error.too_large
-  expect parse(address_sheet.replace("2.5", "-1")) fails json.Error { path: "column_gap", .. }
-  expect parse(address_sheet.replace("column_gap", "colum_gap")) fails json.Error { .. }
+  expect parse(a4_sheet.replace("2.5", "-1")) fails json.Error { path: "column_gap", .. }
+  expect parse(a4_sheet.replace("column_gap", "colum_gap")) fails json.Error { .. }
 }
 
 // The ranges keep every sheet on its page, and every corner inside its label.
@@ -131,10 +129,6 @@ type SixtyFourths = Int where 0 <= it <= 64
 test "any mark on an inch ruler is read to the micrometer, in either unit" (mark: SixtyFourths) {
   inches = F64(mark) / 64.0
   (unit, length) = each(("inch", inches), ("mm", inches * 25.4))
-  file = `
-    {"unit": "UNIT", "page": {"width": 99, "height": 99}, "label": {"shape": "round", "diameter": 1},
-    "columns": 1, "rows": 1, "left_margin": LEFT, "top_margin": 0}
-    `
-  expect parse(file.replace("UNIT", unit).replace("LEFT", length.to_fixed(6))).across.margin
-    == mark * 25_400 / 64
+  file = one_label_sheet("99", "99", diameter: "1", left_margin: length.to_fixed(6), unit: unit)
+  expect parse(file).across.margin == mark * 25_400 / 64
 }

@@ -1,11 +1,4 @@
-import ./shape { Shape }
-
-// At 72 points, 1,000 font units are an inch.
-const inch = 25_400
-
-fn box(half_width: shape.Length, half_height: shape.Length) -> Frame {
-  Frame { area: Shape { half_width, half_height, radius: 0 }, align: :left }
-}
+import ./samples { box, disc, inch }
 
 fn run_of(percent: Percent, widths: [Size]) -> Run {
   Run { percent, words: widths.map(width => Word { width, starts_line: false }) }
@@ -45,11 +38,7 @@ test "each line takes a band for its own size" {
 
 test "small print takes an extra line if that lifts a wide one to the middle of a circle" {
   // The middle line fits only within 0.1 inches of the center, where the circle is widest.
-  frame = Frame {
-    area: Shape { half_width: 3 * inch, half_height: 3 * inch, radius: 3 * inch },
-    align: :center,
-  }
-
+  frame = disc(3 * inch)
   runs = [run_of(100, [500]), run_of(100, [5830]), run_of(50, [500, 500, 500])]
   expect fitted(runs, frame, [72, 10]) == (72, [1, 1, 2, 1])
 }
@@ -107,8 +96,8 @@ test "the way that's taken is the best of all at the largest size" (
   align: fit.Align,
 ) {
   side = radius * 1000
-  area = Shape { half_width: side, half_height: side, radius: if is_round { side } else { 0 } }
-  (runs, frame) = (runs_in(sample), Frame { area, align })
+  frame = if is_round { disc(side, align) } else { box(side, side, align) }
+  runs = runs_in(sample)
   sizes: Sizes = [40, 32, 28, 24, 21.3, 20, 16, 12, 8, 5]
   var expected: (Points, List<Int>)? = none
   for size in sizes {

@@ -1,3 +1,5 @@
+import ./samples { letter_sheet }
+
 fn block_of(size: Points, lines: [Line]) -> Block {
   Block { size, paragraphs: [Paragraph { size, lines }] }
 }
@@ -15,8 +17,6 @@ test "a page has the paper's true size, and its text can't become markup" {
   expect drawn.contains("translate(1.5 20) scale(0.025400000)")
   expect drawn.contains("<title>&lt;A&amp;B&gt;</title>")
 }
-
-const letter_sheet: Str = embed "../examples/letter-30.json"
 
 // Follows a path as a viewer would. Each step is its command and its points, from the label's
 // center.

@@ -1,4 +1,4 @@
-const a4_sheet: Str = embed "../examples/a4-21.json"
+import ./samples { a4_sheet, one_label_sheet }
 
 test "the crosses are 20 mm from their edges, and every position has its number" {
   page = draw(sheet.parse(a4_sheet), none)
@@ -13,9 +13,7 @@ test "a corrected page says so, so that nobody measures it for a new correction"
 
 test "paper of any size gets a test page" {
   side = each("0.001", "1", "25", "10000")
-  square = `"width": SIDE, "height": SIDE`.replace("SIDE", side)
-  file = `{"page": {S}, "label": {"shape": "rectangle", S}, "columns": 1, "rows": 1, "left_margin": 0, "top_margin": 0}`
-  expect draw(sheet.parse(file.replace("S", square)), none).ends_with("</svg>\n")
+  expect draw(sheet.parse(one_label_sheet(side, side)), none).ends_with("</svg>\n")
 }
 
 // Where the caption that says just this is centered, as in "10 23.333".
@@ -39,7 +37,7 @@ test "each position has its label's outline, and the number that --used knows it
 }
 
 test "on small paper, the page says where its crosses are meant to be" {
-  file = `{"page": {"width": 60, "height": 90}, "label": {"shape": "round", "diameter": 50}, "columns": 1, "rows": 1, "left_margin": 5, "top_margin": 20}`
+  file = one_label_sheet("60", "90", diameter: "50", left_margin: "5", top_margin: "20")
   page = draw(sheet.parse(file), each(none, some(correction.unchanged)))
   expect page.contains(each("15 mm.<", "M0 15L18.75 15", "M15 90L15 71.25"))
 }
@@ -57,8 +55,8 @@ fn text_of(page: Str) -> Text {
 
 test "the page says what A and E add up to, unless the printer changes its width" {
   (width, sum) = each(("210", "40"), ("80", "40"), ("60", "30"), ("50.5", "25.25"))
-  file = `{"page": {"width": WIDTH, "height": 297}, "label": {"shape": "round", "diameter": 50}, "columns": 1, "rows": 1, "left_margin": 0, "top_margin": 20}`
-  page = draw(sheet.parse(file.replace("WIDTH", width)), each(none, some(correction.unchanged)))
+  file = one_label_sheet(width, "297", diameter: "50", top_margin: "20")
+  page = draw(sheet.parse(file), each(none, some(correction.unchanged)))
   expect text_of(page).contains(
     "A and E should add up to {sum} mm, within 2 mm. "
       + "Otherwise the printer changes the page&#39;s width, which can&#39;t be corrected."

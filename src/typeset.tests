@@ -1,7 +1,6 @@
-const address_label = Frame {
-  area: Shape { half_width: 30_000, half_height: 17_000, radius: 0 },
-  align: :left,
-}
+import ./samples { box, disc }
+
+const address_label = box(30_000, 17_000)
 
 // Sets lines that are all in the usual style.
 fn set_text(lines: [Text], frame: Frame, sizes: Sizes) -> Paragraph {
@@ -53,20 +52,10 @@ fn Outline.has(self, x: F64, y: F64, margin: F64) -> Bool {
 }
 
 fn Outline.frame(self, align: fit.Align) -> Frame {
-  area = match self {
-    :rectangle(across, down) => Shape {
-      half_width: across * 1000,
-      half_height: down * 1000,
-      radius: 0,
-    }
-    :circle(radius) => Shape {
-      half_width: radius * 1000,
-      half_height: radius * 1000,
-      radius: radius * 1000,
-    }
+  match self {
+    :rectangle(across, down) => box(across * 1000, down * 1000, align)
+    :circle(radius) => disc(radius * 1000, align)
   }
-
-  Frame { area, align }
 }
 
 fn millimeters(font_units: Int, size: Points) -> F64 {

@@ -1,6 +1,7 @@
 // These tests run the real main on a simulated machine.
 import server/scenarios { CommandResult, check_concurrent, read_file, run_command, write_file }
 import ./font
+import ./page_reader { DrawnPage, read_page }
 import ./samples { a4_sheet, one_label_sheet, round_sheet }
 import ./svg
 
@@ -17,12 +18,23 @@ fn with_list(list: Str, scene: fn()) {
   scenarios.run(main, autostart: false, files: files.map(x => (x.0, x.1.bytes)), scene)
 }
 
-// What's on a page, as in "30 20: Ann" for a label with one line.
+// Reads back a page that `print` saved, such as "page-001".
+fn saved_page(name: Str) -> DrawnPage {
+  read_page(read_file("out/{name}.svg") else panic("the page was written"))
+}
+
+// The text of each label on a page, as in "Ann/Ely" for a label with two lines.
+fn texts_on(page: Str) -> List<Text> { saved_page(page).letterings.map(label => label.text()) }
+
+// The same with each label's center, as in "30 20: Ann/Ely".
 fn labels_on(page: Str) -> List<Text> {
-  drawn = read_file("out/{page}.svg") else panic("the page was written")
-  drawn.split_text("\n<g transform='translate(").list()[2..].map(label => {
-    lines = label.split_text("<title>").list()[1..].map(title => title.cut('<').0)
-    "{label.cut(')').0}: {lines.join("/")}"
+  saved_page(page).letterings.map(label => "{label.center}: {label.text()}")
+}
+
+// The lines of each label on a page, with the size and the pen that they're drawn in.
+fn styles_on(page: Str) -> List<List<Text>> {
+  saved_page(page).letterings.map(label => {
+    label.lines.map(line => "{line.size.to_fixed(2)} pt, pen {line.pen}: {line.text}")
   })
 }
 
@@ -231,18 +243,16 @@ test "the test page is printed or saved, but never over the sheet's measurements
   })
 }
 
-// The transform of a page's outermost group, which moves all that's drawn.
-fn correction_of(page: Str) -> Text { page.split_text("<g transform='").list()[1].cut('\'').0 }
-
 test "a corrected test page is moved just as the labels' pages are" with scenarios {
   with_list("Name\nAnn", () => {
     measured = "--measured 21,19.5,22,20.5"
     checked = run_command("test-page --sheet sheet {measured}").stdout
-    expect correction_of(checked) == "translate(20 50) rotate(0.95484) translate(-21.5 -49.5)"
+    expect read_page(checked).correction
+      == "translate(20 50) rotate(0.95484) translate(-21.5 -49.5)"
     expect checked.contains("CORRECTED TEST PAGE")
 
     expect run_command("{print_list} {measured}").exit_code == 0
-    expect read_file("out/page-001.svg").map(page => correction_of(page)) == correction_of(checked)
+    expect saved_page("page-001").correction == read_page(checked).correction
   })
 }
 
@@ -266,9 +276,7 @@ fn printed_size(settings: Str) -> Int? {
   if exit_code == 1 { return none }
   expect exit_code == 0
 
-  page = read_file("out/page-001.svg") else panic("the page was written")
-  scale = page.split_text("scale(").list()[1].cut(')').0.to_float() else panic("a number")
-  (scale * 1000.0 / 25.4 * 720.0).round().to_int()
+  (saved_page("page-001").letterings[0].size * 10.0).round().to_int()
 }
 
 test "the label is printed at one of the layout's own sizes" with scenarios {
@@ -516,10 +524,10 @@ test "the measurements correct every page, whatever the other options" with scen
     result = run_command(command)
     expect result.exit_code == if has_problem { 1 } else { 0 }
     names =
-      result.stdout.lines().filter(line => line.contains(".svg: ")).map(line => line.cut(':').0)
+      result.stdout.lines().filter(line => line.contains(".svg: ")).map(line => line.cut('.').0)
     expect names.size >= 2
     for name in names {
-      expect read_file("out/{name}").map(page => correction_of(page))
+      expect saved_page(name).correction
         == "translate(20 50) rotate(0.95484) translate(-21.5 -49.5)"
     }
   })
@@ -652,24 +660,6 @@ test "small print doesn't go below the smallest size to make a record fit" with 
   })
 }
 
-fn number_after(text: Str, opening: Str, closing: u8) -> F64? {
-  (try text.cut_text(opening).1).cut(closing).0.to_float()
-}
-
-// The lines of each label on a page, with the size and the pen that they're drawn in.
-fn styles_on(page: Str) -> List<List<Text>> {
-  drawn = read_file("out/{page}.svg") else panic("the page was written")
-  drawn.split_text("\n<g transform='translate(").list()[2..].map(label => {
-    label_scale = number_after(label, "scale(", ')') else panic("a label has a size")
-    label.split_text("<path d='").list()[1..].map(path => {
-      size = label_scale * (number_after(path, "scale(", ')') else 1.0) * 72_000.0 / 25.4
-      pen = number_after(path, "stroke-width='", '\'') else 72.0
-      title = path.cut_text("<title>").1 else panic("a line has a title")
-      "{size.to_fixed(2)} pt, pen {pen}: {title.cut('<').0}"
-    })
-  })
-}
-
 test "a jar has a bold title, and two sizes of small print" with scenarios {
   list = "Preserve,Note,Made\nPlum Jam,Keep in the fridge and eat within six weeks,August 2026\n"
     + "Plum Jam,,August 2026\n"
@@ -759,11 +749,6 @@ test "the counts can only come from a real column" with scenarios {
     expect run_command("{print_list} --copies-column #copies")
       == refusal(`the list has no column "#copies", only Name`)
   })
-}
-
-// The text of each label on a page.
-fn texts_on(page: Str) -> List<Text> {
-  labels_on(page).map(label => copy (label.cut_text(": ").1 else panic("a label has a place")))
 }
 
 test "each record's boxes are numbered from 1, in their line's own style" with scenarios {

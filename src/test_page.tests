@@ -1,3 +1,4 @@
+import ./page_reader { read_page }
 import ./samples { a4_sheet, one_label_sheet }
 
 test "the crosses are 20 mm from their edges, and every position has its number" {
@@ -17,20 +18,20 @@ test "paper of any size gets a test page" {
 }
 
 // Where the caption that says just this is centered, as in "10 23.333".
-fn place_of(caption: Str, page: Str) -> Text {
-  above = page.cut_text("<title>{caption}</title>").0
-  (above.split_text("<g transform='translate(").list().last() else "").cut(')').0
+fn center_of(caption: Str, page: Str) -> Text {
+  captions = read_page(page).letterings
+  copy (captions.first_where(each => each.text() == caption) else panic("it's on the page")).center
 }
 
 test "each letter is beside the arm that --measured takes it for" {
   page = draw(sheet.parse(a4_sheet), none)
-  expect ["A", "B", "C", "D"].map(letter => place_of(letter, page))
+  expect ["A", "B", "C", "D"].map(letter => center_of(letter, page))
     == ["10 23.333", "23.333 10", "10 273.667", "23.333 287"]
 }
 
 test "each position has its label's outline, and the number that --used knows it by" {
   page = draw(sheet.parse(a4_sheet), none)
-  expect ["1", "2", "4", "21"].map(number => place_of(number, page))
+  expect ["1", "2", "4", "21"].map(number => center_of(number, page))
     == ["39 34.2", "105 34.2", "39 72.3", "171 262.8"]
   corner = each("x='7.25' y='15.15'", "x='73.25' y='15.15'", "x='139.25' y='243.75'")
   expect page.contains("<rect {corner} width='63.5' height='38.1' rx='2'")
@@ -45,12 +46,12 @@ test "on small paper, the page says where its crosses are meant to be" {
 test "a third cross is level with the top one, and its arm E runs to the right edge" {
   page = draw(sheet.parse(a4_sheet), each(none, some(correction.unchanged)))
   expect page.contains(each("M210 20L185 20", "M190 15L190 25"))
-  expect place_of("E", page) == "200 23.333"
+  expect center_of("E", page) == "200 23.333"
 }
 
 // All of the page's text, as it's read.
 fn text_of(page: Str) -> Text {
-  page.split_text("<title>").list()[1..].map(title => title.cut('<').0).join(" ")
+  read_page(page).letterings.flat_map(each => each.lines.map(line => copy line.text)).join(" ")
 }
 
 test "the page says what A and E add up to, unless the printer changes its width" {

@@ -13,8 +13,14 @@ const small_sheet = `
 
 const print_list = "print list --layout layout --sheet sheet --out out"
 
-fn with_list(list: Str, scene: fn()) {
-  files = [("list", list), ("sheet", small_sheet), ("layout", `{"lines": ["{Name}"]}`)]
+// Runs the scene on a machine that has the three files that `print_list` names.
+fn with_files(
+  list: Str = "Name\nAnn",
+  layout: Str = `{"lines": ["{Name}"]}`,
+  sheet: Str = small_sheet,
+  scene: fn(),
+) {
+  files = [("list", list), ("sheet", sheet), ("layout", layout)]
   scenarios.run(main, autostart: false, files: files.map(x => (x.0, x.1.bytes)), scene)
 }
 
@@ -39,7 +45,7 @@ fn styles_on(page: Str) -> List<List<Text>> {
 }
 
 test "labels go around the used positions of each sheet, and on to a new one" with scenarios {
-  with_list("Name,N\nAnn,2\nBo,0\nCy,", () => {
+  with_files("Name,N\nAnn,2\nBo,0\nCy,", () => {
     expect run_command("{print_list} --used 1,3-6 --used 1-6 --used 1-5 --copies-column n")
       == CommandResult {
         stdout: """
@@ -74,11 +80,8 @@ test "the pages match a person sticking labels on one at a time" (
   }
 
   for gone in drawer { options.add(" --used {used.format(gone)}") }
-  with_list(list, () => {
-    if is_numbered {
-      write_file("layout", `{"lines": ["{Name}", "{#copy} of {#copies}"]}`)
-    }
-
+  numbers = if is_numbered { `, "{#copy} of {#copies}"` } else { "" }
+  with_files(list, `{"lines": ["{Name}"` + numbers + `]}`, () => {
     expect run_command("{print_list} {options}").exit_code == 0
     var page = 0
     while waiting.size > 0 {
@@ -99,7 +102,7 @@ test "the pages match a person sticking labels on one at a time" (
 test "every record that won't fit is reported, and the rest are printed only on request"
     with scenarios {
   wide = "W".repeat(20)
-  with_list("Name\nAnn\n{wide}\nBo\n東京", () => {
+  with_files("Name\nAnn\n{wide}\nBo\n東京", () => {
     problems = """
       labels: row 3 ({wide}): "{wide}" is too wide even at 6 pt
       labels: row 5 (東京): there's no lettering for "東" (U+6771)
@@ -120,9 +123,8 @@ test "every record that won't fit is reported, and the rest are printed only on 
 }
 
 test "a correction moves the page, unless that would cut text off" with scenarios {
-  with_list("Name\nAnn", () => {
-    // The text begins 9 mm from the left edge.
-    write_file("sheet", small_sheet.replace(`"left_margin": 10`, `"left_margin": 7`))
+  // The text begins 9 mm from the left edge.
+  with_files(sheet: small_sheet.replace(`"left_margin": 10`, `"left_margin": 7`), () => {
     expect run_command("{print_list} --measured 30,20,30,20") == refusal(
       "the correction would push text off the page, at position 1 of sheet 1. Give the layout more padding"
     )
@@ -136,7 +138,7 @@ test "a correction moves the page, unless that would cut text off" with scenario
 }
 
 test "an earlier run's pages are removed only on request, and other files never" with scenarios {
-  with_list("Name\nAnn", () => {
+  with_files(() => {
     expect run_command("{print_list} --copies 7").exit_code == 0
     write_file("out/notes.svg", "mine")
     expect run_command(print_list).exit_code == 2
@@ -150,7 +152,7 @@ test "an earlier run's pages are removed only on request, and other files never"
 }
 
 test "a drawing that only has a page's name isn't removed" with scenarios {
-  with_list("Name\nAnn", () => {
+  with_files(() => {
     expect run_command(print_list).exit_code == 0
     write_file("out/page-2026.svg", "<svg>my calendar</svg>")
     result = run_command("{print_list} --replace")
@@ -175,7 +177,7 @@ test "whatever else the folder has, a run loses none of it" (
     ("page", "{print_list}")
   }
 
-  with_list("Name\nAnn", () => {
+  with_files(() => {
     expect run_command("{command} --copies 7").exit_code == 0
     write_file("out/{kind}-00{number}.svg", contents)
     names = [1, 2, 3, 4].map(page => "out/{kind}-00{page}.svg")
@@ -189,7 +191,7 @@ test "whatever else the folder has, a run loses none of it" (
 }
 
 test "a preview shows the sheet, and leaves the real pages alone" with scenarios {
-  with_list("Name\nAnn", () => {
+  with_files(() => {
     expect run_command("{print_list} --used 1-2").exit_code == 0
     expect run_command("{print_list} --used 1-2 --preview --replace").exit_code == 0
     expect labels_on("preview-001") == labels_on("page-001")
@@ -200,13 +202,13 @@ test "a preview shows the sheet, and leaves the real pages alone" with scenarios
 }
 
 test "two runs into one folder don't mix their pages" with scenarios {
-  with_list("Name\nAnn", () => {
+  with_files(() => {
     check_concurrent("{print_list} --replace --copies 7", "{print_list} --replace --used 1")
   })
 }
 
 test "a full disk is reported" with scenarios {
-  with_list("Name\nAnn", () => {
+  with_files(() => {
     scenarios.set_disk_fault(:full, checks_next_run: false)
     result = run_command(print_list)
     expect result.exit_code == 3 and result.stderr.contains("the pages weren't all saved")
@@ -218,7 +220,7 @@ fn refusal(message: Str) -> CommandResult {
 }
 
 test "a mistake in the input says where it is" with scenarios {
-  with_list("Town\nEly", () => {
+  with_files("Town\nEly", () => {
     expect run_command(print_list) == refusal("the list has no column \"Name\", only Town")
     expect run_command("{print_list} --used 7")
       == refusal("--used: 7 isn't on the sheet, which has 1 to 6")
@@ -233,7 +235,7 @@ test "a mistake in the input says where it is" with scenarios {
 }
 
 test "the test page is printed or saved, but never over the sheet's measurements" with scenarios {
-  with_list("", () => {
+  with_files(() => {
     printed = run_command("test-page --sheet sheet").stdout
     expect printed.contains("TEST PAGE")
     expect run_command("test-page --sheet sheet --out test.svg") == CommandResult {}
@@ -244,7 +246,7 @@ test "the test page is printed or saved, but never over the sheet's measurements
 }
 
 test "a corrected test page is moved just as the labels' pages are" with scenarios {
-  with_list("Name\nAnn", () => {
+  with_files(() => {
     measured = "--measured 21,19.5,22,20.5"
     checked = run_command("test-page --sheet sheet {measured}").stdout
     expect read_page(checked).correction
@@ -257,7 +259,7 @@ test "a corrected test page is moved just as the labels' pages are" with scenari
 }
 
 test "neither command takes measurements that can't be right" with scenarios {
-  with_list("Name\nAnn", () => {
+  with_files(() => {
     command = each("test-page --sheet sheet", print_list)
     expect run_command("{command} --measured 20,20,20") == refusal(
       "--measured: expected the test page's A, B, C and D in millimeters, as in 21,19.5,22.5,20.5"
@@ -267,10 +269,9 @@ test "neither command takes measurements that can't be right" with scenarios {
 
 const poster_sheet = one_label_sheet("200", "100")
 
-// Prints the list on that label, and reads its size off the page, in tenths of a point. It's none
-// if the record is reported.
+// Prints the list with those settings, and reads its label's size off the page, in tenths of a
+// point. It's none if the record is reported.
 fn printed_size(settings: Str) -> Int? {
-  write_file("sheet", poster_sheet)
   write_file("layout", `{"lines": ["{Name}"]` + settings + `}`)
   exit_code = run_command("{print_list} --replace").exit_code
   if exit_code == 1 { return none }
@@ -280,7 +281,7 @@ fn printed_size(settings: Str) -> Int? {
 }
 
 test "the label is printed at one of the layout's own sizes" with scenarios {
-  with_list("Name\nI", () => {
+  with_files("Name\nI", sheet: poster_sheet, () => {
     expect printed_size("") == 120
     expect printed_size(`, "largest_size": 31.7`) == 317
 
@@ -327,7 +328,9 @@ test "the size on the page is the largest that the layout allows and that fits" 
     .replace("HIGH", in_points(largest))
     .replace("STEP", in_points(step))
     .replace("PAD", "{padding}")
-  with_list("Name\n{word}", () => { expect printed_size(settings) == expected })
+  with_files("Name\n{word}", sheet: poster_sheet, () => {
+    expect printed_size(settings) == expected
+  })
 }
 
 test "each kind of problem is reported by its row, and even one gives exit code 1" with scenarios {
@@ -340,7 +343,7 @@ test "each kind of problem is reported by its row, and even one gives exit code 
       "row 3 (B B B B B B B B B B B): the text doesn't fit even at 6 pt",
     ),
   )
-  with_list("Name,N\nAnn,1\n{row}\nCy,1", () => {
+  with_files("Name,N\nAnn,1\n{row}\nCy,1", () => {
     result = run_command("{print_list} --copies-column N --skip-problems")
     expect result.exit_code == 1
     expect result.stderr
@@ -351,7 +354,7 @@ test "each kind of problem is reported by its row, and even one gives exit code 
 
 test "the next run can take up the last sheet just as this one says" (gone: [Bool; 6], copies: Few)
     with scenarios {
-  with_list("Name\nAnn", () => {
+  with_files(() => {
     said = run_command("{print_list} --used {used.format(gone)} --copies {copies + 1}").stdout
     sheets = if copies < gone.count(is_gone => not is_gone) { 1 } else { 2 }
 
@@ -373,7 +376,7 @@ test "the next run can take up the last sheet just as this one says" (gone: [Boo
 }
 
 test "a preview grays the used positions, and no others" (gone: [Bool; 6]) with scenarios {
-  with_list("Name\nAnn", () => {
+  with_files(() => {
     expect run_command("{print_list} --used {used.format(gone)} --preview").exit_code == 0
     preview = read_file("out/preview-001.svg") else panic("the preview was written")
     expect preview.split_text("<rect").list()[1..].map(rect => rect.contains(svg.Fill.gray.color))
@@ -383,7 +386,7 @@ test "a preview grays the used positions, and no others" (gone: [Bool; 6]) with 
 
 test "a list with semicolons or tabs may have commas in its headings" with scenarios {
   separator = each(";", "\t")
-  with_list("Name{separator}Town, County, Postcode\nAnn{separator}Ely, Cambs, CB7", () => {
+  with_files("Name{separator}Town, County, Postcode\nAnn{separator}Ely, Cambs, CB7", () => {
     expect run_command(print_list).stderr == ""
     expect labels_on("page-001") == ["30 20: Ann"]
   })
@@ -409,9 +412,9 @@ test "a list is read by its own separator, whatever others its headings have" (
   column: Column,
 ) with scenarios {
   headings = List.filled_by(3, at => "H{at}" + marks[at].map(other => "{other.mark}x").join(""))
-  with_list("{separator.row(headings)}\n{separator.row(["R0", "R1", "R2"])}", () => {
-    field = headings[column].replace("\t", `\t`)
-    write_file("layout", `{"lines": ["{FIELD}"]}`.replace("FIELD", field))
+  list = "{separator.row(headings)}\n{separator.row(["R0", "R1", "R2"])}"
+  field = headings[column].replace("\t", `\t`)
+  with_files(list, `{"lines": ["{FIELD}"]}`.replace("FIELD", field), () => {
     expect run_command(print_list).stderr == ""
     expect labels_on("page-001") == ["30 20: R{column}"]
   })
@@ -429,7 +432,7 @@ test "two ditto marks refuse the list, even when problems may be skipped" with s
     "Name,Town\nAnn,Ely\nBob,\"\nCy,\"\nDee,York\n",
     "Name;County;Town\r\nAnn;Cambs;Ely\r\nBob;\";Soham\r\nCy;\";March\r\n",
   )
-  with_list(list, () => {
+  with_files(list, () => {
     expect run_command(print_list + each("", " --skip-problems")) == ditto_refusal(3)
     expect read_file("out/page-001.svg") is none
   })
@@ -438,8 +441,7 @@ test "two ditto marks refuse the list, even when problems may be skipped" with s
 test "other cells with line breaks, separators or quotes are printed" with scenarios {
   list = "Name,Town\nAnn,\"\n4 Mill Lane,\nEly\n\"\nBob,\"2 High St,\nSoham,\"\n"
     + "Cy,\"\"\"\"\nDee,\", York,\"\n"
-  with_list(list, () => {
-    write_file("layout", `{"lines": ["{Name}", "{Town}"]}`)
+  with_files(list, `{"lines": ["{Name}", "{Town}"]}`, () => {
     expect run_command(print_list).exit_code == 0
     expect labels_on("page-001") == [
       "30 20: Ann/4 Mill Lane,/Ely",
@@ -456,8 +458,7 @@ test "neither command believes a mistyped measurement" with scenarios {
     ("2,20,2,20", "A is too far from 20 mm"),
     ("20,277,20,277", "B is too far from 20 mm"),
   )
-  with_list("Name\nAnn", () => {
-    write_file("sheet", a4_sheet)
+  with_files(sheet: a4_sheet, () => {
     command = each("{print_list} --used 1", "test-page --sheet sheet")
     expect run_command("{command} --measured {measured}")
       == refusal("--measured: {problem}. Check what you typed, and measure again")
@@ -465,8 +466,7 @@ test "neither command believes a mistyped measurement" with scenarios {
 }
 
 test "measurements that are just at the limits are believed" with scenarios {
-  with_list("Name\nAnn", () => {
-    write_file("sheet", a4_sheet)
+  with_files(sheet: a4_sheet, () => {
     expect run_command("{print_list} --used 1 --measured 10,20,15.14,20") == CommandResult {
       stdout: """
         page-001.svg: 1 label at 2
@@ -480,7 +480,7 @@ test "measurements that are just at the limits are believed" with scenarios {
 
 test "a run that's refused for its list or its measurements writes and removes nothing"
     with scenarios {
-  with_list("Name,Town\nAnn,Ely", () => {
+  with_files("Name,Town\nAnn,Ely", () => {
     expect run_command("{print_list} --copies 7").exit_code == 0
     write_file("dittos", "Name,Town\nBob,\"\nCy,\"")
     write_file("test.svg", earlier_page)
@@ -502,8 +502,7 @@ test "a run that's refused for its list or its measurements writes and removes n
 }
 
 test "skipping problems doesn't skip the correction" with scenarios {
-  with_list("Name\nAnn", () => {
-    write_file("sheet", a4_sheet)
+  with_files(sheet: a4_sheet, () => {
     expect run_command("{print_list} --measured 30,20,30,20 --skip-problems") == refusal(
       "the correction would push text off the page, at position 1 of sheet 1. Give the layout more padding"
     )
@@ -520,7 +519,7 @@ test "the measurements correct every page, whatever the other options" with scen
   }
 
   has_problem = command.contains("--skip-problems") and each(false, true)
-  with_list("Name,N\n" + "Ann,2\n".repeat(7) + if has_problem { "東京,1" } else { "" }, () => {
+  with_files("Name,N\n" + "Ann,2\n".repeat(7) + if has_problem { "東京,1" } else { "" }, () => {
     result = run_command(command)
     expect result.exit_code == if has_problem { 1 } else { 0 }
     names =
@@ -534,19 +533,10 @@ test "the measurements correct every page, whatever the other options" with scen
 }
 
 test "a record whose fields are all empty still gets the layout's fixed lines" with scenarios {
-  with_list("Name,Town\n,Ely", () => {
-    write_file("layout", `{"lines": ["AIR MAIL", "Attn: {Name}"]}`)
+  with_files("Name,Town\n,Ely", `{"lines": ["AIR MAIL", "Attn: {Name}"]}`, () => {
     expect run_command(print_list).exit_code == 0
     expect labels_on("page-001") == ["30 20: AIR MAIL"]
   })
-}
-
-// Prints the list on the example sheet of addresses, or on another.
-fn print_with(list: Str, wanted: Str, options: Str = "", paper: Str = a4_sheet) -> CommandResult {
-  write_file("list", list)
-  write_file("layout", wanted)
-  write_file("sheet", paper)
-  run_command("{print_list} {options}".trim())
 }
 
 // A layout with the sizes and the padding of the example for addresses.
@@ -558,13 +548,13 @@ const ann_lee = "Name,Street,Town,Postcode\nAnn Lee,4 Mill Lane,Royal Tunbridge 
 const society = "The Royal Society for the Protection of Hedgerows and Verges"
 
 test "a postcode that's kept together moves to the next line whole" with scenarios {
-  with_list("", () => {
-    lines = `"lines": ["{Name}", "{Street}", "{Town} {Postcode}"]`
-    expect print_with(ann_lee, address_layout(lines)).exit_code == 0
+  lines = `"lines": ["{Name}", "{Street}", "{Town} {Postcode}"]`
+  with_files(ann_lee, address_layout(lines), a4_sheet, () => {
+    expect run_command(print_list).exit_code == 0
     expect labels_on("page-001") == ["39 34.2: Ann Lee/4 Mill Lane/Royal Tunbridge Wells TN12/5HD"]
 
-    wanted = address_layout(lines + `, "keep_together": ["postcode"]`)
-    expect print_with(ann_lee, wanted, "--replace") == CommandResult {
+    write_file("layout", address_layout(lines + `, "keep_together": ["postcode"]`))
+    expect run_command("{print_list} --replace") == CommandResult {
       stdout: """
         page-001.svg: 1 label at 1
         1 label on 1 sheet.
@@ -579,9 +569,9 @@ test "a postcode that's kept together moves to the next line whole" with scenari
 }
 
 test "a kept cell that's too wide is quoted whole" with scenarios {
-  with_list("", () => {
-    wanted = address_layout(`"lines": ["{Name}", "c/o {Company}"], "keep_together": ["Company"]`)
-    result = print_with("Name,Company\nAnn,Acme Ltd\nBob,{society}\n", wanted)
+  wanted = address_layout(`"lines": ["{Name}", "c/o {Company}"], "keep_together": ["Company"]`)
+  with_files("Name,Company\nAnn,Acme Ltd\nBob,{society}\n", wanted, a4_sheet, () => {
+    result = run_command(print_list)
     expect (result.exit_code, result.stdout) == (1, "")
     expect result.stderr.contains("row 3 (Bob): \"{society}\" is too wide even at 7 pt")
     expect read_file("out/page-001.svg") is none
@@ -589,8 +579,9 @@ test "a kept cell that's too wide is quoted whole" with scenarios {
 }
 
 test "keeping a column together that isn't printed is refused" with scenarios {
-  with_list("", () => {
-    expect print_with(ann_lee, `{"lines": ["{Name}", "{Town}"], "keep_together": ["Postcode"]}`)
+  wanted = `{"lines": ["{Name}", "{Town}"], "keep_together": ["Postcode"]}`
+  with_files(ann_lee, wanted, a4_sheet, () => {
+    expect run_command(print_list)
       == refusal(`keep_together has "Postcode", which isn't a field of the layout`)
     expect read_file("out/page-001.svg") is none
   })
@@ -599,9 +590,9 @@ test "keeping a column together that isn't printed is refused" with scenarios {
 test "a line that doesn't wrap shrinks its label, or is reported whole" with scenarios {
   list = "Name,Company\nAnn,Harper and Sons Chartered Accountants\nBob,{society}\n"
     + "Cy,\"The Royal Society for the Protection\nof Hedgerows and Verges\"\n"
-  with_list("", () => {
-    wanted = address_layout(`"lines": ["{Name}", {"text": "{Company}", "wrap": false}]`)
-    result = print_with(list, wanted, "--skip-problems")
+  wanted = address_layout(`"lines": ["{Name}", {"text": "{Company}", "wrap": false}]`)
+  with_files(list, wanted, a4_sheet, () => {
+    result = run_command("{print_list} --skip-problems")
     expect result.exit_code == 1
     expect result.stdout == """
       page-001.svg: 2 labels at 1-2
@@ -635,8 +626,8 @@ test "a mistake in a line's settings is refused by the setting's name" with scen
     (`{"text": "x", "bold": 1}`, `"lines[1].bold"`),
     (`5`, `"lines[1]"`),
   )
-  with_list("", () => {
-    result = print_with("Name\nAnn", `{"lines": ["{Name}", ` + line + `]}`)
+  with_files(layout: `{"lines": ["{Name}", ` + line + `]}`, sheet: a4_sheet, () => {
+    result = run_command(print_list)
     expect result.exit_code == 2 and result.stderr.starts_with("labels: layout: {problem}")
     expect read_file("out/page-001.svg") is none
   })
@@ -644,17 +635,18 @@ test "a mistake in a line's settings is refused by the setting's name" with scen
 
 test "a mistake in keep_together is refused by the name that was written" with scenarios {
   (name, value) = each(("keep_together", `"Name"`), ("keep_together", "[1]"), ("keep", `["Name"]`))
-  with_list("", () => {
-    result =
-      print_with("Name\nAnn", address_layout(`"lines": ["{Name}"], ` + "\"{name}\": {value}"))
+  wanted = address_layout(`"lines": ["{Name}"], ` + "\"{name}\": {value}")
+  with_files(layout: wanted, sheet: a4_sheet, () => {
+    result = run_command(print_list)
     expect result.exit_code == 2 and result.stderr.starts_with("labels: layout: \"{name}")
   })
 }
 
 test "small print doesn't go below the smallest size to make a record fit" with scenarios {
-  with_list("", () => {
-    wanted = `{"lines": ["{Name}", {"text": "{Note}", "size_percent": 50}], "largest_size": 12, "smallest_size": 9}`
-    result = print_with("Name,Note\nJam,\"" + "plums\n".repeat(8) + "plums\"\n", wanted)
+  list = "Name,Note\nJam,\"" + "plums\n".repeat(8) + "plums\"\n"
+  wanted = `{"lines": ["{Name}", {"text": "{Note}", "size_percent": 50}], "largest_size": 12, "smallest_size": 9}`
+  with_files(list, wanted, a4_sheet, () => {
+    result = run_command(print_list)
     expect (result.exit_code, result.stdout) == (1, "")
     expect result.stderr.contains("row 2 (Jam): the text doesn't fit even at 9 pt")
   })
@@ -668,8 +660,8 @@ test "a jar has a bold title, and two sizes of small print" with scenarios {
     {"text": "Made {Made}", "size_percent": 40, "wrap": false}],
     "largest_size": 18, "smallest_size": 8, "padding_mm": 3}
     `
-  with_list("", () => {
-    expect print_with(list, wanted, "--used 1,3", round_sheet) == CommandResult {
+  with_files(list, wanted, round_sheet, () => {
+    expect run_command("{print_list} --used 1,3") == CommandResult {
       stdout: """
         page-001.svg: 2 labels at 2,4
         2 labels on 1 sheet.
@@ -697,8 +689,8 @@ test "lines with settings are previewed and corrected as others are" with scenar
     {"text": "{Town}", "size_percent": 10, "wrap": true, "bold": false}], "keep_together": []}
     `
   options = "--preview --copies 2 --used 1-20 --measured 21,19.5,22.5,20.5"
-  with_list("", () => {
-    expect print_with("Name,Town\nAnn,Ely\n", wanted, options) == CommandResult {
+  with_files("Name,Town\nAnn,Ely\n", wanted, a4_sheet, () => {
+    expect run_command("{print_list} {options}") == CommandResult {
       stdout: """
         preview-001.svg: 1 label at 21
         preview-002.svg: 1 label at 1
@@ -716,17 +708,15 @@ test "lines with settings are previewed and corrected as others are" with scenar
 test "the word that's blamed is the widest as it's printed, in bold or not" with scenarios {
   // Only in bold is the first of these too wide for the label.
   (name, town) = ("i".repeat(90), "i".repeat(95))
-  with_list("", () => {
-    wanted =
-      address_layout(`"lines": ["{Town}", {"text": "{Name}", "bold": true, "size_percent": 50}]`)
-    expect print_with("Name,Town\n{name},{town}", wanted).stderr
-      .contains(": \"{name}\" is too wide even at 7 pt")
+  wanted =
+    address_layout(`"lines": ["{Town}", {"text": "{Name}", "bold": true, "size_percent": 50}]`)
+  with_files("Name,Town\n{name},{town}", wanted, a4_sheet, () => {
+    expect run_command(print_list).stderr.contains(": \"{name}\" is too wide even at 7 pt")
   })
 }
 
 test "a label says how many its record gets, from its cell or from the option" with scenarios {
-  with_list("Name,N\nAnn,02\nBo,", () => {
-    write_file("layout", `{"lines": ["{Name}: {#Copies}"]}`)
+  with_files("Name,N\nAnn,02\nBo,", `{"lines": ["{Name}: {#Copies}"]}`, () => {
     expect run_command("{print_list} --copies-column N --copies 3").exit_code == 0
     expect labels_on("page-001")
       == ["30 20: Ann: 2", "70 20: Ann: 2", "30 50: Bo: 3", "70 50: Bo: 3", "30 80: Bo: 3"]
@@ -734,8 +724,8 @@ test "a label says how many its record gets, from its cell or from the option" w
 }
 
 test "a column named #copies is still that column, and helps to tell the separator" with scenarios {
-  with_list(" #COPIES;Town, County, Postcode\nmany;Ely\n;Soham", () => {
-    write_file("layout", `{"lines": ["Box", "of {#copies}"]}`)
+  list = " #COPIES;Town, County, Postcode\nmany;Ely\n;Soham"
+  with_files(list, `{"lines": ["Box", "of {#copies}"]}`, () => {
     expect run_command(print_list).exit_code == 0
     expect labels_on("page-001") == ["30 20: Box/of many", "70 20: Box"]
 
@@ -745,7 +735,7 @@ test "a column named #copies is still that column, and helps to tell the separat
 }
 
 test "the counts can only come from a real column" with scenarios {
-  with_list("Name\nAnn", () => {
+  with_files(() => {
     expect run_command("{print_list} --copies-column #copies")
       == refusal(`the list has no column "#copies", only Name`)
   })
@@ -753,16 +743,15 @@ test "the counts can only come from a real column" with scenarios {
 
 test "each record's boxes are numbered from 1, in their line's own style" with scenarios {
   wanted = `{"lines": [{"text": "{Room}", "bold": true}, "Box {#copy} of {#copies}"]}`
-  with_list("", () => {
-    expect print_with("Room,Boxes\nKitchen,3\nStudy,1\n", wanted, "--copies-column Boxes --used 2")
-      == CommandResult {
-        stdout: """
-          page-001.svg: 4 labels at 1,3-5
-          4 labels on 1 sheet.
-          The last sheet will have 16 left. Next time, give it as --used 1-5
+  with_files("Room,Boxes\nKitchen,3\nStudy,1\n", wanted, a4_sheet, () => {
+    expect run_command("{print_list} --copies-column Boxes --used 2") == CommandResult {
+      stdout: """
+        page-001.svg: 4 labels at 1,3-5
+        4 labels on 1 sheet.
+        The last sheet will have 16 left. Next time, give it as --used 1-5
 
-          """,
-      }
+        """,
+    }
 
     expect styles_on("page-001").map(lines => lines.join("/"))
       == [
@@ -776,17 +765,16 @@ test "each record's boxes are numbered from 1, in their line's own style" with s
 
 test "the numbers run on across used positions and sheets" with scenarios {
   wanted = `{"lines": ["{Room}", "Box {#copy} of {#copies}"]}`
-  with_list("", () => {
-    expect print_with("Room\nAttic\n", wanted, "--copies 12 --used 1-16 --used 1,3")
-      == CommandResult {
-        stdout: """
-          page-001.svg: 5 labels at 17-21
-          page-002.svg: 7 labels at 2,4-9
-          12 labels on 2 sheets.
-          The last sheet will have 12 left. Next time, give it as --used 1-9
+  with_files("Room\nAttic\n", wanted, a4_sheet, () => {
+    expect run_command("{print_list} --copies 12 --used 1-16 --used 1,3") == CommandResult {
+      stdout: """
+        page-001.svg: 5 labels at 17-21
+        page-002.svg: 7 labels at 2,4-9
+        12 labels on 2 sheets.
+        The last sheet will have 12 left. Next time, give it as --used 1-9
 
-          """,
-      }
+        """,
+    }
 
     boxes = List.filled_by(12, at => "Attic/Box {at + 1} of 12")
     expect texts_on("page-001") == boxes[..5] and texts_on("page-002") == boxes[5..]
@@ -796,8 +784,8 @@ test "the numbers run on across used positions and sheets" with scenarios {
 test "a repeated row starts again at 1, in a preview too" with scenarios {
   list = "Room,Note,Copies\nHall,Fragile,\nHall,Fragile,\nShed,Heavy,0\nLoft,,03\n"
   wanted = `{"lines": ["{Note} {#Copy}/{#COPIES}"]}`
-  with_list("", () => {
-    expect print_with(list, wanted, "--copies 2 --copies-column Copies --preview")
+  with_files(list, wanted, a4_sheet, () => {
+    expect run_command("{print_list} --copies 2 --copies-column Copies --preview")
       == CommandResult {
         stdout: """
           preview-001.svg: 7 labels at 1-7
@@ -814,8 +802,8 @@ test "a repeated row starts again at 1, in a preview too" with scenarios {
 
 test "a column named #copy is still that column" with scenarios {
   wanted = `{"lines": ["{#copy} of {#copies}"]}`
-  with_list("", () => {
-    result = print_with("Name,#copy\nAnn,Second\nBob,Ω\n", wanted, "--skip-problems")
+  with_files("Name,#copy\nAnn,Second\nBob,Ω\n", wanted, a4_sheet, () => {
+    result = run_command("{print_list} --skip-problems")
     expect result.exit_code == 1 and result.stderr.contains("row 3 (Bob): there's no lettering for")
     expect result.stdout == """
       page-001.svg: 1 label at 1
@@ -829,18 +817,19 @@ test "a column named #copy is still that column" with scenarios {
 
 test "any other name that begins with # is a column" with scenarios {
   wanted = `{"lines": ["{Room}", "Box {#copy} of {#boxes}"]}`
-  with_list("", () => {
-    expect print_with("Room\nAttic\n", wanted)
-      == refusal(`the list has no column "#boxes", only Room`)
-    expect print_with("Room,#boxes\nAttic,9\n", wanted).exit_code == 0
+  with_files("Room\nAttic\n", wanted, a4_sheet, () => {
+    expect run_command(print_list) == refusal(`the list has no column "#boxes", only Room`)
+
+    write_file("list", "Room,#boxes\nAttic,9\n")
+    expect run_command(print_list).exit_code == 0
     expect texts_on("page-001") == ["Attic/Box 1 of 9"]
   })
 }
 
 test "a numbered line that's too wide is quoted with its numbers" with scenarios {
   wanted = `{"lines": [{"text": "Box {#copy} of {#copies} for {Company}", "wrap": false}], "smallest_size": 7}`
-  with_list("", () => {
-    result = print_with("Name,Company\nBob,{society}\n", wanted)
+  with_files("Name,Company\nBob,{society}\n", wanted, a4_sheet, () => {
+    result = run_command(print_list)
     expect (result.exit_code, result.stdout) == (1, "")
     expect result.stderr.contains(
       "row 2 (Bob): \"Box 1 of 1 for {society}\" is too wide even at 7 pt"
@@ -852,9 +841,9 @@ test "a numbered line that's too wide is quoted with its numbers" with scenarios
 const long_word = "W".repeat(15)
 
 test "each numbered label has the largest size that fits its own number" with scenarios {
-  with_list("", () => {
-    wanted = `{"lines": ["{Name}{#copy}"]}`
-    expect print_with("Name\n{long_word}", wanted, "--copies 10").exit_code == 0
+  wanted = `{"lines": ["{Name}{#copy}"]}`
+  with_files("Name\n{long_word}", wanted, a4_sheet, () => {
+    expect run_command("{print_list} --copies 10").exit_code == 0
     expect styles_on("page-001")[8..]
       == [["12.00 pt, pen 72: {long_word}9"], ["11.50 pt, pen 72: {long_word}10"]]
   })
@@ -865,15 +854,15 @@ test "a record gets no labels if a later one won't fit, and is reported once" wi
   wanted = `{"lines": ["{Name}{#copy}"], "smallest_size": 12}`
   report = "labels: row 3 ({long_word}): \"{long_word}10\" is too wide even at 12 pt\n"
     + "labels: 1 record can't be printed,"
-  with_list("", () => {
-    expect print_with(list, wanted, "--copies-column N") == CommandResult {
+  with_files(list, wanted, a4_sheet, () => {
+    expect run_command("{print_list} --copies-column N") == CommandResult {
       exit_code: 1,
       stderr: "{report} so no pages were written. --skip-problems prints the rest\n",
     }
 
     expect read_file("out/page-001.svg") is none
 
-    skipping = print_with(list, wanted, "--copies-column N --skip-problems")
+    skipping = run_command("{print_list} --copies-column N --skip-problems")
     expect (skipping.exit_code, skipping.stderr)
       == (1, "{report} and the pages have only the rest\n")
     expect texts_on("page-001") == ["Ann1", "Cy1", "Cy2"]
@@ -888,7 +877,7 @@ fn not_ours(file: Str) -> CommandResult {
 }
 
 test "the test page doesn't write over the list" with scenarios {
-  with_list(towns, () => {
+  with_files(towns, () => {
     result = run_command("test-page --sheet sheet --out list")
     expect read_file("list") == towns
     expect result == not_ours("list")
@@ -913,7 +902,7 @@ test "whatever a file holds, the test page leaves it alone unless it opens as a 
 ) with scenarios {
   contents = concat([earlier_page.bytes[..start], rest])
   if svg.is_own_page(contents) { return }
-  with_list("", () => {
+  with_files(() => {
     write_file("mine.svg", contents)
     result = run_command("test-page --sheet sheet --out mine.svg")
     expect scenarios.read_file_bytes("mine.svg") == contents
@@ -922,7 +911,7 @@ test "whatever a file holds, the test page leaves it alone unless it opens as a 
 }
 
 test "the test page may take the place of any of the program's own pages" with scenarios {
-  with_list("Name\nAnn", () => {
+  with_files(() => {
     expect run_command("{print_list} --copies 6").exit_code == 0
     expect run_command("{print_list} --preview").exit_code == 0
     expect run_command("test-page --sheet sheet --out test.svg --measured 21,20,21,20").exit_code
@@ -943,7 +932,7 @@ fn too_many(total: Str) -> CommandResult {
 
 test "a record that can't be printed still counts toward the limit, but a bad count doesn't"
     with scenarios {
-  with_list("Name,N\nПётр,999999\nAnn,\nBob,two\nCy,5,extra\n", () => {
+  with_files("Name,N\nПётр,999999\nAnn,\nBob,two\nCy,5,extra\n", () => {
     command = "{print_list} --copies-column N --skip-problems"
     expect run_command("{command} --copies 2") == too_many("1,000,001")
     expect read_file("out/page-001.svg") is none
@@ -980,7 +969,7 @@ test "a run is refused just when it asks for over a million labels, and then cha
   total = 1_000_000 + excess
   rest = total - rows.sum(row => row.asked) - 1000
   list = "Name,N\n" + rows.map(row => "{row.written}\n").join("") + "Ω,1000\nΩ,{rest}"
-  with_list(list, () => {
+  with_files(list, () => {
     write_file("earlier", "Name\nBo")
     expect run_command("print earlier --layout layout --sheet sheet --out out").exit_code == 0
 
@@ -998,23 +987,23 @@ test "a run is refused just when it asks for over a million labels, and then cha
 test "small print on a jar keeps its breaks where several ways fit" with scenarios {
   list = "Preserve,Note\nPlum Jam,Keep in the fridge and eat within six weeks\n"
   wanted = `{"lines": ["{Preserve}", {"text": "{Note}", "size_percent": 90}], "largest_size": 24, "size_step": 2}`
-  with_list("", () => {
-    expect print_with(list, wanted, "", round_sheet).exit_code == 0
+  with_files(list, wanted, round_sheet, () => {
+    expect run_command(print_list).exit_code == 0
     expect texts_on("page-001") == ["Plum Jam/Keep in the/fridge and eat/within six/weeks"]
   })
 }
 
 test "a comma isn't left beside an empty field" with scenarios {
-  with_list("", () => {
-    expect print_with(towns, `{"lines": ["{Town}, {County} {Postcode}, {Country}"]}`)
-      == CommandResult {
-        stdout: """
-          page-001.svg: 6 labels at 1-6
-          6 labels on 1 sheet.
-          The last sheet will have 15 left. Next time, give it as --used 1-6
+  wanted = `{"lines": ["{Town}, {County} {Postcode}, {Country}"]}`
+  with_files(towns, wanted, a4_sheet, () => {
+    expect run_command(print_list) == CommandResult {
+      stdout: """
+        page-001.svg: 6 labels at 1-6
+        6 labels on 1 sheet.
+        The last sheet will have 15 left. Next time, give it as --used 1-6
 
-          """,
-      }
+        """,
+    }
 
     expect texts_on("page-001")
       == ["Ely, Cambs CB7, UK", "Ely", "Kent", "Ely, UK", "Ely, CB7", "Ely,"]

@@ -1,20 +1,21 @@
-// These tests run the real main on a simulated machine.
+// Sets up runs of the real main on a simulated machine, and reads back what they saved. The tests
+// in commands/ use these helpers, and have a file for each subject.
 import server/scenarios { CommandResult, check_concurrent, read_file, run_command, write_file }
 import ./font
 import ./page_reader { DrawnPage, read_page }
-import ./samples { a4_sheet, one_label_sheet, round_sheet }
+import ./samples { a4_sheet, address_layout, one_label_sheet, round_sheet, society, towns }
 import ./svg
 
 // Six labels in two columns, whose centers are at x = 30 and 70, and y = 20, 50 and 80.
-const small_sheet = `
+pub const small_sheet = `
   {"page": {"width": 100, "height": 100}, "columns": 2, "rows": 3,
   "label": {"shape": "rectangle", "width": 40, "height": 30}, "left_margin": 10, "top_margin": 5}
   `
 
-const print_list = "print list --layout layout --sheet sheet --out out"
+pub const print_list = "print list --layout layout --sheet sheet --out out"
 
 // Runs the scene on a machine that has the three files that `print_list` names.
-fn with_files(
+pub fn with_files(
   list: Str = "Name\nAnn",
   layout: Str = `{"lines": ["{Name}"]}`,
   sheet: Str = small_sheet,
@@ -24,101 +25,27 @@ fn with_files(
   scenarios.run(main, autostart: false, files: files.map(x => (x.0, x.1.bytes)), scene)
 }
 
+pub fn refusal(message: Str) -> CommandResult {
+  CommandResult { exit_code: 2, stderr: "labels: {message}\n" }
+}
+
 // Reads back a page that `print` saved, such as "page-001".
-fn saved_page(name: Str) -> DrawnPage {
+pub fn saved_page(name: Str) -> DrawnPage {
   read_page(read_file("out/{name}.svg") else panic("the page was written"))
 }
 
 // The text of each label on a page, as in "Ann/Ely" for a label with two lines.
-fn texts_on(page: Str) -> List<Text> { saved_page(page).letterings.map(label => label.text()) }
+pub fn texts_on(page: Str) -> List<Text> { saved_page(page).letterings.map(label => label.text()) }
 
 // The same with each label's center, as in "30 20: Ann/Ely".
-fn labels_on(page: Str) -> List<Text> {
+pub fn labels_on(page: Str) -> List<Text> {
   saved_page(page).letterings.map(label => "{label.center}: {label.text()}")
 }
 
 // The lines of each label on a page, with the size and the pen that they're drawn in.
-fn styles_on(page: Str) -> List<List<Text>> {
+pub fn styles_on(page: Str) -> List<List<Text>> {
   saved_page(page).letterings.map(label => {
     label.lines.map(line => "{line.size.to_fixed(2)} pt, pen {line.pen}: {line.text}")
-  })
-}
-
-test "labels go around the used positions of each sheet, and on to a new one" with scenarios {
-  with_files("Name,N\nAnn,2\nBo,0\nCy,", () => {
-    expect run_command("{print_list} --used 1,3-6 --used 1-6 --used 1-5 --copies-column n")
-      == CommandResult {
-        stdout: """
-          page-001.svg: 1 label at 2
-          page-002.svg: blank, since that sheet has no labels left
-          page-003.svg: 1 label at 6
-          page-004.svg: 1 label at 1
-          3 labels on 4 sheets.
-          The last sheet will have 5 left. Next time, give it as --used 1
-
-          """,
-      }
-
-    expect ["page-001", "page-002", "page-003", "page-004"].map(page => labels_on(page))
-      == [["70 20: Ann"], [], ["70 80: Ann"], ["30 20: Cy"]]
-  })
-}
-
-type Few = Int where 0 <= it <= 7
-
-test "the pages match a person sticking labels on one at a time" (
-  counts: [Few; 3],
-  drawer: [[Bool; 6]; 2],
-  is_numbered: Bool,
-) with scenarios {
-  var list = "Name,N\n", waiting = Deque<Text>(), options = "--copies-column N"
-  for record, count in counts {
-    list.add("R{record},{count}\n")
-    for number in 1..=count {
-      waiting.push_back(if is_numbered { "R{record}/{number} of {count}" } else { "R{record}" })
-    }
-  }
-
-  for gone in drawer { options.add(" --used {used.format(gone)}") }
-  numbers = if is_numbered { `, "{#copy} of {#copies}"` } else { "" }
-  with_files(list, `{"lines": ["{Name}"` + numbers + `]}`, () => {
-    expect run_command("{print_list} {options}").exit_code == 0
-    var page = 0
-    while waiting.size > 0 {
-      var expected = List<Text>()
-      for at, place in ["30 20", "70 20", "30 50", "70 50", "30 80", "70 80"] {
-        if page < 2 and drawer[page][at] { continue }
-        if waiting.pop_front() is some(name) { expected.push("{place}: {name}") }
-      }
-
-      page += 1
-      expect labels_on("page-00{page}") == expected
-    }
-
-    expect read_file("out/page-00{page + 1}.svg") is none
-  })
-}
-
-test "every record that won't fit is reported, and the rest are printed only on request"
-    with scenarios {
-  wide = "W".repeat(20)
-  with_files("Name\nAnn\n{wide}\nBo\n東京", () => {
-    problems = """
-      labels: row 3 ({wide}): "{wide}" is too wide even at 6 pt
-      labels: row 5 (東京): there's no lettering for "東" (U+6771)
-      labels: 2 records can't be printed,
-      """
-    expect run_command(print_list) == CommandResult {
-      exit_code: 1,
-      stderr: "{problems} so no pages were written. --skip-problems prints the rest\n",
-    }
-
-    expect read_file("out/page-001.svg") is none
-
-    skipping = run_command("{print_list} --skip-problems")
-    expect (skipping.exit_code, skipping.stderr)
-      == (1, "{problems} and the pages have only the rest\n")
-    expect labels_on("page-001") == ["30 20: Ann", "70 20: Bo"]
   })
 }
 
@@ -190,17 +117,6 @@ test "whatever else the folder has, a run loses none of it" (
   })
 }
 
-test "a preview shows the sheet, and leaves the real pages alone" with scenarios {
-  with_files(() => {
-    expect run_command("{print_list} --used 1-2").exit_code == 0
-    expect run_command("{print_list} --used 1-2 --preview --replace").exit_code == 0
-    expect labels_on("preview-001") == labels_on("page-001")
-    expect read_file("out/preview-001.svg")?.count("<rect") == 6
-    expect read_file("out/preview-001.svg")?.count(svg.Fill.gray.color) == 2
-    expect read_file("out/page-001.svg")?.count("<rect") == 0
-  })
-}
-
 test "two runs into one folder don't mix their pages" with scenarios {
   with_files(() => {
     check_concurrent("{print_list} --replace --copies 7", "{print_list} --replace --used 1")
@@ -213,10 +129,6 @@ test "a full disk is reported" with scenarios {
     result = run_command(print_list)
     expect result.exit_code == 3 and result.stderr.contains("the pages weren't all saved")
   })
-}
-
-fn refusal(message: Str) -> CommandResult {
-  CommandResult { exit_code: 2, stderr: "labels: {message}\n" }
 }
 
 test "a mistake in the input says where it is" with scenarios {
@@ -333,125 +245,6 @@ test "the size on the page is the largest that the layout allows and that fits" 
   })
 }
 
-test "each kind of problem is reported by its row, and even one gives exit code 1" with scenarios {
-  (row, report) = each(
-    ("Bo,1,1", "row 3 (Bo): it has 3 cells, but the header has 2"),
-    ("Bo,two", `row 3 (Bo): "two" isn't a number of labels from 0 to 1,000,000`),
-    (",1", "row 3: its label would be blank"),
-    (
-      "\"" + "B\n".repeat(11) + "\",1",
-      "row 3 (B B B B B B B B B B B): the text doesn't fit even at 6 pt",
-    ),
-  )
-  with_files("Name,N\nAnn,1\n{row}\nCy,1", () => {
-    result = run_command("{print_list} --copies-column N --skip-problems")
-    expect result.exit_code == 1
-    expect result.stderr
-      == "labels: {report}\nlabels: 1 record can't be printed, and the pages have only the rest\n"
-    expect labels_on("page-001") == ["30 20: Ann", "70 20: Cy"]
-  })
-}
-
-test "the next run can take up the last sheet just as this one says" (gone: [Bool; 6], copies: Few)
-    with scenarios {
-  with_files(() => {
-    said = run_command("{print_list} --used {used.format(gone)} --copies {copies + 1}").stdout
-    sheets = if copies < gone.count(is_gone => not is_gone) { 1 } else { 2 }
-
-    // Peel the labels off by hand.
-    var last = copy gone[..], waiting = copies + 1
-    while waiting > 0 {
-      if not last.has(false) { last = List.filled(6, false) }
-      last[last.find(false) else panic("a label is left")] = true
-      waiting -= 1
-    }
-
-    left = last.count(is_gone => not is_gone)
-    advice =
-      "The last sheet will have {left} left. Next time, give it as --used {used.format(last)}\n"
-    expect said.ends_with(
-      if left > 0 { advice } else if sheets == 1 { "sheet.\n" } else { "sheets.\n" }
-    )
-  })
-}
-
-test "a preview grays the used positions, and no others" (gone: [Bool; 6]) with scenarios {
-  with_files(() => {
-    expect run_command("{print_list} --used {used.format(gone)} --preview").exit_code == 0
-    preview = read_file("out/preview-001.svg") else panic("the preview was written")
-    expect preview.split_text("<rect").list()[1..].map(rect => rect.contains(svg.Fill.gray.color))
-      == gone[..]
-  })
-}
-
-test "a list with semicolons or tabs may have commas in its headings" with scenarios {
-  separator = each(";", "\t")
-  with_files("Name{separator}Town, County, Postcode\nAnn{separator}Ely, Cambs, CB7", () => {
-    expect run_command(print_list).stderr == ""
-    expect labels_on("page-001") == ["30 20: Ann"]
-  })
-}
-
-table Separator | mark: Str {
-  comma         | ","
-  semicolon     | ";"
-  tab           | "\t"
-}
-
-// Like a spreadsheet, this quotes a cell only if it has the list's own separator.
-fn Separator.row(self, cells: [Text]) -> Text {
-  cells.map(cell => if cell.contains(@mark) { "\"{cell}\"" } else { copy cell }).join(@mark)
-}
-
-type Marks = List<Separator> where it.size <= 4
-type Column = Int where 0 <= it <= 2
-
-test "a list is read by its own separator, whatever others its headings have" (
-  separator: Separator,
-  marks: [Marks; 3],
-  column: Column,
-) with scenarios {
-  headings = List.filled_by(3, at => "H{at}" + marks[at].map(other => "{other.mark}x").join(""))
-  list = "{separator.row(headings)}\n{separator.row(["R0", "R1", "R2"])}"
-  field = headings[column].replace("\t", `\t`)
-  with_files(list, `{"lines": ["{FIELD}"]}`.replace("FIELD", field), () => {
-    expect run_command(print_list).stderr == ""
-    expect labels_on("page-001") == ["30 20: R{column}"]
-  })
-}
-
-fn ditto_refusal(line: Int) -> CommandResult {
-  refusal(
-    "list: the quote that opens a cell on line {line} may be a ditto mark, which would join rows. "
-      + "Write out what it stands for"
-  )
-}
-
-test "two ditto marks refuse the list, even when problems may be skipped" with scenarios {
-  list = each(
-    "Name,Town\nAnn,Ely\nBob,\"\nCy,\"\nDee,York\n",
-    "Name;County;Town\r\nAnn;Cambs;Ely\r\nBob;\";Soham\r\nCy;\";March\r\n",
-  )
-  with_files(list, () => {
-    expect run_command(print_list + each("", " --skip-problems")) == ditto_refusal(3)
-    expect read_file("out/page-001.svg") is none
-  })
-}
-
-test "other cells with line breaks, separators or quotes are printed" with scenarios {
-  list = "Name,Town\nAnn,\"\n4 Mill Lane,\nEly\n\"\nBob,\"2 High St,\nSoham,\"\n"
-    + "Cy,\"\"\"\"\nDee,\", York,\"\n"
-  with_files(list, `{"lines": ["{Name}", "{Town}"]}`, () => {
-    expect run_command(print_list).exit_code == 0
-    expect labels_on("page-001") == [
-      "30 20: Ann/4 Mill Lane,/Ely",
-      "70 20: Bob/2 High St,/Soham,",
-      "30 50: Cy/&quot;",
-      "70 50: Dee/, York,",
-    ]
-  })
-}
-
 test "neither command believes a mistyped measurement" with scenarios {
   (measured, problem) = each(
     ("12,19.5,22.5,20.5", "A and C are too far apart"),
@@ -539,13 +332,7 @@ test "a record whose fields are all empty still gets the layout's fixed lines" w
   })
 }
 
-// A layout with the sizes and the padding of the example for addresses.
-fn address_layout(settings: Str) -> Text {
-  `{"largest_size": 13, "smallest_size": 7, "padding_mm": 3, ` + settings + `}`
-}
-
 const ann_lee = "Name,Street,Town,Postcode\nAnn Lee,4 Mill Lane,Royal Tunbridge Wells,TN12 5HD\n"
-const society = "The Royal Society for the Protection of Hedgerows and Verges"
 
 test "a postcode that's kept together moves to the next line whole" with scenarios {
   lines = `"lines": ["{Name}", "{Street}", "{Town} {Postcode}"]`
@@ -869,9 +656,6 @@ test "a record gets no labels if a later one won't fit, and is reported once" wi
   })
 }
 
-const towns = "Town,County,Postcode,Country\nEly,Cambs,CB7,UK\nEly,,,\n,Kent,,\nEly, ,,UK\n"
-  + "Ely,,CB7,\n\"Ely,\",,,\n"
-
 fn not_ours(file: Str) -> CommandResult {
   refusal("--out is {file}, which this program didn't write. Move it, or use another name")
 }
@@ -921,66 +705,6 @@ test "the test page may take the place of any of the program's own pages" with s
     file = each("out/page-001.svg", "out/preview-001.svg", "test.svg", "earlier.svg")
     expect run_command("test-page --sheet sheet --out {file}") == CommandResult {}
     expect read_file(file) == run_command("test-page --sheet sheet").stdout
-  })
-}
-
-fn too_many(total: Str) -> CommandResult {
-  refusal(
-    "the run asks for {total} labels, and the limit is 1,000,000. Check --copies and --copies-column"
-  )
-}
-
-test "a record that can't be printed still counts toward the limit, but a bad count doesn't"
-    with scenarios {
-  with_files("Name,N\nПётр,999999\nAnn,\nBob,two\nCy,5,extra\n", () => {
-    command = "{print_list} --copies-column N --skip-problems"
-    expect run_command("{command} --copies 2") == too_many("1,000,001")
-    expect read_file("out/page-001.svg") is none
-
-    result = run_command(command)
-    expect result.exit_code == 1 and result.stderr.contains("3 records can't be printed")
-    expect texts_on("page-001") == ["Ann"]
-  })
-}
-
-// A row of the list, and how many labels it asks for if --copies is 3.
-table Row       | written: Str  | asked: Int {
-  own_count     | "Ann, 2"      | 2
-  usual_count   | "Ann,"        | 3
-  no_labels     | "Ann,0"       | 0
-  blank         | ",5"          | 5
-  no_lettering  | "東京,70000"  | 70_000
-  bad_count     | "Ann,two"     | 0
-  huge_count    | "Ann,1000001" | 0
-  too_few_cells | "Ann"         | 0
-  extra_cell    | "Ann,4,x"     | 0
-}
-
-type Rows = List<Row> where it.size <= 8
-type Excess = Int where -2 <= it <= 2
-
-test "a run is refused just when it asks for over a million labels, and then changes nothing" (
-  rows: Rows,
-  excess: Excess,
-  skips_problems: Bool,
-) with scenarios {
-  // The last two records bring the total near the limit. They can't be printed, which keeps it
-  // quick.
-  total = 1_000_000 + excess
-  rest = total - rows.sum(row => row.asked) - 1000
-  list = "Name,N\n" + rows.map(row => "{row.written}\n").join("") + "Ω,1000\nΩ,{rest}"
-  with_files(list, () => {
-    write_file("earlier", "Name\nBo")
-    expect run_command("print earlier --layout layout --sheet sheet --out out").exit_code == 0
-
-    skip = if skips_problems { " --skip-problems" } else { "" }
-    result = run_command("{print_list} --copies-column N --copies 3 --replace{skip}")
-    if excess > 0 {
-      expect result == too_many(total.with_commas())
-      expect texts_on("page-001") == ["Bo"] and read_file("out/page-002.svg") is none
-    } else {
-      expect result.exit_code == 1
-    }
   })
 }
 

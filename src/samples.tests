@@ -1,4 +1,4 @@
-// The sheets and frames that the tests of several modules share.
+// The sheets, layouts, lists and frames that the tests of several modules share.
 import ./fit { Align, Frame }
 import ./shape { Length, Shape }
 
@@ -27,6 +27,17 @@ pub fn one_label_sheet(
     "columns": 1, "rows": 1, "left_margin": {left_margin}, "top_margin": {top_margin}}
     """
 }
+
+// A layout with the sizes and the padding of the example for addresses.
+pub fn address_layout(settings: Str) -> Text {
+  `{"largest_size": 13, "smallest_size": 7, "padding_mm": 3, ` + settings + `}`
+}
+
+// It's too wide for one line of an address label.
+pub const society = "The Royal Society for the Protection of Hedgerows and Verges"
+
+pub const towns = "Town,County,Postcode,Country\nEly,Cambs,CB7,UK\nEly,,,\n,Kent,,\nEly, ,,UK\n"
+  + "Ely,,CB7,\n\"Ely,\",,,\n"
 
 // In micrometers. At 72 points, 1,000 font units are an inch.
 pub const inch = 25_400

@@ -1,10 +1,9 @@
 // Sets up runs of the real main on a simulated machine, and reads back what they saved. The tests
 // in commands/ use these helpers, and have a file for each subject.
-import server/scenarios { CommandResult, check_concurrent, read_file, run_command, write_file }
+import server/scenarios { CommandResult, read_file, run_command, write_file }
 import ./font
 import ./page_reader { DrawnPage, read_page }
 import ./samples { a4_sheet, address_layout, one_label_sheet, round_sheet, society, towns }
-import ./svg
 
 // Six labels in two columns, whose centers are at x = 30 and 70, and y = 20, 50 and 80.
 pub const small_sheet = `
@@ -49,88 +48,6 @@ pub fn styles_on(page: Str) -> List<List<Text>> {
   })
 }
 
-test "a correction moves the page, unless that would cut text off" with scenarios {
-  // The text begins 9 mm from the left edge.
-  with_files(sheet: small_sheet.replace(`"left_margin": 10`, `"left_margin": 7`), () => {
-    expect run_command("{print_list} --measured 30,20,30,20") == refusal(
-      "the correction would push text off the page, at position 1 of sheet 1. Give the layout more padding"
-    )
-    expect read_file("out/page-001.svg") is none
-
-    expect run_command("{print_list} --measured 30,20,30,20 --used 1").exit_code == 0
-    expect read_file("out/page-001.svg")
-        ?.contains("translate(20 50) rotate(0.00000) translate(-30 -50)")
-      == true
-  })
-}
-
-test "an earlier run's pages are removed only on request, and other files never" with scenarios {
-  with_files(() => {
-    expect run_command("{print_list} --copies 7").exit_code == 0
-    write_file("out/notes.svg", "mine")
-    expect run_command(print_list).exit_code == 2
-    expect labels_on("page-001").size == 6
-
-    expect run_command("{print_list} --replace").exit_code == 0
-    expect labels_on("page-001").size == 1
-    expect read_file("out/page-002.svg") is none
-    expect read_file("out/notes.svg") == "mine"
-  })
-}
-
-test "a drawing that only has a page's name isn't removed" with scenarios {
-  with_files(() => {
-    expect run_command(print_list).exit_code == 0
-    write_file("out/page-2026.svg", "<svg>my calendar</svg>")
-    result = run_command("{print_list} --replace")
-    expect read_file("out/page-2026.svg") == "<svg>my calendar</svg>"
-    expect result == refusal(
-      "the folder has page-2026.svg, which this program didn't write. Move it, or use another folder"
-    )
-  })
-}
-
-type PageNumber = Int where 1 <= it <= 4
-
-test "whatever else the folder has, a run loses none of it" (
-  number: PageNumber,
-  contents: List<u8>,
-  is_preview: Bool,
-  may_replace: Bool,
-) with scenarios {
-  (kind, command) = if is_preview {
-    ("preview", "{print_list} --preview")
-  } else {
-    ("page", "{print_list}")
-  }
-
-  with_files(() => {
-    expect run_command("{command} --copies 7").exit_code == 0
-    write_file("out/{kind}-00{number}.svg", contents)
-    names = [1, 2, 3, 4].map(page => "out/{kind}-00{page}.svg")
-    found = names.map(name => scenarios.read_file_bytes(name))
-
-    // The file would be printed along with the pages, so the run is refused and changes nothing.
-    result = run_command(if may_replace { "{command} --replace" } else { command })
-    expect names.map(name => scenarios.read_file_bytes(name)) == found
-    expect result.exit_code == 2 and result.stderr.contains("which this program didn't write")
-  })
-}
-
-test "two runs into one folder don't mix their pages" with scenarios {
-  with_files(() => {
-    check_concurrent("{print_list} --replace --copies 7", "{print_list} --replace --used 1")
-  })
-}
-
-test "a full disk is reported" with scenarios {
-  with_files(() => {
-    scenarios.set_disk_fault(:full, checks_next_run: false)
-    result = run_command(print_list)
-    expect result.exit_code == 3 and result.stderr.contains("the pages weren't all saved")
-  })
-}
-
 test "a mistake in the input says where it is" with scenarios {
   with_files("Town\nEly", () => {
     expect run_command(print_list) == refusal("the list has no column \"Name\", only Town")
@@ -143,39 +60,6 @@ test "a mistake in the input says where it is" with scenarios {
     write_file("sheet", small_sheet.replace("40", "50"))
     expect run_command(print_list)
       == refusal("sheet: the columns run off the right edge of the page")
-  })
-}
-
-test "the test page is printed or saved, but never over the sheet's measurements" with scenarios {
-  with_files(() => {
-    printed = run_command("test-page --sheet sheet").stdout
-    expect printed.contains("TEST PAGE")
-    expect run_command("test-page --sheet sheet --out test.svg") == CommandResult {}
-    expect read_file("test.svg") == printed
-    expect run_command("test-page --sheet sheet --out ./sheet")
-      == refusal("--out is the file with the sheet's measurements")
-  })
-}
-
-test "a corrected test page is moved just as the labels' pages are" with scenarios {
-  with_files(() => {
-    measured = "--measured 21,19.5,22,20.5"
-    checked = run_command("test-page --sheet sheet {measured}").stdout
-    expect read_page(checked).correction
-      == "translate(20 50) rotate(0.95484) translate(-21.5 -49.5)"
-    expect checked.contains("CORRECTED TEST PAGE")
-
-    expect run_command("{print_list} {measured}").exit_code == 0
-    expect saved_page("page-001").correction == read_page(checked).correction
-  })
-}
-
-test "neither command takes measurements that can't be right" with scenarios {
-  with_files(() => {
-    command = each("test-page --sheet sheet", print_list)
-    expect run_command("{command} --measured 20,20,20") == refusal(
-      "--measured: expected the test page's A, B, C and D in millimeters, as in 21,19.5,22.5,20.5"
-    )
   })
 }
 
@@ -242,86 +126,6 @@ test "the size on the page is the largest that the layout allows and that fits" 
     .replace("PAD", "{padding}")
   with_files("Name\n{word}", sheet: poster_sheet, () => {
     expect printed_size(settings) == expected
-  })
-}
-
-test "neither command believes a mistyped measurement" with scenarios {
-  (measured, problem) = each(
-    ("12,19.5,22.5,20.5", "A and C are too far apart"),
-    ("2,20,2,20", "A is too far from 20 mm"),
-    ("20,277,20,277", "B is too far from 20 mm"),
-  )
-  with_files(sheet: a4_sheet, () => {
-    command = each("{print_list} --used 1", "test-page --sheet sheet")
-    expect run_command("{command} --measured {measured}")
-      == refusal("--measured: {problem}. Check what you typed, and measure again")
-  })
-}
-
-test "measurements that are just at the limits are believed" with scenarios {
-  with_files(sheet: a4_sheet, () => {
-    expect run_command("{print_list} --used 1 --measured 10,20,15.14,20") == CommandResult {
-      stdout: """
-        page-001.svg: 1 label at 2
-        1 label on 1 sheet.
-        The last sheet will have 19 left. Next time, give it as --used 1-2
-
-        """,
-    }
-  })
-}
-
-test "a run that's refused for its list or its measurements writes and removes nothing"
-    with scenarios {
-  with_files("Name,Town\nAnn,Ely", () => {
-    expect run_command("{print_list} --copies 7").exit_code == 0
-    write_file("dittos", "Name,Town\nBob,\"\nCy,\"")
-    write_file("test.svg", earlier_page)
-    names = ["out/page-001.svg", "out/page-002.svg", "test.svg", "new/page-001.svg", "new.svg"]
-    found = names.map(name => read_file(name))
-
-    measured = "--measured " + each("20,20,20,25", "2,20,2,20", "20,20,22,20")
-    options = "--layout layout --sheet sheet --replace --skip-problems --out " + each("out", "new")
-    for command in [
-      "print dittos {options}",
-      "print list {options} {measured}",
-      "test-page --sheet sheet --out test.svg {measured}",
-      "test-page --sheet sheet --out new.svg {measured}",
-    ] {
-      expect run_command(command).exit_code == 2
-      expect names.map(name => read_file(name)) == found
-    }
-  })
-}
-
-test "skipping problems doesn't skip the correction" with scenarios {
-  with_files(sheet: a4_sheet, () => {
-    expect run_command("{print_list} --measured 30,20,30,20 --skip-problems") == refusal(
-      "the correction would push text off the page, at position 1 of sheet 1. Give the layout more padding"
-    )
-  })
-}
-
-test "the measurements correct every page, whatever the other options" with scenarios {
-  others = [
-    "--skip-problems", "--preview", "--replace", "--copies 8", "--copies-column N", "--used 1-6",
-  ]
-  var command = "{print_list} --measured 21,19.5,22,20.5"
-  for option in others {
-    if each(false, true) { command.add(" {option}") }
-  }
-
-  has_problem = command.contains("--skip-problems") and each(false, true)
-  with_files("Name,N\n" + "Ann,2\n".repeat(7) + if has_problem { "東京,1" } else { "" }, () => {
-    result = run_command(command)
-    expect result.exit_code == if has_problem { 1 } else { 0 }
-    names =
-      result.stdout.lines().filter(line => line.contains(".svg: ")).map(line => line.cut('.').0)
-    expect names.size >= 2
-    for name in names {
-      expect saved_page(name).correction
-        == "translate(20 50) rotate(0.95484) translate(-21.5 -49.5)"
-    }
   })
 }
 
@@ -653,58 +457,6 @@ test "a record gets no labels if a later one won't fit, and is reported once" wi
     expect (skipping.exit_code, skipping.stderr)
       == (1, "{report} and the pages have only the rest\n")
     expect texts_on("page-001") == ["Ann1", "Cy1", "Cy2"]
-  })
-}
-
-fn not_ours(file: Str) -> CommandResult {
-  refusal("--out is {file}, which this program didn't write. Move it, or use another name")
-}
-
-test "the test page doesn't write over the list" with scenarios {
-  with_files(towns, () => {
-    result = run_command("test-page --sheet sheet --out list")
-    expect read_file("list") == towns
-    expect result == not_ours("list")
-  })
-}
-
-// The opening lines of a page, as a user's folder may have them.
-const earlier_page = """
-  <svg xmlns='http://www.w3.org/2000/svg' width='210mm' height='297mm' viewBox='0 0 210 297'>
-  <style>@page \{ size: 210mm 297mm; margin: 0 }</style>
-  <g transform='translate(0 0) rotate(0.00000) translate(0 0)' fill='none' stroke='black' stroke-linecap='round' stroke-linejoin='round'>
-  </g>
-  </svg>
-
-  """
-
-type PageStart = Int where 0 <= it <= 180
-
-test "whatever a file holds, the test page leaves it alone unless it opens as a page" (
-  start: PageStart,
-  rest: List<u8>,
-) with scenarios {
-  contents = concat([earlier_page.bytes[..start], rest])
-  if svg.is_own_page(contents) { return }
-  with_files(() => {
-    write_file("mine.svg", contents)
-    result = run_command("test-page --sheet sheet --out mine.svg")
-    expect scenarios.read_file_bytes("mine.svg") == contents
-    expect result == not_ours("mine.svg")
-  })
-}
-
-test "the test page may take the place of any of the program's own pages" with scenarios {
-  with_files(() => {
-    expect run_command("{print_list} --copies 6").exit_code == 0
-    expect run_command("{print_list} --preview").exit_code == 0
-    expect run_command("test-page --sheet sheet --out test.svg --measured 21,20,21,20").exit_code
-      == 0
-    write_file("earlier.svg", earlier_page)
-
-    file = each("out/page-001.svg", "out/preview-001.svg", "test.svg", "earlier.svg")
-    expect run_command("test-page --sheet sheet --out {file}") == CommandResult {}
-    expect read_file(file) == run_command("test-page --sheet sheet").stdout
   })
 }
 

@@ -1,7 +1,8 @@
 // Reads back what's on a page of SVG, for the tests.
 
-// `size` is in points, and `pen` in thousandths of that. `text` is as it's escaped in the file.
-pub data DrawnLine { text: Text, size: F64, pen: F64 }
+// `text` is as it's escaped in the file, and `size` is in points. The pen's width, and how far
+// right of the center the first stroke starts, are in thousandths of the size.
+pub data DrawnLine { text: Text, size: F64, pen: F64, start: F64 }
 
 // A label's text, or a caption of the test page. `center` is in millimeters, as in "39 34.2".
 pub data Lettering { center: Text, size: F64, lines: List<DrawnLine> }
@@ -28,6 +29,7 @@ fn read_lettering(group: Str) -> Lettering {
     text: between(path, "<title>", '<') else panic("a line has a title"),
     size: size * (number_between(path, "scale(", ')') else 1.0),
     pen: number_between(path, "stroke-width='", '\'') else pen,
+    start: number_between(path, "m", ' ') else panic("a line has a stroke"),
   })
 
   Lettering { center, size, lines }

@@ -1,7 +1,7 @@
 // Which files the commands write and remove, and which they leave alone.
 import server/scenarios { CommandResult, check_concurrent, read_file, run_command, write_file }
 import ../main { labels_on, print_list, refusal, with_files }
-import ../samples { towns }
+import ../samples { a4_sheet, towns }
 import ../svg
 
 // The opening lines of a page, as a user's folder may have them.
@@ -37,6 +37,48 @@ test "a drawing that only has a page's name isn't removed" with scenarios {
     expect result == refusal(
       "the folder has page-2026.svg, which this program didn't write. Move it, or use another folder"
     )
+  })
+}
+
+test "an earlier run's pages outlast a refused run, a preview and a drawing that's in the way"
+    with scenarios {
+  with_files("Name\nAnn\n\nBo\n", sheet: a4_sheet, () => {
+    expect run_command("{print_list} --copies 2 --used 1-19,21 --used 1-21 --used none")
+      == CommandResult {
+        stdout: """
+          page-001.svg: 1 label at 20
+          page-002.svg: blank, since that sheet has no labels left
+          page-003.svg: 3 labels at 1-3
+          4 labels on 3 sheets.
+          The last sheet will have 18 left. Next time, give it as --used 1-3
+
+          """,
+      }
+
+    expect labels_on("page-002").is_empty()
+    names = [1, 2, 3].map(page => "out/page-00{page}.svg")
+    saved = names.map(name => read_file(name))
+
+    expect run_command(print_list) == refusal(
+      "the folder has page-001.svg from an earlier run. Add --replace to remove that run's pages"
+    )
+
+    expect run_command("{print_list} --preview --replace --used 2") == CommandResult {
+      stdout: """
+        preview-001.svg: 2 labels at 1,3
+        2 labels on 1 sheet.
+        The last sheet will have 18 left. Next time, give it as --used 1-3
+
+        """,
+    }
+
+    write_file("out/page-009.svg", "<svg>my own drawing</svg>\n")
+    expect run_command("{print_list} --replace") == refusal(
+      "the folder has page-009.svg, which this program didn't write. Move it, or use another folder"
+    )
+
+    expect names.map(name => read_file(name)) == saved
+    expect read_file("out/page-009.svg") == "<svg>my own drawing</svg>\n"
   })
 }
 

@@ -1,7 +1,8 @@
 // What a label's lines say: what's closed up, and what's kept together.
 import server/scenarios { CommandResult, read_file, run_command, write_file }
-import ../main { labels_on, print_list, refusal, texts_on, with_files }
-import ../samples { a4_sheet, address_layout, society, towns }
+import ../font
+import ../main { labels_on, print_list, refusal, saved_page, texts_on, with_files }
+import ../samples { a4_sheet, address_layout, letter_sheet, society, towns }
 
 test "a record whose fields are all empty still gets the layout's fixed lines" with scenarios {
   with_files("Name,Town\n,Ely", `{"lines": ["AIR MAIL", "Attn: {Name}"]}`, () => {
@@ -24,6 +25,33 @@ test "a comma isn't left beside an empty field" with scenarios {
 
     expect texts_on("page-001")
       == ["Ely, Cambs CB7, UK", "Ely", "Kent", "Ely, UK", "Ely, CB7", "Ely,"]
+  })
+}
+
+test "cells are tidied and closed up on a sheet in inches, with the lines flush right"
+    with scenarios {
+  list = "\u{feff}Name\tFlat, if any\r\nZoë   Lee\tFlat 2\r\nBo\t\u{200b}\r\n"
+  wanted = `{"lines": ["{name}", "{{{Flat, if any}}}"], "align": "right"}`
+  with_files(list, wanted, letter_sheet.replace(`, "corner_radius": 0.0625`, ""), () => {
+    expect run_command("{print_list} --used 1-28")
+      == CommandResult { stdout: "page-001.svg: 2 labels at 29-30\n2 labels on 1 sheet.\n" }
+    expect texts_on("page-001") == [`Zoë Lee/{Flat 2}`, "Bo"]
+
+    // At 12 points, the padding begins 7,402 font units right of the center.
+    for line in saved_page("page-001").letterings.flat_map(label => copy label.lines) {
+      left = F64(7402 - font.width(line.text, :regular))
+      expect left <= line.start <= left + F64(font.width(line.text[..1], :regular))
+    }
+  })
+}
+
+test "a line that's too wide is quoted without its stray join" with scenarios {
+  wanted = `{"lines": [{"text": "{Company}, {Unit}, {Town}", "wrap": false}], "smallest_size": 7}`
+  with_files("Name,Company,Unit,Town\nBob,{society}, ,Ely\n", wanted, a4_sheet, () => {
+    result = run_command(print_list)
+    expect (result.exit_code, result.stdout) == (1, "")
+    expect result.stderr.contains("row 2 (Bob): \"{society}, Ely\" is too wide even at 7 pt")
+    expect read_file("out/page-001.svg") is none
   })
 }
 

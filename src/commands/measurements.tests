@@ -85,6 +85,16 @@ test "neither command believes a mistyped measurement" with scenarios {
   })
 }
 
+test "measurements of a page that was scaled are refused with its scale" with scenarios {
+  with_files(sheet: a4_sheet, () => {
+    expect run_command("{print_list} --measured 23.4,25.14,23.4,25.14") == refusal(
+      "--measured: the crosses are 96.0% as far apart as they should be. "
+        + "Print the test page at 100%, and measure it again"
+    )
+    expect read_file("out/page-001.svg") is none
+  })
+}
+
 test "measurements that are just at the limits are believed" with scenarios {
   with_files(sheet: a4_sheet, () => {
     expect run_command("{print_list} --used 1 --measured 10,20,15.14,20") == CommandResult {

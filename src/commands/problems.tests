@@ -1,6 +1,7 @@
 // Records that can't be printed, and runs that ask for too many labels.
 import server/scenarios { CommandResult, read_file, run_command, write_file }
 import ../main { labels_on, print_list, refusal, texts_on, with_files }
+import ../samples { a4_sheet }
 
 test "every record that won't fit is reported, and the rest are printed only on request"
     with scenarios {
@@ -41,6 +42,14 @@ test "each kind of problem is reported by its row, and even one gives exit code 
     expect result.stderr
       == "labels: {report}\nlabels: 1 record can't be printed, and the pages have only the rest\n"
     expect labels_on("page-001") == ["30 20: Ann", "70 20: Cy"]
+  })
+}
+
+test "a run of no labels has no problems, and writes no page" with scenarios {
+  with_files("Name\nAnn\n東京\n", sheet: a4_sheet, () => {
+    expect run_command("{print_list} --copies 0")
+      == CommandResult { stdout: "There are no labels to print.\n" }
+    expect read_file("out/page-001.svg") is none
   })
 }
 

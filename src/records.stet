@@ -1,7 +1,7 @@
 // The mailing list: a CSV file whose first row names its columns.
 import csv
 import unicode
-import ./template { is_line_break }
+import ./characters { is_line_break }
 
 // `row` is the number that a spreadsheet shows beside the record.
 pub data Record { row: Size, cells: List<Text> }

@@ -1,9 +1,8 @@
 // The layout's lines, such as "{Town} {Postcode}", and how a record's cells are merged into them.
 import unicode
+import ./characters { is_blank, is_breaking_space, is_line_break, tidy }
 import ./layout { Layout }
 import ./typeset { Passage, Style, Words }
-
-const no_break_space = '\u{a0}'
 
 // Which of its record's labels one is, as in box 2 of 12.
 pub data Place { number: Int, copies: Int }
@@ -253,15 +252,6 @@ fn is_closed_up(spans: [Span]) -> Bool {
   spans.any(span => span.is_field) and not spans.any(span => span.is_filled_field())
 }
 
-// Whether tidying would leave nothing of it.
-fn is_blank(text: Str) -> Bool {
-  for character in text.chars {
-    if not character.is_space() and not unicode.is_default_ignorable(character) { return false }
-  }
-
-  true
-}
-
 // The text between one line break and the next, with its spaces tidied.
 fn tidy_lines(spans: [Span]) -> List<Text> {
   var whole = ""
@@ -295,7 +285,7 @@ fn Draft.add(edit self, text: Str, may_break: Bool) {
   for character in text.chars {
     if is_line_break(character) {
       @end_line()
-    } else if may_break and character.is_space() and not is_no_break_space(character) {
+    } else if may_break and is_breaking_space(character) {
       @end_word()
     } else {
       @word.push_char(character)
@@ -312,29 +302,4 @@ fn Draft.end_word(edit self) {
 fn Draft.end_line(edit self) {
   @end_word()
   @lines.push(replace(edit @line, []))
-}
-
-// Word processors and databases write a line break in a cell in all of these ways.
-pub fn is_line_break(character: Char) -> Bool {
-  character is '\n'..='\r' | '\u{85}' | '\u{2028}' | '\u{2029}'
-}
-
-fn is_no_break_space(character: Char) -> Bool { character is '\u{a0}' | '\u{2007}' | '\u{202f}' }
-
-// Leaves one space between words, drops invisible characters such as a soft hyphen, and joins each
-// accent to its letter. None of that changes how the text reads.
-fn tidy(line: Str) -> Text {
-  var plain = ""
-  for character in line.chars {
-    if is_no_break_space(character) {
-      plain.push_char(no_break_space)
-    } else if character.is_space() {
-      plain.push(' ')
-    } else if not unicode.is_default_ignorable(character) {
-      plain.push_char(character)
-    }
-  }
-
-  words = plain.words().map(word => unicode.trim(word)).filter(word => not word.is_empty())
-  unicode.nfc(words.join(" "))
 }

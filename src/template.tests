@@ -1,3 +1,5 @@
+import ./characters { awkward_text }
+
 data NoSuchColumn {}
 
 // The columns are a, b and c.
@@ -124,18 +126,6 @@ test "a kept cell is one word wherever it's printed, along with what touches it"
 test "a line break in a kept cell still starts a new line" {
   expect merged_words([`to {a} x`], ["Flat 2 \r\n 1 High St", "", ""], ["a"])
     == [["to", "Flat 2"], ["1 High St", "x"]]
-}
-
-// These are what tidying looks at.
-const awkward = ['a', 'e', ' ', '\t', '\n', '\u{a0}', '\u{202f}', '\u{2003}', '\u{200b}', '\u{301}']
-
-fn awkward_text(picks: [u8]) -> Text {
-  picks.map(pick => "{awkward[Int(pick) % awkward.size]}").join("")
-}
-
-test "a cell is blank just when tidying leaves nothing of it" (picks: List<u8>, other: Text) {
-  text = each(awkward_text(picks), other)
-  expect is_blank(text) == tidy(text).is_empty()
 }
 
 test "keeping cells together doesn't change the text" (picks: [List<u8>; 3]) {

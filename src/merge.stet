@@ -1,5 +1,6 @@
 // Works out what each record of the list comes to: its labels, or its problem.
 import unicode
+import ./fields
 import ./fit { Frame, Points, Sizes }
 import ./layout { Layout }
 import ./plan { Copies }
@@ -209,9 +210,9 @@ proof fn gets_no_more_than_asked(outcomes: [Outcome], rows: [Record], form: Form
   }
 }
 
-// The names of the columns that `merge` will look for.
+// The names of the columns that `merge` will look for, even those that it can do without.
 pub fn needed_columns(wanted: Layout, quantity: Quantity) -> List<Text> {
-  var names = template.column_names(wanted)
+  var names = fields.names_in(fields.parse(wanted))
   if quantity.column is some(name) { names.push(name) }
   names
 }

@@ -1,6 +1,7 @@
 // The layout's lines, such as "{Town} {Postcode}", and how a record's cells are merged into them.
 import unicode
 import ./characters { is_blank, is_breaking_space, is_line_break, tidy }
+import ./fields { Token }
 import ./layout { Layout }
 import ./typeset { Passage, Style, Words }
 
@@ -11,101 +12,45 @@ pub data Place { number: Int, copies: Int }
 pub type Source = column(Size) | number | copies
 
 // A field says whether its text is kept together.
-type Piece = words(Text) | field(Source, is_kept: Bool)
+type Piece = fixed(Text) | field(Source, is_kept: Bool)
 
 data Line { pieces: List<Piece>, wraps: Bool, style: Style }
 
 pub type Template { lines: List<Line> }
 
-pub data StrayBrace { line: Text }
-
-StrayBrace is Shown {
-  fn text(self) -> Text {
-    "\"{@line}\" has a brace that isn't around a column's name. To print one, write it twice"
-  }
-}
-
-pub data NothingToKeep { name: Text }
-
-NothingToKeep is Shown {
-  fn text(self) -> Text {
-    "keep_together has \"{@name}\", which isn't a field of the layout"
-  }
-}
-
+// `find_source` says what a field with that name shows.
 pub fn parse<E>(wanted: Layout, find_source: fn(Str) -> Source fails E) -> Template {
-  kept = wanted.keep_together.map(name => unicode.name_key(name))
-  var lines = List<Line>(), fields = Set<Text>()
-  for entry in wanted.lines {
-    written = entry.line()
-    whole = parse_line(written.text, name => {
-      key = unicode.name_key(name)
-      fields.add(key)
-      Piece.field(find_source(name), is_kept: kept.has(key))
-    })
-
+  var lines = List<Line>()
+  for at, tokens in fields.parse(wanted) {
+    written = wanted.lines[at].line()
     style = Style {
       percent: written.size_percent,
       weight: if written.bold { :bold } else { :regular },
     }
 
-    for pieces in split_at_breaks(whole) { lines.push(Line { pieces, wraps: written.wrap, style }) }
-  }
-
-  if kept.find_where(key => not fields.has(key)) is some(at) {
-    fail NothingToKeep { name: wanted.keep_together[at] }
+    for pieces in pieces_by_line(tokens, find_source) {
+      lines.push(Line { pieces, wraps: written.wrap, style })
+    }
   }
 
   Template { lines }
 }
 
-// The names of the columns that the lines' fields ask for, even those that they can do without.
-pub fn column_names(wanted: Layout) -> List<Text> {
-  var names = List<Text>()
-  _ = parse(wanted, name => {
-    names.push(name)
-    Source.column(names.size - 1)
-  })
-
-  names
-}
-
-// Each line of the label is closed up by itself. The fields have been read by now, since a column's
-// name may have a line break in it.
-fn split_at_breaks(pieces: [Piece]) -> List<List<Piece>> {
+// A line break in the fixed text starts a line that's closed up by itself. One in a field is just
+// part of a column's name.
+fn pieces_by_line<E>(tokens: [Token], find_source: fn(Str) -> Source fails E) -> List<List<Piece>> {
   var lines: List<List<Piece>> = [[]]
-  for piece in pieces {
-    match piece {
-      :field(_, _) => lines[lines.size - 1].push(piece)
-      :words(words) => for at, each in unicode.split_where(words, is_line_break) {
+  for token in tokens {
+    match token {
+      :field(name, is_kept) => lines[lines.size - 1].push(:field(find_source(name), is_kept))
+      :fixed(text) => for at, each in unicode.split_where(text, is_line_break) {
         if at > 0 { lines.push([]) }
-        lines[lines.size - 1].push(:words(each))
+        lines[lines.size - 1].push(:fixed(each))
       }
     }
   }
 
   lines
-}
-
-fn parse_line<E>(line: Str, field_named: fn(Str) -> Piece fails E) -> List<Piece> {
-  var pieces = List<Piece>(), rest = line
-  while rest.find_in(ascii_set(`{}`)) is some(at) {
-    pieces.push(:words(rest[..at]))
-    rest = rest[at..]
-    if rest.starts_with(`{{`) or rest.starts_with(`}}`) {
-      pieces.push(:words(rest[..1]))
-      rest = rest[2..]
-    } else {
-      inside = rest.strip_prefix(`{`) else fail StrayBrace { line }
-      (name, some(after)) = inside.cut('}') else fail StrayBrace { line }
-      if name.is_blank() or name.has('{') { fail StrayBrace { line } }
-      pieces.push(field_named(name))
-      rest = after
-    }
-  }
-
-  pieces.push(:words(rest))
-  pieces
 }
 
 // Whether any field is the label's number. If none is, a record's labels are all alike.
@@ -139,7 +84,7 @@ data Filled { spans: List<Span>, wraps: Bool, style: Style }
 // Fixed words are as they were written, and the numbers are the label's own, in plain digits.
 spec fn Span.is_from(self, piece: Piece, cells: [Text], place: Place) -> Bool {
   match piece {
-    :words(text) => @text == text and not @is_field and not @is_kept
+    :fixed(text) => @text == text and not @is_field and not @is_kept
     :field(source, is_kept) => @is_field and @is_kept == is_kept and match source {
       :column(at) => at < cells.size and @text == unicode.trim(cells[at])
       :number => @text == signed_decimal(place.number)
@@ -166,7 +111,7 @@ fn Template.fill(self, cells: [Text], place: Place) -> List<Filled> {
 
 fn Piece.fill(self, cells: [Text], place: Place) -> Span {
   match self {
-    :words(text) => Span { text }
+    :fixed(text) => Span { text }
     :field(source, is_kept) => Span { text: source.value(cells, place), is_field: true, is_kept }
   }
 }

@@ -48,7 +48,10 @@ test "an accent joins its letter, and a soft hyphen is dropped" {
 }
 
 test "a slip in a line is refused" {
-  expect merged([each(`{a`, `a}`, `{}`, `{a{b}`, `{a}}`)], ["", "", ""]) fails StrayBrace { .. }
+  expect merged([each(`{a`, `a}`, `{}`, `{a{b}`, `{a}}`)], ["", "", ""]) fails fields.StrayBrace {
+    ..,
+  }
+
   expect merged([`{z}`], ["", "", ""]) fails NoSuchColumn {}
 }
 
@@ -141,7 +144,7 @@ test "a kept cell doesn't change how the rest of its line is divided" (picks: [L
 }
 
 test "only a field of the layout can be kept together" {
-  expect merged([`{a} b {{b}}`], ["", "", ""], ["a", "b"]) fails NothingToKeep { name: "b" }
+  expect merged([`{a} b {{b}}`], ["", "", ""], ["a", "b"]) fails fields.NothingToKeep { name: "b" }
 }
 
 test "a line that doesn't wrap is one word, up to each line break in it" {

@@ -1,9 +1,11 @@
-// The layout's lines, such as "{Town} {Postcode}", and how a record's cells are merged into them.
+// The layout's lines, with each field tied to what it shows, and how they're filled in for a label.
 import unicode
-import ./characters { is_blank, is_breaking_space, is_line_break, tidy }
+import ./characters { is_line_break }
+import ./closing { printed_lines }
+import ./dividing { Span }
 import ./fields { Token }
 import ./layout { Layout }
-import ./typeset { Passage, Style, Words }
+import ./typeset { Passage, Style }
 
 // Which of its record's labels one is, as in box 2 of 12.
 pub data Place { number: Int, copies: Int }
@@ -72,23 +74,22 @@ pub fn Template.merge(self, cells: [Text], place: Place) -> List<Passage> {
     not passage.lines.is_empty() and every line in passage.lines { not line.is_empty() }
   }
 
-  claim result == arrange(without_stray_joins(@fill(cells, place)))
+  claim result == arrange(@fill(cells, place))
 
-  arrange(without_stray_joins(@fill(cells, place)))
+  arrange(@fill(cells, place))
 }
 
-// A piece and a line, once they're filled in.
-data Span { text: Text, is_field: Bool = false, is_kept: Bool = false }
+// A line once it's filled in.
 data Filled { spans: List<Span>, wraps: Bool, style: Style }
 
 // Fixed words are as they were written, and the numbers are the label's own, in plain digits.
-spec fn Span.is_from(self, piece: Piece, cells: [Text], place: Place) -> Bool {
+spec fn is_filled_from(span: Span, piece: Piece, cells: [Text], place: Place) -> Bool {
   match piece {
-    :fixed(text) => @text == text and not @is_field and not @is_kept
-    :field(source, is_kept) => @is_field and @is_kept == is_kept and match source {
-      :column(at) => at < cells.size and @text == unicode.trim(cells[at])
-      :number => @text == signed_decimal(place.number)
-      :copies => @text == signed_decimal(place.copies)
+    :fixed(text) => span.text == text and not span.is_field and not span.is_kept
+    :field(source, is_kept) => span.is_field and span.is_kept == is_kept and match source {
+      :column(at) => at < cells.size and span.text == unicode.trim(cells[at])
+      :number => span.text == signed_decimal(place.number)
+      :copies => span.text == signed_decimal(place.copies)
     }
   }
 }
@@ -99,7 +100,7 @@ fn Template.fill(self, cells: [Text], place: Place) -> List<Filled> {
     wraps == line.wraps
       and style == line.style
       and spans.size == line.pieces.size
-      and every at, piece in line.pieces { spans[at].is_from(piece, cells, place) }
+      and every at, piece in line.pieces { is_filled_from(spans[at], piece, cells, place) }
   }
 
   @lines.map(line => Filled {
@@ -124,127 +125,31 @@ fn Source.value(self, cells: [Text], place: Place) -> Text {
   }
 }
 
-fn Span.is_filled_field(self) -> Bool { @is_field and not is_blank(@text) }
-
-// A join is fixed text between two fields that's just a comma and one or more ordinary spaces.
-fn is_join(spans: [Span], at: Size) -> Bool {
-  0 < at < spans.size - 1
-    and spans[at - 1].is_field
-    and not spans[at].is_field
-    and spans[at + 1].is_field
-    and spans[at].text.strip_prefix(", ") is some(rest)
-    and rest.bytes.all(byte => byte == ' ')
-}
-
-// A join stays only if a field since the previous join has text, and so does some later field.
-// If no field has any, the whole line is closed up later.
-fn drop_stray_joins(edit spans: [Span]) {
-  last_filled = spans.find_last_where(span => span.is_filled_field()) else return
-  var follows_text = false
-  for at in 0..spans.size {
-    if is_join(spans, at) {
-      if not follows_text or at > last_filled { spans[at].text.clear() }
-      follows_text = false
-    } else if spans[at].is_filled_field() {
-      follows_text = true
-    }
-  }
-}
-
-fn without_stray_joins(take lines: List<Filled>) -> List<Filled> {
-  for edit line in lines { drop_stray_joins(edit line.spans) }
-  lines
-}
-
-spec fn without_empty(lines: [Words]) -> [Words] { lines.filter(words => not words.is_empty()) }
-
-// Divides the lines into words, and gathers neighbors that have one style.
-fn arrange(lines: [Filled]) -> List<Passage> {
+// Closes each line up, and gathers neighbors that have one style.
+fn arrange(take lines: List<Filled>) -> List<Passage> {
   claim every passage in result {
     not passage.lines.is_empty() and every line in passage.lines { not line.is_empty() }
   }
 
-  // The label has the lines just as they were divided, in order, less those that have no words.
+  // The label has all of the printed lines, in order, and no others.
   claim result.flat_map(passage => passage.lines)
-    == lines.flat_map(line => without_empty(divide(line.spans, line.wraps)))
+    == (old lines).flat_map(line => printed_lines(line.spans, line.wraps))
 
   var passages = List<Passage>()
-  for done, line in lines {
-    invariant every each in lines[..done] { divide(each.spans, each.wraps) returns _ }
+  for done, line in take lines {
+    invariant every each in (old lines)[..done] { printed_lines(each.spans, each.wraps) returns _ }
     invariant passages.flat_map(passage => passage.lines)
-      == lines[..done].flat_map(each => without_empty(divide(each.spans, each.wraps)))
+      == (old lines)[..done].flat_map(each => printed_lines(each.spans, each.wraps))
 
-    spec before = passages.flat_map(passage => passage.lines)
-    divided = divide(line.spans, line.wraps)
-    spec all = divided
-    for at, words in take divided {
-      invariant passages.flat_map(passage => passage.lines) == before + without_empty(all[..at])
-
-      if words.is_empty() { continue }
-      if passages.last()?.style == line.style {
-        passages[passages.size - 1].lines.push(words)
-      } else {
-        passages.push(Passage { style: line.style, lines: [words] })
-      }
+    Filled { spans, wraps, style } = take line
+    printed = printed_lines(spans, wraps)
+    if printed.is_empty() { continue }
+    if passages.last()?.style == style {
+      passages[passages.size - 1].lines.append(printed)
+    } else {
+      passages.push(Passage { style, lines: printed })
     }
   }
 
   passages
-}
-
-// A line whose fields are all empty is left out, so that "Attn:" isn't left on its own.
-fn is_closed_up(spans: [Span]) -> Bool {
-  spans.any(span => span.is_field) and not spans.any(span => span.is_filled_field())
-}
-
-// The text between one line break and the next, with its spaces tidied.
-fn tidy_lines(spans: [Span]) -> List<Text> {
-  var whole = ""
-  for span in spans { whole.add(span.text) }
-  unicode.split_where(whole, is_line_break).map(line => tidy(line))
-}
-
-fn divide(spans: [Span], wraps: Bool) -> List<Words> {
-  // A line that wraps and has no kept field is divided at every ordinary space and nowhere else.
-  claim if wraps and (every span in spans { not span.is_kept }) and not is_closed_up(spans) {
-    texts = tidy_lines(spans)
-    result.size == texts.size
-      and every at, text in texts { typeset.is_divided_at_spaces(text, result[at]) }
-  }
-
-  if is_closed_up(spans) { return [] }
-  if wraps and not spans.any(span => span.is_kept) {
-    return tidy_lines(spans).map(line => typeset.words_of(line))
-  }
-
-  var draft = Draft {}
-  for span in spans { draft.add(span.text, may_break: wraps and not span.is_kept) }
-  draft.end_line()
-  take draft.lines
-}
-
-// Gathers text into lines of words. A word runs on to the next space where its line may be broken.
-type Draft { lines: List<Words> = [], line: Words = [], word: Text = "" }
-
-fn Draft.add(edit self, text: Str, may_break: Bool) {
-  for character in text.chars {
-    if is_line_break(character) {
-      @end_line()
-    } else if may_break and is_breaking_space(character) {
-      @end_word()
-    } else {
-      @word.push_char(character)
-    }
-  }
-}
-
-fn Draft.end_word(edit self) {
-  word = tidy(@word)
-  if not word.is_empty() { @line.push(word) }
-  @word.clear()
-}
-
-fn Draft.end_line(edit self) {
-  @end_word()
-  @lines.push(replace(edit @line, []))
 }

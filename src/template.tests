@@ -1,4 +1,5 @@
-import ./characters { awkward_text }
+import ./characters { awkward_text, tidy }
+import ./typeset { Words }
 
 data NoSuchColumn {}
 

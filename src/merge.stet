@@ -232,15 +232,21 @@ fn source_in(list: Table, name: Str) -> Source {
 
 fn Quantity.column_in(self, list: Table) -> Size? { @column.map(name => list.column(name)) }
 
-// It's empty if there's no column of counts.
-fn Form.copies_cell(self, record: Record) -> Str {
-  if @copies_column is some(column) { unicode.trim(record.cells[column]) } else { "" }
+// How many labels the record asks for. It fails with the record's problem if that can't be told.
+fn Form.copies_for(self, record: Record) -> Copies {
+  // A stray or missing separator puts the cells under the wrong columns.
+  if record.cells.size != @columns { fail Problem.cell_count(record.cells.size, @columns) }
+
+  column = @copies_column else return @usual_copies
+  cell = unicode.trim(record.cells[column])
+  if cell.is_empty() { return @usual_copies }
+  count = cell.parse_digits(10) else fail Problem.bad_copies(cell)
+  Copies.of(count) else fail Problem.bad_copies(cell)
 }
 
 // What the record adds to the run's total, even if its text can't be printed.
 fn Form.labels_asked(self, record: Record) -> Copies {
-  if record.cells.size != @columns { return 0 }
-  parse_copies(@copies_cell(record), @usual_copies) else 0
+  @copies_for(record) catch _ { 0 }
 }
 
 fn Form.outcome(self, record: Record) -> Outcome {
@@ -254,11 +260,7 @@ fn Form.outcome(self, record: Record) -> Outcome {
       }
   }
 
-  // A stray or missing separator puts the cells under the wrong columns.
-  if record.cells.size != @columns { return :rejected(:cell_count(record.cells.size, @columns)) }
-
-  cell = @copies_cell(record)
-  copies = parse_copies(cell, @usual_copies) else return :rejected(:bad_copies(cell))
+  copies = @copies_for(record) catch problem { return :rejected(problem) }
   if copies == 0 { return :not_wanted }
 
   @labels(record.cells, copies) catch problem { :rejected(:unset(problem)) }
@@ -354,8 +356,4 @@ fn Form.block(self, cells: [Text], place: Place) -> Block {
   claim if fails problem { @is_reason(problem, @template.merge(cells, place)) }
 
   typeset.set(@template.merge(cells, place), @frame, @sizes)
-}
-
-fn parse_copies(cell: Str, usual: Copies) -> Copies? {
-  if cell.is_empty() { usual } else { Copies.of(try cell.parse_digits(10)) }
 }

@@ -209,7 +209,7 @@ fn print(list_file: cli.File, options: Print) {
   claim before save_pages(_, _) {
     last merge.merge(list, _, _, quantity) returned outcomes
       and quantity.is_within_limit(list)
-      and outcomes.sum(outcome => outcome.count()) <= 1_000_000
+      and outcomes.sum(outcome => outcome.count()) <= merge.run_limit()
   }
 
   claim never uses files except [files.read, save_pages]

@@ -1,4 +1,11 @@
 // Works out what each record of the list comes to: its labels, or its problem.
+//
+// The claims here say "the best label" in two ways. Those of `merge` are the promise to the user,
+// so they go by the layout's own rule for its sizes, in the terms of specs/merge.stet. A Form has
+// only the list of sizes that was worked out from that rule, so its claims go by the list, in the
+// terms of proofs/merge.stet. A lemma there shows that the second way implies the first.
+part specs/merge, proofs/merge
+
 import unicode
 import ./fields
 import ./fit { Frame, Points, Sizes }
@@ -43,96 +50,11 @@ type Blocks = List<Block> where it.size <= plan.max_copies
 // Labels that are all alike share one block, and numbered ones have one each.
 pub type Outcome = labels(Block, Copies) | numbered(Blocks) | not_wanted | rejected(Problem)
 
-// How many labels the record gets.
-pub spec fn Outcome.count(self) -> Int {
-  if self is :labels(_, copies) {
-    copies
-  } else if self is :numbered(blocks) {
-    blocks.size
-  } else {
-    0
-  }
-}
-
-// What's on the record's label with that number, if it has one.
-pub spec fn Outcome.label(self, number: Int) -> Block? {
-  if not (1 <= number <= @count()) { return none }
-  if self is :labels(block, _) {
-    block
-  } else if self is :numbered(blocks) {
-    blocks[number - 1]
-  } else {
-    none
-  }
-}
-
 pub fn Outcome.copies(self) -> Copies {
   match self {
     :labels(_, copies) => copies
     :numbered(blocks) => blocks.size
     :not_wanted | :rejected(_) => 0
-  }
-}
-
-// All that's the same for every record.
-type Form {
-  columns: Size,
-  template: Template,
-  frame: Frame,
-  sizes: Sizes,
-  usual_copies: Copies,
-  copies_column: Size?,
-}
-
-spec fn fits_at(text: [Passage], wanted: Layout, frame: Frame, size: Points) -> Bool {
-  typeset.can_fit(text, frame, Scale { label: size, smallest: wanted.smallest_size })
-}
-
-// The block has the text whole and inside the frame, at the largest size that the layout allows
-// and that fits.
-spec fn is_best_label(block: Block, text: [Passage], wanted: Layout, frame: Frame) -> Bool {
-  block.is_setting_of(text, frame, wanted.smallest_size)
-    and wanted.allows(block.size)
-    and every size: Points {
-      if wanted.allows(size) and size > block.size { not fits_at(text, wanted, frame, size) }
-    }
-}
-
-spec fn fits_at_no_size(text: [Passage], wanted: Layout, frame: Frame) -> Bool {
-  every size: Points {
-    if wanted.allows(size) { not fits_at(text, wanted, frame, size) }
-  }
-}
-
-// It's none if the record's cell in that column isn't a number of labels.
-spec fn copies_asked(record: Record, column: Size?, usual: Copies) -> Int? {
-  at = column else return usual
-  cell = unicode.trim(try record.cells.get(at))
-  if cell.is_empty() { return usual }
-  if cell.parse_digits(10) is some(count) and count <= 1_000_000 { count } else { none }
-}
-
-// Every record counts, unless it has a bad count or the wrong number of cells.
-spec fn total_asked(list: Table, column: Size?, usual: Copies) -> Int {
-  list.records.sum(record => if record.cells.size == list.columns.size {
-    copies_asked(record, column, usual) else 0
-  } else {
-    0
-  })
-}
-
-pub spec fn Quantity.is_within_limit(self, list: Table) -> Bool {
-  @column_in(list) returns column and total_asked(list, column, @usual) <= 1_000_000
-}
-
-// A record gets the labels that it asks for, unless it's rejected.
-spec fn Outcome.has_count(self, asked: Int?) -> Bool {
-  match self {
-    :labels(_, _) | :numbered(_) => asked == @count() and @count() > 0
-    :not_wanted => asked == 0
-    :rejected(:bad_copies(_)) => asked is none
-    :rejected(:unset(_)) => asked is some(count) and count > 0
-    :rejected(:cell_count(_, _)) => true
   }
 }
 
@@ -148,13 +70,13 @@ pub fn merge(list: Table, wanted: Layout, label: Shape, quantity: Quantity) -> L
 
   // The run is refused for its size only if it's over the limit, and then with its true total.
   claim if succeeds {
-    quantity.is_within_limit(list) and result.sum(outcome => outcome.count()) <= 1_000_000
+    quantity.is_within_limit(list) and result.sum(outcome => outcome.count()) <= run_limit()
   }
 
   claim if fails TooManyLabels(refused) {
     quantity.column_in(list) returns column
       and refused.total == total_asked(list, column, quantity.usual)
-      and refused.total > 1_000_000
+      and refused.total > run_limit()
   }
 
   // Each label is made from its own record and its own number, and a record's text is rejected only
@@ -199,17 +121,6 @@ pub fn merge(list: Table, wanted: Layout, label: Shape, quantity: Quantity) -> L
   outcomes
 }
 
-proof fn gets_no_more_than_asked(outcomes: [Outcome], rows: [Record], form: Form) {
-  require outcomes.size == rows.size
-  require every at, record in rows { outcomes[at].count() <= form.labels_asked(record) }
-  decreases rows.size
-  claim outcomes.sum(outcome => outcome.count()) <= rows.sum(record => form.labels_asked(record))
-
-  if rows.size > 0 {
-    gets_no_more_than_asked(outcomes[..rows.size - 1], rows[..rows.size - 1], form)
-  }
-}
-
 // The names of the columns that `merge` will look for, even those that it can do without.
 pub fn needed_columns(wanted: Layout, quantity: Quantity) -> List<Text> {
   var names = fields.names_in(fields.parse(wanted))
@@ -231,6 +142,16 @@ fn source_in(list: Table, name: Str) -> Source {
 }
 
 fn Quantity.column_in(self, list: Table) -> Size? { @column.map(name => list.column(name)) }
+
+// All that's the same for every record.
+type Form {
+  columns: Size,
+  template: Template,
+  frame: Frame,
+  sizes: Sizes,
+  usual_copies: Copies,
+  copies_column: Size?,
+}
 
 // How many labels the record asks for. It fails with the record's problem if that can't be told.
 fn Form.copies_for(self, record: Record) -> Copies {
@@ -266,51 +187,6 @@ fn Form.outcome(self, record: Record) -> Outcome {
   @labels(record.cells, copies) catch problem { :rejected(:unset(problem)) }
 }
 
-// The block has the text whole, at the largest of the form's sizes that fits.
-spec fn Form.is_best(self, block: Block, text: [Passage]) -> Bool {
-  opaque
-  least = @sizes.last() else return false
-  block.is_setting_of(text, @frame, least) and @sizes.has(block.size) and every size in @sizes {
-    size <= block.size or not typeset.can_fit(text, @frame, Scale { label: size, smallest: least })
-  }
-}
-
-// Whether that's a true reason to turn the text down.
-spec fn Form.is_reason(self, problem: typeset.Problem, text: [Passage]) -> Bool {
-  opaque
-  least = @sizes.last() else return false
-  problem.is_true_of(text, every size in @sizes {
-    not typeset.can_fit(text, @frame, Scale { label: size, smallest: least })
-  })
-}
-
-spec fn Form.has_best_labels(self, outcome: Outcome, cells: [Text]) -> Bool {
-  every number in 1..=outcome.count() {
-    if @template.merge(cells, Place { number, copies: outcome.count() }) returns text {
-      outcome.label(number) is some(block) and @is_best(block, text)
-    }
-  }
-}
-
-// What holds of the form's sizes holds of those that the layout allows.
-proof fn sizes_are_allowed(form: Form, wanted: Layout) {
-  require form.sizes.last() == wanted.smallest_size
-  require every size: Points { form.sizes.has(size) == wanted.allows(size) }
-  claim every text: List<Passage> {
-    every block: Block {
-      if form.is_best(block, text) { is_best_label(block, text, wanted, form.frame) }
-    }
-  }
-
-  claim every text: List<Passage> {
-    every problem: typeset.Problem {
-      if form.is_reason(problem, text) {
-        problem.is_true_of(text, fits_at_no_size(text, wanted, form.frame))
-      }
-    }
-  }
-}
-
 // It fails if any one of the labels can't be set, so a record never gets just some of them.
 fn Form.labels(self, cells: [Text], copies: Copies) -> Outcome {
   require copies > 0
@@ -326,16 +202,8 @@ fn Form.labels(self, cells: [Text], copies: Copies) -> Outcome {
   }
 
   if not @template.shows_number() {
-    first = Place { number: 1, copies }
-    block = @block(cells, first)
-
-    // The first label's block is the best for the others too, since they have the same text.
-    prove every number in 1..=copies {
-      if @template.merge(cells, Place { number, copies }) returns text { @is_best(block, text) }
-    } by {
-      template.labels_are_alike(@template, cells, first, Place { number, copies })
-    }
-
+    block = @block(cells, Place { number: 1, copies })
+    proof first_block_suits_all(self, cells, copies, block)
     return :labels(block, copies)
   }
 

@@ -1,4 +1,6 @@
 // The layout's lines, with each field tied to what it shows, and how they're filled in for a label.
+part proofs/template
+
 import unicode
 import ./characters { is_line_break }
 import ./closing { printed_lines }
@@ -58,14 +60,6 @@ fn pieces_by_line<E>(tokens: [Token], find_source: fn(Str) -> Source fails E) ->
 // Whether any field is the label's number. If none is, a record's labels are all alike.
 pub fn Template.shows_number(self) -> Bool {
   @lines.any(line => line.pieces.any(piece => piece is :field(:number, _)))
-}
-
-// So one block can stand for all of them.
-pub proof fn labels_are_alike(pattern: Template, cells: [Text], one: Place, other: Place) {
-  require not pattern.shows_number() and one.copies == other.copies
-  claim if pattern.merge(cells, one) returns text and pattern.merge(cells, other) returns same {
-    text == same
-  }
 }
 
 // Returns the label's lines, none of which is empty. A line break in a cell starts a new one.

@@ -51,36 +51,8 @@ Print is cli.Cli {
 // The ways that a run can fail. Each one holds the message for the user.
 type Failure = bad_records(Text) | bad_input(Text) | write_failed(Text)
 
-// Whatever the command, a file is changed only by `pages.save`, which has claims of its own, or
-// once it's known that no ordinary file of anyone else's is there.
-claim never uses files except [files.read, pages.save, io.save_or_print]
-
-claim before io.save_or_print(out, _) {
-  if out is some(path) {
-    is_stream(path) or was_no_ordinary_file(path) or opened_as_page(path)
-  }
-}
-
-spec fn was_no_ordinary_file(path: Path) -> Bool {
-  any io.stat(seen) returned found { seen == path and found?.kind != :file }
-}
-
-spec fn opened_as_page(path: Path) -> Bool {
-  any io.File.read_exact(file, at, _) returned read_bytes {
-    file.name == path.display()
-      and at == 0
-      and read_bytes is some(opening)
-      and svg.is_own_page(opening)
-  }
-}
-
-// Whether it names a stream that's already open. That's written to and never replaced, even if the
-// shell has sent it to a file.
-fn is_stream(path: Path) -> Bool {
-  name = path.display()
-  number = name.strip_prefix("/dev/fd/") else name.strip_prefix("/proc/self/fd/")
-  name == "/dev/stdout" or name == "/dev/stderr" or number?.parse_digits(10) is not none
-}
+// Whatever the command, a file is changed only by these two, whose own claims say when they may.
+claim never uses files except [files.read, pages.save, pages.save_test_page]
 
 fn read_text(file: cli.File) -> Text {
   text = io.read_text(file.path()) catch e {
@@ -246,15 +218,6 @@ fn print(list_file: cli.File, options: Print) {
   }
 }
 
-// Whether saving there would write over an ordinary file that the program didn't write.
-fn is_other_file(path: Path) -> Bool {
-  if is_stream(path) { return false }
-  found = io.stat(path) else return false
-  if found.kind is not :file { return false }
-  opening = io.open(path).read_exact(0, min(found.size, svg.max_opening_size)) else return true
-  not svg.is_own_page(opening)
-}
-
 fn write_test_page(options: TestPage) {
   // The page is drawn with the user's correction, and nothing is written unless that was accepted.
   claim before svg.page(paper, aim, _) {
@@ -262,26 +225,18 @@ fn write_test_page(options: TestPage) {
   }
 
   claim before io.save_or_print { svg.page returned _ }
-  claim never uses files except [files.read, io.save_or_print]
+  claim never uses files except [files.read, pages.save_test_page]
 
   paper = read_sheet(options.sheet)
   page = test_page.draw(paper, read_correction(options.measured, paper))
-  {
-    if options.out is some(out) {
-      if io.is_same_file(out.path(), options.sheet.path()) {
-        fail Failure.bad_input("--out is the file with the sheet's measurements")
+  pages.save_test_page(options.out?.path(), options.sheet.path(), page) catch e {
+    fail match e {
+      pages.NotOurs(file) => {
+        out = options.out else panic("only a file can be someone else's")
+        Failure.bad_input(file.message(out.text()))
       }
-
-      if is_other_file(out.path()) {
-        fail Failure.bad_input(
-          "--out is {out.text()}, which this program didn't write. Move it, or use another name"
-        )
-      }
+      io.Error(cause) => Failure.write_failed(cause.unquoted())
     }
-
-    io.save_or_print(options.out?.path(), add => add(page))
-  } catch io.Error(cause) {
-    fail Failure.write_failed(cause.unquoted())
   }
 }
 

@@ -1,4 +1,5 @@
-// Saves a run's pages in a folder. This is the only code that removes files.
+// Saves a run's pages in a folder, and the test page in a file. This is the only code that changes
+// files, and it never removes or writes over one that the program didn't write.
 import io
 import ./job { Kind }
 import ./svg
@@ -85,6 +86,66 @@ pub fn save(path: Path, kind: Kind, count: Size, may_replace: Bool, draw: fn(Siz
   }
 
   for page in 0..count { folder.save_new(name(kind, page, count), draw(page)) }
+}
+
+// A file that the test page would write over.
+pub type NotOurs = sheet_file | other_file
+
+// `typed` is the file's name as it was typed, which a Path doesn't keep.
+pub fn NotOurs.message(self, typed: Str) -> Text {
+  match self {
+    :sheet_file => "--out is the file with the sheet's measurements"
+    :other_file => "--out is {typed}, which this program didn't write. Move it, or use another name"
+  }
+}
+
+spec fn was_no_ordinary_file(path: Path) -> Bool {
+  any io.stat(seen) returned found { seen == path and found?.kind != :file }
+}
+
+spec fn opened_as_page(path: Path) -> Bool {
+  any io.File.read_exact(file, at, _) returned read_bytes {
+    file.name == path.display()
+      and at == 0
+      and read_bytes is some(opening)
+      and svg.is_own_page(opening)
+  }
+}
+
+// With no `out`, the page goes to standard output. `sheet` is the file that it was drawn from.
+pub fn save_test_page(out: Path?, sheet: Path, page: Str) {
+  // It's saved only once it's known that no ordinary file of anyone else's is there.
+  claim before io.save_or_print(destination, _) {
+    if destination is some(path) {
+      is_stream(path) or was_no_ordinary_file(path) or opened_as_page(path)
+    }
+  }
+
+  claim never uses files except [files.read, io.save_or_print]
+
+  if out is some(path) {
+    if io.is_same_file(path, sheet) { fail NotOurs.sheet_file }
+    if is_other_file(path) { fail NotOurs.other_file }
+  }
+
+  io.save_or_print(out, add => add(page))
+}
+
+// Whether saving there would write over an ordinary file that the program didn't write.
+fn is_other_file(path: Path) -> Bool {
+  if is_stream(path) { return false }
+  found = io.stat(path) else return false
+  if found.kind is not :file { return false }
+  opening = io.open(path).read_exact(0, min(found.size, svg.max_opening_size)) else return true
+  not svg.is_own_page(opening)
+}
+
+// Whether it names a stream that's already open. That's written to and never replaced, even if the
+// shell has sent it to a file.
+fn is_stream(path: Path) -> Bool {
+  name = path.display()
+  number = name.strip_prefix("/dev/fd/") else name.strip_prefix("/proc/self/fd/")
+  name == "/dev/stdout" or name == "/dev/stderr" or number?.parse_digits(10) is not none
 }
 
 expect name(:page, 0, 2) == "page-001.svg" and name(:preview, 8, 1000) == "preview-0009.svg"

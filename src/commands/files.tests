@@ -169,6 +169,12 @@ test "the test page doesn't write over the list" with scenarios {
   })
 }
 
+test "a file that the test page refuses is named just as it was typed" with scenarios {
+  with_files(() => {
+    expect run_command("test-page --sheet sheet --out ././list") == not_ours("././list")
+  })
+}
+
 type PageStart = Int where 0 <= it <= 180
 
 test "whatever a file holds, the test page leaves it alone unless it opens as a page" (

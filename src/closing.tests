@@ -1,6 +1,6 @@
 import ./characters { tidy }
 import ./layout { Layout }
-import ./template { merged, place, template_of }
+import ./template { merged, numbering, template_of }
 
 test "a line whose fields are all empty is closed up, with its fixed words" {
   empty = each("", " ", "\u{a0}", "\u{200b}", "\r\n")
@@ -108,8 +108,10 @@ test "a join is printed just when it has text to join, and all else stays" (
   }
 
   if parts.all(part => part.1 is :empty) { return }
-  wanted = Layout { lines: [:styled(layout.Line { text: text + end.written, wrap })] }
-  expect template_of(wanted).merge(["Ely", "", ","], place)[0].lines.map(words => words.join(" "))
+  wanted = Layout { lines: [:styled(layout.StyledLine { text: text + end.written, wrap })] }
+  expect template_of(wanted)
+      .merge(["Ely", "", ","], numbering)[0].lines
+      .map(words => words.join(" "))
     == [tidy(expected + end.printed)]
 }
 

@@ -1,6 +1,6 @@
 import ./characters { awkward_text }
 import ./layout
-import ./template { merged, merged_words, place, template_of }
+import ./template { merged, merged_words, numbering, template_of }
 
 test "a line may be broken at any space but a no-break one" {
   expect merged_words([`to {a}`], ["a\tb\u{2003}c\u{202f}d e-f", "", ""])
@@ -19,7 +19,7 @@ test "a line break in a kept cell still starts a new line" {
 
 test "a line that doesn't wrap is one word, up to each line break in it" {
   wanted = layout.parse(`{"lines": [{"text": "c/o  {a} x\nAttn: {b}", "wrap": false}, "{c}"]}`)
-  expect template_of(wanted).merge(["Acme Ltd\nUnit 4", "", "Mill Lane"], place)[0].lines
+  expect template_of(wanted).merge(["Acme Ltd\nUnit 4", "", "Mill Lane"], numbering)[0].lines
     == [["c/o Acme Ltd"], ["Unit 4 x"], ["Mill", "Lane"]]
 }
 

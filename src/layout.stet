@@ -4,27 +4,32 @@ import ./fit { Align, Frame, Points, Sizes, Tenths }
 import ./shape { Shape }
 import ./stack { Percent }
 
-pub data Line { text: Text, size_percent: Percent = 100, bold: Bool = false, wrap: Bool = true }
+pub data StyledLine {
+  text: Text,
+  size_percent: Percent = 100,
+  bold: Bool = false,
+  wrap: Bool = true,
+}
 
 // A line that needs no settings may be written as just its text.
-pub type Entry = plain(Text) | styled(Line)
+pub type Entry = plain(Text) | styled(StyledLine)
 
 Entry is Json { tag = :untagged }
 
-pub fn Entry.line(self) -> Line {
+pub fn Entry.line(self) -> StyledLine {
   match self {
-    :plain(text) => Line { text }
+    :plain(text) => StyledLine { text }
     :styled(line) => line
   }
 }
 
-type Lines = List<Entry> where not it.is_empty(), "needs at least one line"
+type Entries = List<Entry> where not it.is_empty(), "needs at least one line"
 type Step = Tenths where 0 < it <= 1000
 type Millimeters = Decimal(3)
 type Padding = Millimeters where 0 <= it <= 10_000
 
 pub data Layout {
-  lines: Lines,
+  lines: Entries,
   keep_together: List<Text> = [],
   largest_size: Points = 12,
   smallest_size: Points = 6,

@@ -14,7 +14,7 @@ import ./plan { Copies }
 import ./records { Record, Table }
 import ./shape { Shape }
 import ./stack { Scale }
-import ./template { Place, Source, Template }
+import ./template { Numbering, Source, Template }
 import ./typeset { Block, Passage }
 
 // The limit on a whole run catches a column of ZIP codes that's taken for the counts.
@@ -89,12 +89,12 @@ pub fn merge(list: Table, wanted: Layout, label: Shape, quantity: Quantity) -> L
         match result[at] {
           :rejected(:unset(problem)) => copies_asked(record, column, quantity.usual) is some(copies)
             and any number in 1..=copies {
-              text = pattern.merge(record.cells, Place { number, copies })
+              text = pattern.merge(record.cells, Numbering { number, copies })
               problem.is_true_of(text, fits_at_no_size(text, wanted, frame))
             }
           else => every number in 1..=result[at].count() {
-            place = Place { number, copies: result[at].count() }
-            if pattern.merge(record.cells, place) returns text {
+            numbering = Numbering { number, copies: result[at].count() }
+            if pattern.merge(record.cells, numbering) returns text {
               result[at].label(number) is some(block) and is_best_label(block, text, wanted, frame)
             }
           }
@@ -177,7 +177,7 @@ fn Form.outcome(self, record: Record) -> Outcome {
   claim if result is :rejected(:unset(problem)) {
     copies_asked(record, @copies_column, @usual_copies) is some(copies)
       and any number in 1..=copies {
-        @is_reason(problem, @template.merge(record.cells, Place { number, copies }))
+        @is_reason(problem, @template.merge(record.cells, Numbering { number, copies }))
       }
   }
 
@@ -197,12 +197,12 @@ fn Form.labels(self, cells: [Text], copies: Copies) -> Outcome {
   claim if succeeds { @has_best_labels(result, cells) }
   claim if fails problem {
     any number in 1..=copies {
-      @is_reason(problem, @template.merge(cells, Place { number, copies }))
+      @is_reason(problem, @template.merge(cells, Numbering { number, copies }))
     }
   }
 
   if not @template.shows_number() {
-    block = @block(cells, Place { number: 1, copies })
+    block = @block(cells, Numbering { number: 1, copies })
     proof first_block_suits_all(self, cells, copies, block)
     return :labels(block, copies)
   }
@@ -210,18 +210,18 @@ fn Form.labels(self, cells: [Text], copies: Copies) -> Outcome {
   var blocks = List<Block>()
   for done in 0..copies {
     invariant blocks.size == done and every number in 1..=done {
-      @is_best(blocks[number - 1], @template.merge(cells, Place { number, copies }))
+      @is_best(blocks[number - 1], @template.merge(cells, Numbering { number, copies }))
     }
 
-    blocks.push(@block(cells, Place { number: done + 1, copies }))
+    blocks.push(@block(cells, Numbering { number: done + 1, copies }))
   }
 
   :numbered(blocks)
 }
 
-fn Form.block(self, cells: [Text], place: Place) -> Block {
-  claim if succeeds { @is_best(result, @template.merge(cells, place)) }
-  claim if fails problem { @is_reason(problem, @template.merge(cells, place)) }
+fn Form.block(self, cells: [Text], numbering: Numbering) -> Block {
+  claim if succeeds { @is_best(result, @template.merge(cells, numbering)) }
+  claim if fails problem { @is_reason(problem, @template.merge(cells, numbering)) }
 
-  typeset.set(@template.merge(cells, place), @frame, @sizes)
+  typeset.set(@template.merge(cells, numbering), @frame, @sizes)
 }

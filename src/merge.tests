@@ -56,7 +56,7 @@ test "the layout's alignment and padding place every line" {
 
 test "a merge needs the layout's columns, and the one with the counts" {
   wanted = Layout {
-    lines: [:plain(`{Name} {{and}}`), :styled(layout.Line { text: `{Town}, {Postcode}` })],
+    lines: [:plain(`{Name} {{and}}`), :styled(layout.StyledLine { text: `{Town}, {Postcode}` })],
   }
 
   expect needed_columns(wanted, Quantity {}) == ["Name", "Town", "Postcode"]

@@ -10,21 +10,21 @@ import ./layout { Layout }
 import ./typeset { Passage, Style }
 
 // Which of its record's labels one is, as in box 2 of 12.
-pub data Place { number: Int, copies: Int }
+pub data Numbering { number: Int, copies: Int }
 
-// What a field shows: the cell at a column's index, or a part of the label's place.
+// What a field shows: the cell at a column's index, or one of the label's two numbers.
 pub type Source = column(Size) | number | copies
 
 // A field says whether its text is kept together.
 type Piece = fixed(Text) | field(Source, is_kept: Bool)
 
-data Line { pieces: List<Piece>, wraps: Bool, style: Style }
+data TemplateLine { pieces: List<Piece>, wraps: Bool, style: Style }
 
-pub type Template { lines: List<Line> }
+pub type Template { lines: List<TemplateLine> }
 
 // `find_source` says what a field with that name shows.
 pub fn parse<E>(wanted: Layout, find_source: fn(Str) -> Source fails E) -> Template {
-  var lines = List<Line>()
+  var lines = List<TemplateLine>()
   for at, tokens in fields.parse(wanted) {
     written = wanted.lines[at].line()
     style = Style {
@@ -33,7 +33,7 @@ pub fn parse<E>(wanted: Layout, find_source: fn(Str) -> Source fails E) -> Templ
     }
 
     for pieces in pieces_by_line(tokens, find_source) {
-      lines.push(Line { pieces, wraps: written.wrap, style })
+      lines.push(TemplateLine { pieces, wraps: written.wrap, style })
     }
   }
 
@@ -63,64 +63,68 @@ pub fn Template.shows_number(self) -> Bool {
 }
 
 // Returns the label's lines, none of which is empty. A line break in a cell starts a new one.
-pub fn Template.merge(self, cells: [Text], place: Place) -> List<Passage> {
+pub fn Template.merge(self, cells: [Text], numbering: Numbering) -> List<Passage> {
   claim every passage in result {
     not passage.lines.is_empty() and every line in passage.lines { not line.is_empty() }
   }
 
-  claim result == arrange(@fill(cells, place))
+  claim result == arrange(@fill(cells, numbering))
 
-  arrange(@fill(cells, place))
+  arrange(@fill(cells, numbering))
 }
 
 // A line once it's filled in.
-data Filled { spans: List<Span>, wraps: Bool, style: Style }
+data FilledLine { spans: List<Span>, wraps: Bool, style: Style }
 
 // Fixed words are as they were written, and the numbers are the label's own, in plain digits.
-spec fn is_filled_from(span: Span, piece: Piece, cells: [Text], place: Place) -> Bool {
+spec fn is_filled_from(span: Span, piece: Piece, cells: [Text], numbering: Numbering) -> Bool {
   match piece {
     :fixed(text) => span.text == text and not span.is_field and not span.is_kept
     :field(source, is_kept) => span.is_field and span.is_kept == is_kept and match source {
       :column(at) => at < cells.size and span.text == unicode.trim(cells[at])
-      :number => span.text == signed_decimal(place.number)
-      :copies => span.text == signed_decimal(place.copies)
+      :number => span.text == signed_decimal(numbering.number)
+      :copies => span.text == signed_decimal(numbering.copies)
     }
   }
 }
 
-fn Template.fill(self, cells: [Text], place: Place) -> List<Filled> {
+fn Template.fill(self, cells: [Text], numbering: Numbering) -> List<FilledLine> {
   claim result.size == @lines.size and every row, line in @lines {
-    Filled { spans, wraps, style } = result[row]
+    FilledLine { spans, wraps, style } = result[row]
     wraps == line.wraps
       and style == line.style
       and spans.size == line.pieces.size
-      and every at, piece in line.pieces { is_filled_from(spans[at], piece, cells, place) }
+      and every at, piece in line.pieces { is_filled_from(spans[at], piece, cells, numbering) }
   }
 
-  @lines.map(line => Filled {
-    spans: line.pieces.map(piece => piece.fill(cells, place)),
+  @lines.map(line => FilledLine {
+    spans: line.pieces.map(piece => piece.fill(cells, numbering)),
     wraps: line.wraps,
     style: line.style,
   })
 }
 
-fn Piece.fill(self, cells: [Text], place: Place) -> Span {
+fn Piece.fill(self, cells: [Text], numbering: Numbering) -> Span {
   match self {
     :fixed(text) => Span { text }
-    :field(source, is_kept) => Span { text: source.value(cells, place), is_field: true, is_kept }
+    :field(source, is_kept) => Span {
+      text: source.value(cells, numbering),
+      is_field: true,
+      is_kept,
+    }
   }
 }
 
-fn Source.value(self, cells: [Text], place: Place) -> Text {
+fn Source.value(self, cells: [Text], numbering: Numbering) -> Text {
   match self {
     :column(at) => unicode.trim(cells[at])
-    :number => "{place.number}"
-    :copies => "{place.copies}"
+    :number => "{numbering.number}"
+    :copies => "{numbering.copies}"
   }
 }
 
 // Closes each line up, and gathers neighbors that have one style.
-fn arrange(take lines: List<Filled>) -> List<Passage> {
+fn arrange(take lines: List<FilledLine>) -> List<Passage> {
   claim every passage in result {
     not passage.lines.is_empty() and every line in passage.lines { not line.is_empty() }
   }
@@ -135,7 +139,7 @@ fn arrange(take lines: List<Filled>) -> List<Passage> {
     invariant passages.flat_map(passage => passage.lines)
       == (old lines)[..done].flat_map(each => printed_lines(each.spans, each.wraps))
 
-    Filled { spans, wraps, style } = take line
+    FilledLine { spans, wraps, style } = take line
     printed = printed_lines(spans, wraps)
     if printed.is_empty() { continue }
     if passages.last()?.style == style {

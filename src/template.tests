@@ -12,11 +12,11 @@ pub fn template_of(wanted: Layout) -> Template {
   })
 }
 
-pub const place = Place { number: 1002, copies: 1200 }
+pub const numbering = Numbering { number: 1002, copies: 1200 }
 
 pub fn merged_words(lines: [Text], cells: [Text], keep_together: [Text] = []) -> List<Words> {
   wanted = Layout { lines: lines.map(line => layout.Entry.plain(line)), keep_together }
-  template_of(wanted).merge(cells, place).flat_map(passage => copy passage.lines)
+  template_of(wanted).merge(cells, numbering).flat_map(passage => copy passage.lines)
 }
 
 pub fn merged(lines: [Text], cells: [Text], keep_together: [Text] = []) -> List<Text> {
@@ -60,14 +60,14 @@ test "a column's name may have a line break in it, as a spreadsheet's heading ca
     fail NoSuchColumn {}
   })
 
-  expect pattern.merge(["CB7"], place)[0].lines == [["to", "CB7"]]
+  expect pattern.merge(["CB7"], numbering)[0].lines == [["to", "CB7"]]
 }
 
 test "every line that comes from one of the layout's has its style" {
   wanted = layout.parse(
     `{"lines": ["{a}", {"text": "{b}\nx", "size_percent": 50}, {"text": "{c}", "size_percent": 70}, "y"]}`
   )
-  expect template_of(wanted).merge(["Jam", "Keep cool\nEat soon", ""], place) == [
+  expect template_of(wanted).merge(["Jam", "Keep cool\nEat soon", ""], numbering) == [
     Passage { lines: [["Jam"]] },
     Passage { style: Style { percent: 50 }, lines: [["Keep", "cool"], ["Eat", "soon"], ["x"]] },
     Passage { lines: [["y"]] },

@@ -21,7 +21,7 @@ spec fn Form.is_reason(self, problem: typeset.Problem, text: [Passage]) -> Bool 
 
 spec fn Form.has_best_labels(self, outcome: Outcome, cells: [Text]) -> Bool {
   every number in 1..=outcome.count() {
-    if @template.merge(cells, Place { number, copies: outcome.count() }) returns text {
+    if @template.merge(cells, Numbering { number, copies: outcome.count() }) returns text {
       outcome.label(number) is some(block) and @is_best(block, text)
     }
   }
@@ -48,17 +48,17 @@ proof fn sizes_are_allowed(form: Form, wanted: Layout) {
 
 // The first label's block is the best for the others too, if they have the same text.
 proof fn first_block_suits_all(form: Form, cells: [Text], copies: Copies, block: Block) {
-  spec first = Place { number: 1, copies }
+  spec first = Numbering { number: 1, copies }
 
   require not form.template.shows_number()
   require form.is_best(block, form.template.merge(cells, first))
 
   claim every number in 1..=copies {
-    if form.template.merge(cells, Place { number, copies }) returns text {
+    if form.template.merge(cells, Numbering { number, copies }) returns text {
       form.is_best(block, text)
     }
   } by {
-    template.labels_are_alike(form.template, cells, first, Place { number, copies })
+    template.labels_are_alike(form.template, cells, first, Numbering { number, copies })
   }
 }
 

@@ -9,12 +9,12 @@ pub type Copies = Int where 0 <= it <= max_copies
 // `record` is its record's index, and `number` its place among that record's labels, from 1.
 pub data Label { record: Int, number: Int }
 
-// What becomes of one position.
-pub type Cell = gone | label(Label) | spare
+// One position of the stack, and what becomes of it.
+pub type Spot = gone | label(Label) | spare
 
 // The labels, in the order that they're printed.
-pub spec fn printed(cells: [Cell]) -> [Label] {
-  cells.filter_map(cell => if cell is :label(label) { label } else { none })
+pub spec fn printed(spots: [Spot]) -> [Label] {
+  spots.filter_map(spot => if spot is :label(label) { label } else { none })
 }
 
 pub spec fn count_for(labels: [Label], record: Int) -> Int {
@@ -28,21 +28,21 @@ pub spec fn are_numbered(labels: [Label]) -> Bool {
   every at, label in labels { label.number == count_for(labels[..at], label.record) + 1 }
 }
 
-pub spec fn marks_what_is_gone(cells: [Cell], gone: [Bool]) -> Bool {
-  every at, cell in cells { (cell is :gone) == (at < gone.size and gone[at]) }
+pub spec fn marks_what_is_gone(spots: [Spot], gone: [Bool]) -> Bool {
+  every at, spot in spots { (spot is :gone) == (at < gone.size and gone[at]) }
 }
 
 // Spare labels come only after the last that's printed, and on its sheet.
-pub spec fn wastes_nothing(cells: [Cell], per_sheet: Int) -> Bool {
-  is_packed = every at, cell in cells {
-    if cell is :spare {
-      every later in at..cells.size { cells[later] is not :label(_) }
+pub spec fn wastes_nothing(spots: [Spot], per_sheet: Int) -> Bool {
+  is_packed = every at, spot in spots {
+    if spot is :spare {
+      every later in at..spots.size { spots[later] is not :label(_) }
     }
   }
 
   is_packed
-    and (cells.is_empty()
-      or any at in max(cells.size - per_sheet, 0)..cells.size { cells[at] is :label(_) })
+    and (spots.is_empty()
+      or any at in max(spots.size - per_sheet, 0)..spots.size { spots[at] is :label(_) })
 }
 
 // Lists the labels that each record gets.
@@ -75,8 +75,8 @@ pub fn print_order(copies: [Copies]) -> List<Label> {
 // Positions past the end of `gone` are on new sheets.
 fn is_gone(gone: [Bool], position: Size) -> Bool { position < gone.size and gone[position] }
 
-// Puts the labels on the free positions, and returns the cells of all the sheets that it takes.
-pub fn place(order: [Label], gone: [Bool], per_sheet: Int) -> List<Cell> {
+// Puts the labels on the free positions, and returns the spots of all the sheets that it takes.
+pub fn place(order: [Label], gone: [Bool], per_sheet: Int) -> List<Spot> {
   require per_sheet > 0
 
   // Every label is printed once, in order.
@@ -87,25 +87,25 @@ pub fn place(order: [Label], gone: [Bool], per_sheet: Int) -> List<Cell> {
 
   claim result.size % per_sheet == 0 and wastes_nothing(result, per_sheet)
 
-  var cells = List<Cell>()
+  var spots = List<Spot>()
   for label in order {
-    invariant cells.is_empty() or cells[cells.size - 1] is :label(_)
+    invariant spots.is_empty() or spots[spots.size - 1] is :label(_)
 
-    while is_gone(gone, cells.size) {
-      invariant marks_what_is_gone(cells, gone)
+    while is_gone(gone, spots.size) {
+      invariant marks_what_is_gone(spots, gone)
 
-      cells.push(:gone)
+      spots.push(:gone)
     }
 
-    cells.push(:label(label))
+    spots.push(:label(label))
   }
 
-  end = cells.size
+  end = spots.size
   for at in end..end.round_up(per_sheet) {
-    invariant cells.size == at and (end == 0 or cells[end - 1] is :label(_))
+    invariant spots.size == at and (end == 0 or spots[end - 1] is :label(_))
 
-    cells.push(if is_gone(gone, at) { :gone } else { :spare })
+    spots.push(if is_gone(gone, at) { :gone } else { :spare })
   }
 
-  cells
+  spots
 }

@@ -2,7 +2,7 @@
 // to bottom, and each takes up a band that's `font.line_height` tall at its own size.
 import ./font { line_height }
 import ./shape { Shape }
-import ./wrap { Word }
+import ./wrap { MeasuredWord }
 
 pub type Tenths = Decimal(1)
 pub type Points = Tenths where 1 <= it <= 1000
@@ -201,14 +201,14 @@ proof fn no_holes(area: Shape, size: Points, x: Int, y: Int, far_x: Int, far_y: 
 }
 
 // Whether the words fit in the slot, if the lines are broken there.
-pub spec fn Frame.fits(self, words: [Word], slot: Slot, breaks: [Size]) -> Bool {
+pub spec fn Frame.fits(self, words: [MeasuredWord], slot: Slot, breaks: [Size]) -> Bool {
   slot.total <= @max_total() and wrap.is_wrapping(words, @rooms(slot), breaks)
 }
 
 // Each line of a wrapping that fits is put inside the shape.
 pub proof fn line_is_inside(
   frame: Frame,
-  words: [Word],
+  words: [MeasuredWord],
   slot: Slot,
   breaks: [Size],
   line: Size,
@@ -251,7 +251,7 @@ fn Frame.most_room(self, size: Points, total: Size) -> Int {
 }
 
 // No way of breaking the words fits in fewer lines, in a text with that total or more.
-pub fn Frame.fewest_lines(self, words: [Word], size: Points, total: Size) -> Size {
+pub fn Frame.fewest_lines(self, words: [MeasuredWord], size: Points, total: Size) -> Size {
   require total <= @max_total()
   claim every slot: Slot {
     every breaks: List<Size> {
@@ -277,7 +277,7 @@ pub fn Frame.fewest_lines(self, words: [Word], size: Points, total: Size) -> Siz
 }
 
 // Wraps the words in exactly the slot's lines, if there's any way to.
-pub fn Frame.wrap_in(self, words: [Word], slot: Slot) -> List<Size>? {
+pub fn Frame.wrap_in(self, words: [MeasuredWord], slot: Slot) -> List<Size>? {
   require slot.total <= @max_total()
   claim if result is some(breaks) { @fits(words, slot, breaks) }
   claim if result is none {

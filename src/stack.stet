@@ -8,12 +8,12 @@
 // All the lines of a flush text lose room as it grows taller. So most of its totals can be ruled
 // out before they're tried, as too small for the lines that they'd call for.
 import ./fit { Frame, Points, Sizes, Slot, Tenths }
-import ./wrap { Word }
+import ./wrap { MeasuredWord }
 
 pub type Percent = Int where 10 <= it <= 100
 
 // The words of neighboring lines that have the same share of the label's size.
-pub data Run { percent: Percent, words: List<Word> }
+pub data Run { percent: Percent, words: List<MeasuredWord> }
 
 // A label's size, and the smallest that any of its lines may have.
 pub data Scale { label: Points, smallest: Points }

@@ -1,7 +1,7 @@
 import ./samples { box, disc, inch }
 
 fn run_of(percent: Percent, widths: [Size]) -> Run {
-  Run { percent, words: widths.map(width => Word { width, starts_line: false }) }
+  Run { percent, words: widths.map(width => MeasuredWord { width, starts_line: false }) }
 }
 
 // The label's size, and how many words each line has.
@@ -62,7 +62,7 @@ fn runs_in(sample: Sample) -> List<Run> {
   var runs = List<Run>()
   for (share, width) in sample {
     if share is not none or runs.is_empty() { runs.push(run_of(share?.percent else 100, [])) }
-    runs[runs.size - 1].words.push(Word { width: width * 500, starts_line: false })
+    runs[runs.size - 1].words.push(MeasuredWord { width: width * 500, starts_line: false })
   }
 
   runs
@@ -70,7 +70,7 @@ fn runs_in(sample: Sample) -> List<Run> {
 
 // Bit n of `breaks` starts a line with word n. Returns each line's count of words, if they fit.
 fn try_breaks(runs: [Run], breaks: Int, frame: Frame, scale: Scale) -> List<Int>? {
-  var lines = List<(Points, List<Word>)>(), bit = 0
+  var lines = List<(Points, List<MeasuredWord>)>(), bit = 0
   for run in runs {
     for at, word in run.words {
       if at == 0 or ((breaks >> bit) & 1) == 1 { lines.push((scale.size_of(run.percent), [])) }

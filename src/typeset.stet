@@ -5,7 +5,7 @@ import ./fit { Frame, Points, Sizes }
 import ./font { Weight }
 import ./shape { Shape }
 import ./stack { Part, Percent, Run, Scale, Way }
-import ./wrap { Word }
+import ./wrap { MeasuredWord }
 
 // Text that's never broken, which counts as one word even if it has spaces in it.
 pub type Unbroken = Text where it.size > 0
@@ -88,16 +88,16 @@ spec fn texts_in_line(line: Words) -> List<List<u8>> { line.map(text => text.byt
 spec fn texts_in(lines: [Words]) -> [List<u8>] { lines.flat_map(line => texts_in_line(line)) }
 
 // `at` is the word's place in its line. Every width that the code can measure is a Size.
-spec fn word_of(text: [u8], weight: Weight, at: Int) -> Word {
-  Word { width: Size.of(font.total_width(text, weight)) else 0, starts_line: at == 0 }
+spec fn measured_word(text: [u8], weight: Weight, at: Int) -> MeasuredWord {
+  MeasuredWord { width: Size.of(font.total_width(text, weight)) else 0, starts_line: at == 0 }
 }
 
-spec fn words_in_line(texts: [List<u8>], weight: Weight) -> List<Word> {
-  range_list(0, texts.size).map(at => word_of(texts[at], weight, at))
+spec fn measured_line(texts: [List<u8>], weight: Weight) -> List<MeasuredWord> {
+  range_list(0, texts.size).map(at => measured_word(texts[at], weight, at))
 }
 
-spec fn words_in(lines: [Words], weight: Weight) -> [Word] {
-  lines.flat_map(line => words_in_line(texts_in_line(line), weight))
+spec fn measured_words(lines: [Words], weight: Weight) -> [MeasuredWord] {
+  lines.flat_map(line => measured_line(texts_in_line(line), weight))
 }
 
 spec fn lacks_lettering(lines: [Words], character: Char) -> Bool {
@@ -107,9 +107,9 @@ spec fn lacks_lettering(lines: [Words], character: Char) -> Bool {
 }
 
 // A label's words, and what the fitting needs to know of each.
-data Measured { texts: List<Str>, words: List<Word> }
+data Measured { texts: List<Str>, words: List<MeasuredWord> }
 
-spec fn are_widths(words: [Word], texts: [Str], weight: Weight) -> Bool {
+spec fn are_widths(words: [MeasuredWord], texts: [Str], weight: Weight) -> Bool {
   words.size == texts.size and every at, text in texts {
     text.size > 0 and words[at].width == font.total_width(text, weight)
   }
@@ -117,27 +117,27 @@ spec fn are_widths(words: [Word], texts: [Str], weight: Weight) -> Bool {
 
 fn measure(lines: [Words], weight: Weight) -> Measured {
   claim if succeeds { result.texts == texts_in(lines) }
-  claim if succeeds { result.words == words_in(lines, weight) }
+  claim if succeeds { result.words == measured_words(lines, weight) }
   claim if succeeds { are_widths(result.words, result.texts, weight) }
   claim if fails problem {
     problem is :no_lettering(character) and lacks_lettering(lines, character)
   }
 
-  var texts = List<Str>(), words = List<Word>()
+  var texts = List<Str>(), words = List<MeasuredWord>()
   for done, line in lines {
-    invariant texts == texts_in(lines[..done]) and words == words_in(lines[..done], weight)
+    invariant texts == texts_in(lines[..done]) and words == measured_words(lines[..done], weight)
     invariant are_widths(words, texts, weight)
 
     for at, text in line {
       invariant words
-        == words_in(lines[..done], weight) + words_in_line(texts_in_line(line), weight)[..at]
+        == measured_words(lines[..done], weight) + measured_line(texts_in_line(line), weight)[..at]
 
       for character in text.chars {
         if not font.can_draw(character) { fail Problem.no_lettering(character) }
       }
 
       texts.push(text)
-      words.push(Word { width: font.width(text, weight), starts_line: at == 0 })
+      words.push(MeasuredWord { width: font.width(text, weight), starts_line: at == 0 })
     }
   }
 
@@ -148,7 +148,7 @@ fn measure(lines: [Words], weight: Weight) -> Measured {
 spec fn are_runs_of(runs: [Run], passages: [Passage]) -> Bool {
   runs.size == passages.size and every at, run in runs {
     Passage { style, lines } = passages[at]
-    run.percent == style.percent and run.words == words_in(lines, style.weight)
+    run.percent == style.percent and run.words == measured_words(lines, style.weight)
   }
 }
 
@@ -195,7 +195,7 @@ spec fn Paragraph.has_every_word(self, lines: [Words]) -> Bool {
 // kept, and no word is split.
 spec fn Paragraph.is_broken_at(self, lines: [Words], frame: Frame, part: Part) -> Bool {
   (texts, breaks) = (texts_in(lines), part.breaks)
-  frame.fits(words_in(lines, @weight), part.slot, breaks)
+  frame.fits(measured_words(lines, @weight), part.slot, breaks)
     and part.slot.size == @size
     and part.slot.middle() == @middle
     and breaks.size == @lines.size + 1
@@ -319,7 +319,13 @@ pub fn set(passages: [Passage], frame: Frame, sizes: Sizes) -> Block {
 }
 
 // Joins the words of each line that `found` has, and says where the line goes.
-fn lay_out(texts: [Str], words: [Word], weight: Weight, frame: Frame, found: Part) -> Paragraph {
+fn lay_out(
+  texts: [Str],
+  words: [MeasuredWord],
+  weight: Weight,
+  frame: Frame,
+  found: Part,
+) -> Paragraph {
   proved require are_widths(words, texts, weight) and frame.fits(words, found.slot, found.breaks)
   claim result.size == found.slot.size
     and result.weight == weight
@@ -370,6 +376,6 @@ fn explain(texts: [List<Str>], runs: [Run], frame: Frame, smallest: Points) -> P
 }
 
 fn fits_alone(width: Size, frame: Frame, size: Points) -> Bool {
-  run = Run { percent: 100, words: [Word { width, starts_line: true }] }
+  run = Run { percent: 100, words: [MeasuredWord { width, starts_line: true }] }
   stack.largest_fit([run], frame, [size]) is not none
 }

@@ -5,10 +5,11 @@
 // place where a line could end.
 import ./font { space_width }
 
-// `starts_line` is set for the first word of each line of the layout.
-pub data Word { width: Size, starts_line: Bool }
+// All that wrapping needs to know of a word. `starts_line` is set for the first word of each line
+// of the layout.
+pub data MeasuredWord { width: Size, starts_line: Bool }
 
-pub spec fn line_width(words: [Word], start: Int, end: Int) -> Int {
+pub spec fn line_width(words: [MeasuredWord], start: Int, end: Int) -> Int {
   if 0 <= start <= end <= words.size {
     words[start..end].sum(word => word.width + space_width) - space_width
   } else {
@@ -17,14 +18,14 @@ pub spec fn line_width(words: [Word], start: Int, end: Int) -> Int {
 }
 
 // Whether the words in `start..end` can be one line.
-pub spec fn line_fits(words: [Word], start: Int, end: Int, room: Int) -> Bool {
+pub spec fn line_fits(words: [MeasuredWord], start: Int, end: Int, room: Int) -> Bool {
   0 <= start < end <= words.size
     and line_width(words, start, end) <= room
     and every at in start + 1..end { not words[at].starts_line }
 }
 
 // Line n has the words in `breaks[n]..breaks[n + 1]`, so together the lines have every word once.
-pub spec fn is_wrapping(words: [Word], rooms: [Int], breaks: [Size]) -> Bool {
+pub spec fn is_wrapping(words: [MeasuredWord], rooms: [Int], breaks: [Size]) -> Bool {
   breaks.size == rooms.size + 1
     and breaks[0] == 0
     and breaks[rooms.size] == words.size
@@ -32,7 +33,7 @@ pub spec fn is_wrapping(words: [Word], rooms: [Int], breaks: [Size]) -> Bool {
 }
 
 // So there are never more lines than words.
-pub proof fn no_line_is_empty(words: [Word], rooms: [Int], breaks: [Size], count: Size) {
+pub proof fn no_line_is_empty(words: [MeasuredWord], rooms: [Int], breaks: [Size], count: Size) {
   require is_wrapping(words, rooms, breaks) and count <= rooms.size
   decreases count
   claim count <= breaks[count]
@@ -44,7 +45,12 @@ pub proof fn no_line_is_empty(words: [Word], rooms: [Int], breaks: [Size], count
 type Starts = List<Size?>
 
 // Each line in `starts` fits, and begins where the line above can end.
-spec fn has_only_real_lines(starts: [Size?], words: [Word], above: [Size?], room: Int) -> Bool {
+spec fn has_only_real_lines(
+  starts: [Size?],
+  words: [MeasuredWord],
+  above: [Size?],
+  room: Int,
+) -> Bool {
   every end, found in starts {
     if found is some(start) {
       line_fits(words, start, end, room) and start < above.size and above[start] is not none
@@ -53,7 +59,7 @@ spec fn has_only_real_lines(starts: [Size?], words: [Word], above: [Size?], room
 }
 
 // Wherever such a line could end, `starts` has one.
-spec fn has_every_end(starts: [Size?], words: [Word], above: [Size?], room: Int) -> Bool {
+spec fn has_every_end(starts: [Size?], words: [MeasuredWord], above: [Size?], room: Int) -> Bool {
   every end, found in starts {
     every start, before in above {
       if before is not none and line_fits(words, start, end, room) { found is not none }
@@ -62,7 +68,7 @@ spec fn has_every_end(starts: [Size?], words: [Word], above: [Size?], room: Int)
 }
 
 // Works out the next line's Starts from those of the line above it.
-fn next_line(words: [Word], above: Starts, room: Int) -> Starts {
+fn next_line(words: [MeasuredWord], above: Starts, room: Int) -> Starts {
   require above.size == words.size + 1
   claim result.size == above.size
   claim has_only_real_lines(result, words, above, room), has_every_end(result, words, above, room)
@@ -90,7 +96,7 @@ fn next_line(words: [Word], above: Starts, room: Int) -> Starts {
 
 // Returns the breaks that spread the words over exactly these lines, if there's any way to. Of the
 // ways, it takes the one that leaves the least for the last lines.
-pub fn wrap(words: [Word], rooms: [Int]) -> List<Size>? {
+pub fn wrap(words: [MeasuredWord], rooms: [Int]) -> List<Size>? {
   claim if result is some(breaks) { is_wrapping(words, rooms, breaks) }
   claim if result is none {
     every breaks: List<Size> { not is_wrapping(words, rooms, breaks) }
@@ -133,7 +139,7 @@ pub fn wrap(words: [Word], rooms: [Int]) -> List<Size>? {
 }
 
 // Where the longest line that begins at `start` ends. It's `start` if not even one word fits.
-fn furthest_end(words: [Word], start: Size, room: Int) -> Size {
+fn furthest_end(words: [MeasuredWord], start: Size, room: Int) -> Size {
   require start <= words.size
   claim start <= result <= words.size
 
@@ -155,7 +161,7 @@ fn furthest_end(words: [Word], start: Size, room: Int) -> Size {
 
 // How many lines the words need if none is wider than `widest`. It's more than there are words if
 // one of them is too wide.
-pub fn fewest_lines(words: [Word], widest: Int) -> Size {
+pub fn fewest_lines(words: [MeasuredWord], widest: Int) -> Size {
   claim every rooms: List<Int> {
     every breaks: List<Size> {
       if is_wrapping(words, rooms, breaks) and rooms.all(room => room <= widest) {

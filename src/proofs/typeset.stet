@@ -2,7 +2,13 @@
 // their passages.
 part of typeset
 
-proof fn joined_width(words: [Word], texts: [Str], weight: font.Weight, start: Int, end: Int) {
+proof fn joined_width(
+  words: [MeasuredWord],
+  texts: [Str],
+  weight: font.Weight,
+  start: Int,
+  end: Int,
+) {
   require are_widths(words, texts, weight) and 0 <= start < end <= texts.size
   decreases end - start
 

@@ -1,9 +1,9 @@
-// Finds the largest size at which runs of lines fit a frame, one below the other, when each run has
-// a size of its own.
+// Finds the largest size at which groups of lines fit a frame, one below the other, when each group
+// has a size of its own.
 //
 // On a round label a line's room depends on how tall the whole text is, and that depends on where
-// every run is broken. So this tries each total that the lines' sizes could add up to. Once that's
-// chosen, all that a run needs to know of those above it is how far down they end.
+// every group is broken. So this tries each total that the lines' sizes could add up to. Once
+// that's chosen, all that a group needs to know of those above it is how far down they end.
 //
 // All the lines of a flush text lose room as it grows taller. So most of its totals can be ruled
 // out before they're tried, as too small for the lines that they'd call for.
@@ -13,7 +13,7 @@ import ./wrap { MeasuredWord }
 pub type Percent = Int where 10 <= it <= 100
 
 // The words of neighboring lines that have the same share of the label's size.
-pub data Run { percent: Percent, words: List<MeasuredWord> }
+pub data Group { percent: Percent, words: List<MeasuredWord> }
 
 // A label's size, and the smallest that any of its lines may have.
 pub data Scale { label: Points, smallest: Points }
@@ -26,10 +26,10 @@ pub fn Scale.size_of(self, percent: Percent) -> Points {
   Tenths.units(max(@label.units * percent / 100, @smallest.units))
 }
 
-// Where one run goes, and where its lines are broken.
+// Where one group goes, and where its lines are broken.
 pub data Part { slot: Slot, breaks: List<Size> }
 
-// A part for each run, or for each of the first few.
+// A part for each group, or for each of the first few.
 pub type Way = List<Part>
 
 // What the sizes of the lines in the first `count` parts add up to.
@@ -39,13 +39,13 @@ pub spec fn depth(way: [Part], count: Int) -> Int {
 
 pub spec fn line_count(way: [Part]) -> Int { way.sum(part => part.slot.count) }
 
-// Whether the runs fit that way, each right below the last, and centered from top to bottom.
-pub spec fn fits(way: [Part], runs: [Run], frame: Frame, scale: Scale) -> Bool {
-  way.size == runs.size and every at, part in way {
-    part.slot.size == scale.size_of(runs[at].percent)
+// Whether the groups fit that way, each right below the last, and centered from top to bottom.
+pub spec fn fits(way: [Part], groups: [Group], frame: Frame, scale: Scale) -> Bool {
+  way.size == groups.size and every at, part in way {
+    part.slot.size == scale.size_of(groups[at].percent)
       and part.slot.above == depth(way, at)
       and part.slot.total == depth(way, way.size)
-      and frame.fits(runs[at].words, part.slot, part.breaks)
+      and frame.fits(groups[at].words, part.slot, part.breaks)
   }
 }
 
@@ -73,44 +73,44 @@ fn is_better(way: [Part], other: [Part]) -> Bool {
 }
 
 // The least that the lines' sizes can add up to, given that they add up to `total` or more.
-fn total_needed(runs: [Run], frame: Frame, scale: Scale, total: Size) -> Size {
+fn total_needed(groups: [Group], frame: Frame, scale: Scale, total: Size) -> Size {
   require total <= frame.max_total()
   claim every way: Way {
-    if fits(way, runs, frame, scale) and total <= depth(way, way.size) {
+    if fits(way, groups, frame, scale) and total <= depth(way, way.size) {
       result <= depth(way, way.size)
     }
   }
 
   var needed = 0
-  for at, run in runs {
+  for at, group in groups {
     invariant every way: Way {
-      if fits(way, runs, frame, scale) and total <= depth(way, way.size) {
+      if fits(way, groups, frame, scale) and total <= depth(way, way.size) {
         needed <= depth(way, at)
       }
     }
 
-    size = scale.size_of(run.percent)
-    needed += frame.fewest_lines(run.words, size, total) * size.units
+    size = scale.size_of(group.percent)
+    needed += frame.fewest_lines(group.words, size, total) * size.units
   }
 
   needed
 }
 
 // No way that fits has a smaller total. If the answer is none, no way fits.
-fn least_total(runs: [Run], frame: Frame, scale: Scale) -> Size? {
+fn least_total(groups: [Group], frame: Frame, scale: Scale) -> Size? {
   claim if result is some(least) { least <= frame.max_total() }
   claim every way: Way {
-    if fits(way, runs, frame, scale) { result is some(least) and least <= depth(way, way.size) }
+    if fits(way, groups, frame, scale) { result is some(least) and least <= depth(way, way.size) }
   }
 
   var least = 0
   while least <= frame.max_total() {
     // Each bound narrows the lines, which gives a better one.
     invariant every way: Way {
-      if fits(way, runs, frame, scale) { least <= depth(way, way.size) }
+      if fits(way, groups, frame, scale) { least <= depth(way, way.size) }
     }
 
-    needed = total_needed(runs, frame, scale, least)
+    needed = total_needed(groups, frame, scale, least)
     if needed <= least { return least }
     least = needed
   }
@@ -118,23 +118,23 @@ fn least_total(runs: [Run], frame: Frame, scale: Scale) -> Size? {
   none
 }
 
-// Each total that some runs' lines might add up to, with the fewest lines that make it.
+// Each total that some groups' lines might add up to, with the fewest lines that make it.
 type Totals = Map<Size, Size>
 
-// What's known of a run at one of the label's sizes, before any total is tried: its own size, the
-// fewest lines that it might take, and what the runs below it might add up to.
+// What's known of a group at one of the label's sizes, before any total is tried: its own size, the
+// fewest lines that it might take, and what the groups below it might add up to.
 data Bounds { size: Points, fewest: Size, below: Totals }
 
-// Whether the bounds leave that slot open to the run.
-spec fn Bounds.admit(self, run: Run, slot: Slot) -> Bool {
+// Whether the bounds leave that slot open to the group.
+spec fn Bounds.admit(self, group: Group, slot: Slot) -> Bool {
   slot.size == @size
-    and @fewest <= slot.count <= run.words.size
+    and @fewest <= slot.count <= group.words.size
     and @below.has(slot.total - slot.end())
 }
 
-spec fn admit_all(bounds: [Bounds], runs: [Run], way: [Part]) -> Bool {
-  bounds.size == runs.size == way.size
-    and every at, part in way { bounds[at].admit(runs[at], part.slot) }
+spec fn admit_all(bounds: [Bounds], groups: [Group], way: [Part]) -> Bool {
+  bounds.size == groups.size == way.size
+    and every at, part in way { bounds[at].admit(groups[at], part.slot) }
 }
 
 // Whether the total is there, with no more than that many lines.
@@ -142,16 +142,16 @@ spec fn has_total(totals: Totals, total: Int, lines: Int) -> Bool {
   totals.get(total) is some(fewest) and fewest <= lines
 }
 
-// The most lines that the run could have, if their sizes add up to no more than `space`.
-fn Bounds.most(self, run: Run, space: Int) -> Int {
-  min(run.words.size, space.floor_div(@size.units))
+// The most lines that the group could have, if their sizes add up to no more than `space`.
+fn Bounds.most(self, group: Group, space: Int) -> Int {
+  min(group.words.size, space.floor_div(@size.units))
 }
 
-// What the run and those below it might add up to.
-fn Bounds.totals(self, run: Run, max_total: Size) -> Totals {
+// What the group and those below it might add up to.
+fn Bounds.totals(self, group: Group, max_total: Size) -> Totals {
   claim every total, _ in result { total <= max_total }
   claim every slot: Slot {
-    if @admit(run, slot)
+    if @admit(group, slot)
         and slot.total <= max_total
         and @below.get(slot.total - slot.end()) is some(lines) {
       has_total(result, slot.total - slot.above, lines + slot.count)
@@ -162,7 +162,7 @@ fn Bounds.totals(self, run: Run, max_total: Size) -> Totals {
   for rest, lines in @below {
     invariant every slot: Slot {
       under = slot.total - slot.end()
-      if @admit(run, slot)
+      if @admit(group, slot)
           and slot.total <= max_total
           and not _rest.has(under)
           and @below.get(under) is some(known) {
@@ -171,10 +171,10 @@ fn Bounds.totals(self, run: Run, max_total: Size) -> Totals {
     }
 
     spec before = totals
-    for count in @fewest..@most(run, max_total - rest) + 1 {
+    for count in @fewest..@most(group, max_total - rest) + 1 {
       invariant every total, known in before { has_total(totals, total, known) }
       invariant every slot: Slot {
-        if @admit(run, slot) and slot.total - slot.end() == rest and slot.count < count {
+        if @admit(group, slot) and slot.total - slot.end() == rest and slot.count < count {
           has_total(totals, slot.total - slot.above, lines + slot.count)
         }
       }
@@ -187,48 +187,49 @@ fn Bounds.totals(self, run: Run, max_total: Size) -> Totals {
   totals
 }
 
-// Returns each run's bounds, and what all of the runs might add up to.
-fn survey(runs: [Run], frame: Frame, scale: Scale, least: Size) -> (List<Bounds>, Totals) {
+// Returns each group's bounds, and what all of the groups might add up to.
+fn survey(groups: [Group], frame: Frame, scale: Scale, least: Size) -> (List<Bounds>, Totals) {
   require least <= frame.max_total()
   proved require every way: Way {
-    if fits(way, runs, frame, scale) { least <= depth(way, way.size) }
+    if fits(way, groups, frame, scale) { least <= depth(way, way.size) }
   }
 
-  claim result.0.size == runs.size
-    and every at, own in result.0 { own.size == scale.size_of(runs[at].percent) }
+  claim result.0.size == groups.size
+    and every at, own in result.0 { own.size == scale.size_of(groups[at].percent) }
   claim every total, _ in result.1 { total <= frame.max_total() }
 
   // They rule out no way that fits.
   claim every way: Way {
-    if fits(way, runs, frame, scale) {
-      admit_all(result.0, runs, way) and has_total(result.1, depth(way, way.size), line_count(way))
+    if fits(way, groups, frame, scale) {
+      admit_all(result.0, groups, way)
+        and has_total(result.1, depth(way, way.size), line_count(way))
     }
   }
 
   var bounds = List<Bounds>(), totals = Map<Size, Size>()
   totals[0] = 0
-  for at in reverse 0..runs.size {
-    invariant bounds.size == runs.size - at
-    invariant every later, own in bounds { own.size == scale.size_of(runs[at + later].percent) }
+  for at in reverse 0..groups.size {
+    invariant bounds.size == groups.size - at
+    invariant every later, own in bounds { own.size == scale.size_of(groups[at + later].percent) }
     invariant every way: Way {
-      if fits(way, runs, frame, scale) {
+      if fits(way, groups, frame, scale) {
         has_total(totals, depth(way, way.size) - depth(way, at), line_count(way[at..]))
-          and every later, own in bounds { own.admit(runs[at + later], way[at + later].slot) }
+          and every later, own in bounds { own.admit(groups[at + later], way[at + later].slot) }
       }
     }
 
-    size = scale.size_of(runs[at].percent)
-    own = Bounds { size, fewest: frame.fewest_lines(runs[at].words, size, least), below: totals }
-    totals = own.totals(runs[at], frame.max_total())
+    size = scale.size_of(groups[at].percent)
+    own = Bounds { size, fewest: frame.fewest_lines(groups[at].words, size, least), below: totals }
+    totals = own.totals(groups[at], frame.max_total())
     prove every way: Way {
-      if fits(way, runs, frame, scale) {
-        own.admit(runs[at], way[at].slot)
+      if fits(way, groups, frame, scale) {
+        own.admit(groups[at], way[at].slot)
           and has_total(totals, depth(way, way.size) - depth(way, at), line_count(way[at..]))
       }
     } by {
       prove way[at].slot.end() == depth(way, at + 1)
       prove line_count(way[at..]) == way[at].slot.count + line_count(way[at + 1..])
-      prove own.admit(runs[at], way[at].slot)
+      prove own.admit(groups[at], way[at].slot)
     }
 
     bounds.insert(0, own)
@@ -237,7 +238,7 @@ fn survey(runs: [Run], frame: Frame, scale: Scale, least: Size) -> (List<Bounds>
   (bounds, totals)
 }
 
-// For each depth at which the runs so far can end, the best way that ends there.
+// For each depth at which the groups so far can end, the best way that ends there.
 type Ways = Map<Size, Way>
 
 // Whether a way ends at that depth, with no more than that many lines.
@@ -245,25 +246,25 @@ spec fn has_way(ways: Ways, end: Int, lines: Int) -> Bool {
   ways.get(end) is some(way) and line_count(way) <= lines
 }
 
-// Whether the run fits that way, in a text with that total, and the bounds leave it open.
-spec fn is_open(part: Part, run: Run, bounds: Bounds, frame: Frame, total: Int) -> Bool {
+// Whether the group fits that way, in a text with that total, and the bounds leave it open.
+spec fn is_open(part: Part, group: Group, bounds: Bounds, frame: Frame, total: Int) -> Bool {
   part.slot.total == total
-    and bounds.admit(run, part.slot)
-    and frame.fits(run.words, part.slot, part.breaks)
+    and bounds.admit(group, part.slot)
+    and frame.fits(group.words, part.slot, part.breaks)
 }
 
-fn add_run(ways: Ways, run: Run, bounds: Bounds, frame: Frame, total: Size) -> Ways {
+fn add_group(ways: Ways, group: Group, bounds: Bounds, frame: Frame, total: Size) -> Ways {
   require total <= frame.max_total()
   claim every end, way in result {
     way.last() is some(part)
-      and is_open(part, run, bounds, frame, total)
+      and is_open(part, group, bounds, frame, total)
       and part.slot.end() == end
       and ways.get(part.slot.above) is some(before)
       and way == before + [part]
   }
 
   claim every part: Part {
-    if is_open(part, run, bounds, frame, total) and ways.get(part.slot.above) is some(before) {
+    if is_open(part, group, bounds, frame, total) and ways.get(part.slot.above) is some(before) {
       has_way(result, part.slot.end(), line_count(before) + part.slot.count)
     }
   }
@@ -271,7 +272,7 @@ fn add_run(ways: Ways, run: Run, bounds: Bounds, frame: Frame, total: Size) -> W
   var longer = Map<Size, Way>()
   for above, way in ways {
     invariant every part: Part {
-      if is_open(part, run, bounds, frame, total)
+      if is_open(part, group, bounds, frame, total)
           and not _rest.has(part.slot.above)
           and ways.get(part.slot.above) is some(before) {
         has_way(longer, part.slot.end(), line_count(before) + part.slot.count)
@@ -279,10 +280,10 @@ fn add_run(ways: Ways, run: Run, bounds: Bounds, frame: Frame, total: Size) -> W
     }
 
     spec earlier = longer
-    for count in bounds.fewest..bounds.most(run, total - above) + 1 {
+    for count in bounds.fewest..bounds.most(group, total - above) + 1 {
       invariant every end, known in earlier { has_way(longer, end, line_count(known)) }
       invariant every part: Part {
-        if is_open(part, run, bounds, frame, total)
+        if is_open(part, group, bounds, frame, total)
             and part.slot.above == above
             and part.slot.count < count {
           has_way(longer, part.slot.end(), line_count(way) + part.slot.count)
@@ -292,7 +293,7 @@ fn add_run(ways: Ways, run: Run, bounds: Bounds, frame: Frame, total: Size) -> W
       end = above + count * bounds.size.units
       if not bounds.below.has(total - end) { continue }
       slot = Slot { size: bounds.size, count, above, total }
-      breaks = frame.wrap_in(run.words, slot) else continue
+      breaks = frame.wrap_in(group.words, slot) else continue
       found = way + [Part { slot, breaks }]
       if longer.get(end) is some(known) and not is_better(found, known) { continue }
       longer[end] = found
@@ -302,104 +303,104 @@ fn add_run(ways: Ways, run: Run, bounds: Bounds, frame: Frame, total: Size) -> W
   longer
 }
 
-// Whether the run fits in any place where those below it might leave it.
-fn might_fit(run: Run, bounds: Bounds, frame: Frame, total: Size) -> Bool {
+// Whether the group fits in any place where those below it might leave it.
+fn might_fit(group: Group, bounds: Bounds, frame: Frame, total: Size) -> Bool {
   require total <= frame.max_total()
   claim every part: Part {
-    if is_open(part, run, bounds, frame, total) { result }
+    if is_open(part, group, bounds, frame, total) { result }
   }
 
   for rest, _ in bounds.below {
     invariant every part: Part {
-      if is_open(part, run, bounds, frame, total) { _rest.has(total - part.slot.end()) }
+      if is_open(part, group, bounds, frame, total) { _rest.has(total - part.slot.end()) }
     }
 
-    for count in bounds.fewest..bounds.most(run, total - rest) + 1 {
+    for count in bounds.fewest..bounds.most(group, total - rest) + 1 {
       invariant every part: Part {
-        if is_open(part, run, bounds, frame, total) and total - part.slot.end() == rest {
+        if is_open(part, group, bounds, frame, total) and total - part.slot.end() == rest {
           part.slot.count >= count
         }
       }
 
       above = total - rest - count * bounds.size.units
       slot = Slot { size: bounds.size, count, above, total }
-      if frame.wrap_in(run.words, slot) is not none { return true }
+      if frame.wrap_in(group.words, slot) is not none { return true }
     }
   }
 
   false
 }
 
-// Whether each part is open to its run, and right below the last.
-spec fn are_open(way: [Part], runs: [Run], bounds: [Bounds], frame: Frame, total: Int) -> Bool {
-  way.size <= runs.size == bounds.size and every at, part in way {
-    part.slot.above == depth(way, at) and is_open(part, runs[at], bounds[at], frame, total)
+// Whether each part is open to its group, and right below the last.
+spec fn are_open(way: [Part], groups: [Group], bounds: [Bounds], frame: Frame, total: Int) -> Bool {
+  way.size <= groups.size == bounds.size and every at, part in way {
+    part.slot.above == depth(way, at) and is_open(part, groups[at], bounds[at], frame, total)
   }
 }
 
-spec fn is_whole(way: [Part], runs: [Run], bounds: [Bounds], frame: Frame, total: Int) -> Bool {
-  way.size == runs.size
+spec fn is_whole(way: [Part], groups: [Group], bounds: [Bounds], frame: Frame, total: Int) -> Bool {
+  way.size == groups.size
     and depth(way, way.size) == total
-    and are_open(way, runs, bounds, frame, total)
+    and are_open(way, groups, bounds, frame, total)
 }
 
 // The best of the ways whose lines' sizes add up to just that total.
-fn best_with_total(runs: [Run], bounds: [Bounds], frame: Frame, total: Size) -> Way? {
-  require total <= frame.max_total() and bounds.size == runs.size
-  claim if result is some(way) { is_whole(way, runs, bounds, frame, total) }
+fn best_with_total(groups: [Group], bounds: [Bounds], frame: Frame, total: Size) -> Way? {
+  require total <= frame.max_total() and bounds.size == groups.size
+  claim if result is some(way) { is_whole(way, groups, bounds, frame, total) }
   claim every other: Way {
-    if is_whole(other, runs, bounds, frame, total) {
+    if is_whole(other, groups, bounds, frame, total) {
       result is some(way) and line_count(way) <= line_count(other)
     }
   }
 
   // Otherwise a wide line near the bottom is only met after all that's above it has been set.
-  for at in reverse 1..runs.size {
-    if not might_fit(runs[at], bounds[at], frame, total) { return none }
+  for at in reverse 1..groups.size {
+    if not might_fit(groups[at], bounds[at], frame, total) { return none }
   }
 
   var ways = Map<Size, Way>()
   ways[0] = []
-  for at, run in runs {
+  for at, group in groups {
     invariant every end, way in ways {
-      way.size == at and end == depth(way, at) and are_open(way, runs, bounds, frame, total)
+      way.size == at and end == depth(way, at) and are_open(way, groups, bounds, frame, total)
     }
 
     invariant every other: Way {
-      if is_whole(other, runs, bounds, frame, total) {
+      if is_whole(other, groups, bounds, frame, total) {
         has_way(ways, depth(other, at), line_count(other[..at]))
       }
     }
 
-    ways = add_run(ways, run, bounds[at], frame, total)
+    ways = add_group(ways, group, bounds[at], frame, total)
   }
 
   ways.swap_remove(total)
 }
 
-fn best_way(runs: [Run], frame: Frame, scale: Scale) -> Way? {
-  claim if result is some(way) { fits(way, runs, frame, scale) }
+fn best_way(groups: [Group], frame: Frame, scale: Scale) -> Way? {
+  claim if result is some(way) { fits(way, groups, frame, scale) }
   claim every other: Way {
-    if fits(other, runs, frame, scale) {
+    if fits(other, groups, frame, scale) {
       result is some(way) and line_count(way) <= line_count(other)
     }
   }
 
   // Ruling totals out only pays if there are many, and the room depends on which it is.
-  rules_out = runs.size > 1 and frame.has_moving_edge()
-  least = if rules_out { try least_total(runs, frame, scale) } else { 0 }
-  (bounds, totals) = survey(runs, frame, scale, least)
+  rules_out = groups.size > 1 and frame.has_moving_edge()
+  least = if rules_out { try least_total(groups, frame, scale) } else { 0 }
+  (bounds, totals) = survey(groups, frame, scale, least)
   var best: Way? = none
   for total, fewest in totals {
     invariant every other: Way {
-      if fits(other, runs, frame, scale) and not _rest.has(depth(other, other.size)) {
+      if fits(other, groups, frame, scale) and not _rest.has(depth(other, other.size)) {
         best is some(way) and line_count(way) <= line_count(other)
       }
     }
 
     if best is some(known) and count_lines(known) < fewest { continue }
-    if rules_out and total_needed(runs, frame, scale, total) > total { continue }
-    way = best_with_total(runs, bounds, frame, total) else continue
+    if rules_out and total_needed(groups, frame, scale, total) > total { continue }
+    way = best_with_total(groups, bounds, frame, total) else continue
     if best is some(known) and not is_better(way, known) { continue }
     best = way
   }
@@ -409,19 +410,19 @@ fn best_way(runs: [Run], frame: Frame, scale: Scale) -> Way? {
 
 pub data Fit { size: Points, way: Way }
 
-pub fn largest_fit(runs: [Run], frame: Frame, sizes: Sizes) -> Fit? {
+pub fn largest_fit(groups: [Group], frame: Frame, sizes: Sizes) -> Fit? {
   require not sizes.is_empty()
 
   spec least = sizes[sizes.size - 1]
   claim if result is some(found) {
     sizes.has(found.size)
-      and fits(found.way, runs, frame, Scale { label: found.size, smallest: least })
+      and fits(found.way, groups, frame, Scale { label: found.size, smallest: least })
   }
 
   // However the lines were broken, no larger size would fit. If the answer is none, no size would.
   claim every size in sizes {
     every other: Way {
-      if fits(other, runs, frame, Scale { label: size, smallest: least }) {
+      if fits(other, groups, frame, Scale { label: size, smallest: least }) {
         result is some(found) and found.size >= size
       }
     }
@@ -429,7 +430,7 @@ pub fn largest_fit(runs: [Run], frame: Frame, sizes: Sizes) -> Fit? {
 
   smallest = sizes[sizes.size - 1]
   for size in sizes {
-    if best_way(runs, frame, Scale { label: size, smallest }) is some(way) {
+    if best_way(groups, frame, Scale { label: size, smallest }) is some(way) {
       return Fit { size, way }
     }
   }

@@ -4,7 +4,7 @@ part proofs/typeset
 import ./fit { Frame, Points, Sizes }
 import ./font { Weight }
 import ./shape { Shape }
-import ./stack { Part, Percent, Run, Scale, Way }
+import ./stack { Part, Percent, Group, Scale, Way }
 import ./wrap { MeasuredWord }
 
 // Text that's never broken, which counts as one word even if it has spaces in it.
@@ -145,23 +145,23 @@ fn measure(lines: [Words], weight: Weight) -> Measured {
 }
 
 // Whether those are the passages' words, as the fitting sees them.
-spec fn are_runs_of(runs: [Run], passages: [Passage]) -> Bool {
-  runs.size == passages.size and every at, run in runs {
+spec fn are_groups_of(groups: [Group], passages: [Passage]) -> Bool {
+  groups.size == passages.size and every at, group in groups {
     Passage { style, lines } = passages[at]
-    run.percent == style.percent and run.words == measured_words(lines, style.weight)
+    group.percent == style.percent and group.words == measured_words(lines, style.weight)
   }
 }
 
 // Each passage's words, and what the fitting needs to know of them.
-data Prepared { texts: List<List<Str>>, runs: List<Run> }
+data Prepared { texts: List<List<Str>>, groups: List<Group> }
 
 fn prepare(passages: [Passage]) -> Prepared {
   claim if succeeds {
-    are_runs_of(result.runs, passages)
+    are_groups_of(result.groups, passages)
       and result.texts.size == passages.size
       and every at, passage in passages {
         result.texts[at] == texts_in(passage.lines)
-          and are_widths(result.runs[at].words, result.texts[at], passage.style.weight)
+          and are_widths(result.groups[at].words, result.texts[at], passage.style.weight)
       }
   }
 
@@ -169,20 +169,20 @@ fn prepare(passages: [Passage]) -> Prepared {
     problem is :no_lettering(_) and problem.is_true_of(passages, false)
   }
 
-  var texts = List<List<Str>>(), runs = List<Run>()
+  var texts = List<List<Str>>(), groups = List<Group>()
   for passage in passages {
     var measured = measure(passage.lines, passage.style.weight)
     texts.push(take measured.texts)
-    runs.push(Run { percent: passage.style.percent, words: take measured.words })
+    groups.push(Group { percent: passage.style.percent, words: take measured.words })
   }
 
-  Prepared { texts, runs }
+  Prepared { texts, groups }
 }
 
 // Whether the passages fit at that scale, if they're broken between the right words.
 pub spec fn can_fit(passages: [Passage], frame: Frame, scale: Scale) -> Bool {
-  any runs: List<Run> {
-    are_runs_of(runs, passages) and any way: Way { stack.fits(way, runs, frame, scale) }
+  any groups: List<Group> {
+    are_groups_of(groups, passages) and any way: Way { stack.fits(way, groups, frame, scale) }
   }
 }
 
@@ -290,22 +290,22 @@ pub fn set(passages: [Passage], frame: Frame, sizes: Sizes) -> Block {
     })
   }
 
-  Prepared { texts, runs } = prepare(passages)
-  if runs.all(run => run.words.is_empty()) { fail Problem.blank }
+  Prepared { texts, groups } = prepare(passages)
+  if groups.all(group => group.words.is_empty()) { fail Problem.blank }
   smallest = sizes[sizes.size - 1]
-  best = stack.largest_fit(runs, frame, sizes)
+  best = stack.largest_fit(groups, frame, sizes)
   prove every size in sizes {
     if can_fit(passages, frame, Scale { label: size, smallest }) {
       best is some(found) and found.size >= size
     }
   } by {
-    same_runs_fit(runs, passages, frame, Scale { label: size, smallest })
+    same_groups_fit(groups, passages, frame, Scale { label: size, smallest })
   }
 
-  found = best else fail explain(texts, runs, frame, smallest)
+  found = best else fail explain(texts, groups, frame, smallest)
   paragraphs = List.filled_by(
-    runs.size,
-    at => lay_out(texts[at], runs[at].words, passages[at].style.weight, frame, found.way[at]),
+    groups.size,
+    at => lay_out(texts[at], groups[at].words, passages[at].style.weight, frame, found.way[at]),
   )
 
   prove every at, paragraph in paragraphs {
@@ -314,7 +314,11 @@ pub fn set(passages: [Passage], frame: Frame, sizes: Sizes) -> Block {
     prove paragraph.is_broken_at(passages[at].lines, frame, found.way[at])
   }
 
-  proof parts_are_stacked(paragraphs, found.way, runs, frame, Scale { label: found.size, smallest })
+  proof parts_are_stacked(paragraphs, found.way, groups, frame, Scale {
+    label: found.size,
+    smallest,
+  })
+
   Block { size: found.size, paragraphs }
 }
 
@@ -363,10 +367,10 @@ fn lay_out(
 
 // Blames the widest word if it wouldn't fit even alone, on a label that's tall enough for a line.
 // When the label has the smallest size, so has every line.
-fn explain(texts: [List<Str>], runs: [Run], frame: Frame, smallest: Points) -> Problem {
+fn explain(texts: [List<Str>], groups: [Group], frame: Frame, smallest: Points) -> Problem {
   claim result is :word_too_wide(_, _) | :too_much_text(_)
 
-  widths = runs.flat_map(run => run.words.map(word => word.width))
+  widths = groups.flat_map(group => group.words.map(word => word.width))
   widest = widths.find_max_by(width => width) else panic("there's a word")
   if fits_alone(0, frame, smallest) and not fits_alone(widths[widest], frame, smallest) {
     :word_too_wide(texts.flat_map(each => copy each)[widest], smallest)
@@ -376,6 +380,6 @@ fn explain(texts: [List<Str>], runs: [Run], frame: Frame, smallest: Points) -> P
 }
 
 fn fits_alone(width: Size, frame: Frame, size: Points) -> Bool {
-  run = Run { percent: 100, words: [MeasuredWord { width, starts_line: true }] }
-  stack.largest_fit([run], frame, [size]) is not none
+  group = Group { percent: 100, words: [MeasuredWord { width, starts_line: true }] }
+  stack.largest_fit([group], frame, [size]) is not none
 }

@@ -12,7 +12,7 @@ test "a slip is refused, and not guessed at" {
   expect parse(each("0", "7", "0-1", "5-7"), 6) fails :off_the_sheet(_, 6)
 }
 
-test "runs are written as ranges" {
+test "neighboring positions are written as ranges" {
   expect format([true, true, true, false, true, false]) == "1-3,5"
   expect format([false]) == "none"
 }

@@ -1,5 +1,5 @@
-// What joining words with spaces does to their text and their width, and what a fit of runs says of
-// their passages.
+// What joining words with spaces does to their text and their width, and what a fit of groups says
+// of their passages.
 part of typeset
 
 proof fn joined_width(
@@ -31,19 +31,19 @@ proof fn join_in_two(texts: [Str], middle: Int, end: Int) {
   if end > middle + 1 { join_in_two(texts, middle, end - 1) }
 }
 
-proof fn same_runs_fit(runs: [Run], passages: [Passage], frame: Frame, scale: Scale) {
-  require are_runs_of(runs, passages) and can_fit(passages, frame, scale)
-  claim any way: Way { stack.fits(way, runs, frame, scale) }
+proof fn same_groups_fit(groups: [Group], passages: [Passage], frame: Frame, scale: Scale) {
+  require are_groups_of(groups, passages) and can_fit(passages, frame, scale)
+  claim any way: Way { stack.fits(way, groups, frame, scale) }
 }
 
 proof fn parts_are_stacked(
   paragraphs: [Paragraph],
   way: [Part],
-  runs: [Run],
+  groups: [Group],
   frame: Frame,
   scale: Scale,
 ) {
-  require stack.fits(way, runs, frame, scale) and 0 < paragraphs.size == way.size
+  require stack.fits(way, groups, frame, scale) and 0 < paragraphs.size == way.size
   require every at, paragraph in paragraphs {
     slot = way[at].slot
     paragraph.size == slot.size

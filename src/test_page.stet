@@ -10,20 +10,20 @@ import ./typeset
 
 const caption_sizes: Sizes = [11, 10, 9, 8, 7, 6, 5, 4, 3, 2, 1]
 
-// A length is never parted from its unit.
-fn words_in(line: Str) -> typeset.Words {
-  var words: typeset.Words = []
-  for word in typeset.words_of(line) {
-    if word.starts_with("mm") { words[words.size - 1].add(" {word}") } else { words.push(word) }
-  }
+// In a caption, this ties two words together on one line. It's drawn as an ordinary space.
+const tie = "~"
 
-  words
+// A length is never parted from its unit.
+fn length(micrometers: Int) -> Text { "{svg.millimeters(micrometers)}{tie}mm" }
+
+fn words_in(line: Str) -> typeset.Words {
+  typeset.words_of(line).map(word => word.replace(tie, " "))
 }
 
 // A caption is left out if there's no room for it at any size, as on a label of under a millimeter.
-fn caption(lines: [Text], area: Shape, center: Point) -> Html {
-  text = typeset.Passage { lines: lines.map(line => words_in(line)) }
-  block = typeset.set([text], Frame { area, align: :center }, caption_sizes) catch problem {
+fn caption(text: Str, area: Shape, center: Point) -> Html {
+  passage = typeset.Passage { lines: text.lines().map(line => words_in(line)) }
+  block = typeset.set([passage], Frame { area, align: :center }, caption_sizes) catch problem {
     if problem is :blank | :no_lettering(_) { panic("the captions are in plain letters") }
     return ""
   }
@@ -36,69 +36,71 @@ fn labels(paper: Sheet) -> List<Html> {
   for position in 0..paper.positions() {
     center = paper.center(position)
     drawings.push(svg.outline(paper.shape, center))
-    drawings.push(svg.faint(caption(["{position + 1}"], paper.shape, center)))
+    drawings.push(svg.faint(caption("{position + 1}", paper.shape, center)))
   }
 
   drawings
 }
 
-// `arm` is the length of a cross's short arms.
-fn letter(name: Str, arm: Int, center: Point) -> Html {
-  caption([name], Shape { half_width: arm * 2 / 3, half_height: arm * 2 / 3, radius: 0 }, center)
-}
+// A cross's stroke runs from `end` through the cross, and a little way past it. If it has a letter,
+// it's an arm to measure, and `end` is the edge of the paper.
+data Arm { end: Int, letter: Text? = none }
 
-// A cross whose arms run out to the left edge and to `edge_y`, with a letter beside each of those.
-fn cross(at: Point, edge_y: Int, across_name: Str, down_name: Str) -> List<Html> {
-  arm = at.x / 4
-  inward = (at.y - edge_y).sign() * arm
-  [
-    svg.rule(Point { ..at, x: 0 }, Point { ..at, x: at.x + arm }),
-    svg.rule(Point { ..at, y: edge_y }, Point { ..at, y: at.y + inward }),
-    letter(across_name, arm, Point { x: at.x - 2 * arm, y: at.y + inward * 2 / 3 }),
-    letter(down_name, arm, Point { x: at.x + arm * 2 / 3, y: at.y - 2 * inward }),
+// `stub` is how far each stroke runs past the cross.
+fn cross(at: Point, stub: Int, across: Arm, down: Arm) -> List<Html> {
+  step = Point { x: (at.x - across.end).sign() * stub, y: (at.y - down.end).sign() * stub }
+  var drawings: List<Html> = [
+    svg.rule(Point { ..at, x: across.end }, Point { ..at, x: at.x + step.x }),
+    svg.rule(Point { ..at, y: down.end }, Point { ..at, y: at.y + step.y }),
   ]
+
+  square = Shape { half_width: stub * 2 / 3, half_height: stub * 2 / 3, radius: 0 }
+  beside_across = Point { x: at.x - 2 * step.x, y: at.y + step.y * 2 / 3 }
+  beside_down = Point { x: at.x + step.x * 2 / 3, y: at.y - 2 * step.y }
+  if across.letter is some(letter) { drawings.push(caption(letter, square, beside_across)) }
+  if down.letter is some(letter) { drawings.push(caption(letter, square, beside_down)) }
+  drawings
 }
 
-// The top cross's mirror image, whose arm E runs out to the right edge. It only checks the width.
-fn right_cross(top: Point, edge_x: Int) -> List<Html> {
-  at = Point { ..top, x: edge_x - top.x }
-  arm = top.x / 4
-  [
-    svg.rule(Point { ..at, x: edge_x }, Point { ..at, x: at.x - arm }),
-    svg.rule(Point { ..at, y: at.y - arm }, Point { ..at, y: at.y + arm }),
-    letter("E", arm, Point { x: at.x + 2 * arm, y: at.y + arm * 2 / 3 }),
-  ]
+// The two by the left edge give the correction. The third mirrors the top one, and checks the
+// width.
+fn crosses(paper: Sheet) -> List<Html> {
+  (top, bottom) = correction.crosses(paper)
+  (right_edge, bottom_edge) = (paper.across.page, paper.down.page)
+  right = Point { ..top, x: right_edge - top.x }
+  stub = correction.cross_inset(paper) / 4
+  cross(top, stub, Arm { end: 0, letter: "A" }, Arm { end: 0, letter: "B" })
+    + cross(bottom, stub, Arm { end: 0, letter: "C" }, Arm { end: bottom_edge, letter: "D" })
+    + cross(right, stub, Arm { end: right_edge, letter: "E" }, Arm { end: right.y - stub })
 }
 
-fn instructions(paper: Sheet, is_corrected: Bool) -> List<Text> {
-  inset = svg.millimeters(correction.cross_inset(paper))
-  sum = svg.millimeters(2 * correction.cross_inset(paper))
-  width_check = "A and E should add up to {sum} mm, within 2 mm. Otherwise"
-  verdict = "the printer changes the page's width, which can't be corrected."
+fn instructions(paper: Sheet, is_corrected: Bool) -> Text {
+  inset = correction.cross_inset(paper)
+  width_check = """
+    A and E should add up to {length(2 * inset)}, within {length(2000)}. Otherwise
+    the printer changes the page's width, which can't be corrected.
+    """
   if is_corrected {
-    return [
-      "CORRECTED TEST PAGE",
-      "A, B, C and D should now all be {inset} mm.",
-      width_check,
-      verdict,
-      "Keep using the distances that you measured on the uncorrected page.",
-    ]
+    """
+      CORRECTED TEST PAGE
+      A, B, C and D should now all be {length(inset)}.
+      {width_check}
+      Keep using the distances that you measured on the uncorrected page.
+      """
+  } else {
+    """
+      TEST PAGE
+      Print this on plain paper at 100%, from the tray for labels.
+      Measure A, B, C, D and E, from each cross to the edge of the paper.
+      On a straight printer they're all {length(inset)}.
+      {width_check}
+      Then print your labels with --measured A,B,C,D
+      """
   }
-
-  [
-    "TEST PAGE",
-    "Print this on plain paper at 100%, from the tray for labels.",
-    "Measure A, B, C, D and E, from each cross to the edge of the paper.",
-    "On a straight printer they're all {inset} mm.",
-    width_check,
-    verdict,
-    "Then print your labels with --measured A,B,C,D",
-  ]
 }
 
 // With a correction, the page shows whether that correction works.
 pub fn draw(paper: Sheet, aim: Correction?) -> Text {
-  (top, bottom) = correction.crosses(paper)
   center = Point { x: paper.across.page / 2, y: paper.down.page / 2 }
   card = Shape {
     half_width: min(paper.across.page * 3 / 10, 65_000),
@@ -111,8 +113,6 @@ pub fn draw(paper: Sheet, aim: Correction?) -> Text {
   var drawings = labels(paper)
   drawings.push(svg.outline(card, center, fill: :white))
   drawings.push(caption(instructions(paper, aim is not none), text_area, center))
-  drawings.append(cross(top, 0, "A", "B"))
-  drawings.append(cross(bottom, paper.down.page, "C", "D"))
-  drawings.append(right_cross(top, paper.across.page))
+  drawings.append(crosses(paper))
   svg.page(paper, aim else correction.unchanged, drawings)
 }

@@ -63,3 +63,10 @@ test "the page says what A and E add up to, unless the printer changes its width
       + "Otherwise the printer changes the page&#39;s width, which can&#39;t be corrected."
   )
 }
+
+test "a length is never parted from its unit, however narrow the paper" {
+  page = draw(sheet.parse(one_label_sheet("{each(20..60)}", "297")), none)
+  lines = read_page(page).letterings.flat_map(each => each.lines.map(line => copy line.text))
+  expect lines.sum(line => line.count(" mm")) == 3
+  expect not lines.any(line => line.starts_with("mm") or line.contains(tie))
+}

@@ -31,6 +31,7 @@ pub fn is_blank(text: Str) -> Bool {
 // None of that changes how the text reads.
 pub fn tidy(line: Str) -> Text {
   var plain = ""
+  plain.reserve(line.size)
   for character in line.chars {
     if is_visible(character) {
       plain.push_char(character)

@@ -25,8 +25,8 @@ NothingToKeep is Shown {
 // Returns the tokens of each of the layout's lines.
 pub fn parse(wanted: Layout) -> List<List<Token>> {
   kept = wanted.keep_together.map(name => unicode.name_key(name))
-  lines = wanted.lines.map(entry => parse_line(entry.line().text, kept))
-  keys = Set.of(names_in(lines).map(name => unicode.name_key(name)))
+  var lines = List<List<Token>>(), keys = Set<Text>()
+  for entry in wanted.lines { lines.push(parse_line(entry.line().text, kept, edit keys)) }
   if kept.find_where(key => not keys.has(key)) is some(at) {
     fail NothingToKeep { name: wanted.keep_together[at] }
   }
@@ -36,12 +36,18 @@ pub fn parse(wanted: Layout) -> List<List<Token>> {
 
 // The name in every field, as it was written.
 pub fn names_in(lines: [List<Token>]) -> List<Text> {
-  lines.flat_map(tokens => {
-    tokens.filter_map(token => if token is :field(name, _) { copy name } else { none })
-  })
+  var names = List<Text>()
+  for tokens in lines {
+    for token in tokens {
+      if token is :field(name, _) { names.push(name) }
+    }
+  }
+
+  names
 }
 
-fn parse_line(line: Str, kept: [Text]) -> List<Token> {
+// Adds the key of each field's name to `keys`.
+fn parse_line(line: Str, kept: [Text], edit keys: Set<Text>) -> List<Token> {
   var tokens = List<Token>(), rest = line
   while rest.find_in(ascii_set(`{}`)) is some(at) {
     tokens.push(:fixed(rest[..at]))
@@ -53,7 +59,9 @@ fn parse_line(line: Str, kept: [Text]) -> List<Token> {
       inside = rest.strip_prefix(`{`) else fail StrayBrace { line }
       (name, some(after)) = inside.cut('}') else fail StrayBrace { line }
       if name.is_blank() or name.has('{') { fail StrayBrace { line } }
-      tokens.push(:field(name, is_kept: kept.has(unicode.name_key(name))))
+      key = unicode.name_key(name)
+      tokens.push(:field(name, is_kept: kept.has(key)))
+      keys.add(key)
       rest = after
     }
   }

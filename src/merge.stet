@@ -153,21 +153,23 @@ type Form {
   copies_column: Size?,
 }
 
-// How many labels the record asks for. It fails with the record's problem if that can't be told.
-fn Form.copies_for(self, record: Record) -> Copies {
-  // A stray or missing separator puts the cells under the wrong columns.
-  if record.cells.size != @columns { fail Problem.cell_count(record.cells.size, @columns) }
+// How many labels a record asks for, or why that can't be told.
+type Request = copies(Copies) | wrong_cell_count | not_a_count(Str)
 
-  column = @copies_column else return @usual_copies
+fn Form.request(self, record: Record) -> Request {
+  // A stray or missing separator puts the cells under the wrong columns.
+  if record.cells.size != @columns { return :wrong_cell_count }
+
+  column = @copies_column else return :copies(@usual_copies)
   cell = unicode.trim(record.cells[column])
-  if cell.is_empty() { return @usual_copies }
-  count = cell.parse_digits(10) else fail Problem.bad_copies(cell)
-  Copies.of(count) else fail Problem.bad_copies(cell)
+  if cell.is_empty() { return :copies(@usual_copies) }
+  count = cell.parse_digits(10) else return :not_a_count(cell)
+  :copies(Copies.of(count) else return :not_a_count(cell))
 }
 
 // What the record adds to the run's total, even if its text can't be printed.
 fn Form.labels_asked(self, record: Record) -> Copies {
-  @copies_for(record) catch _ { 0 }
+  if @request(record) is :copies(copies) { copies } else { 0 }
 }
 
 fn Form.outcome(self, record: Record) -> Outcome {
@@ -181,10 +183,12 @@ fn Form.outcome(self, record: Record) -> Outcome {
       }
   }
 
-  copies = @copies_for(record) catch problem { return :rejected(problem) }
-  if copies == 0 { return :not_wanted }
-
-  @labels(record.cells, copies) catch problem { :rejected(:unset(problem)) }
+  match @request(record) {
+    :wrong_cell_count => :rejected(:cell_count(record.cells.size, @columns))
+    :not_a_count(cell) => :rejected(:bad_copies(cell))
+    :copies(0) => :not_wanted
+    :copies(copies) => @labels(record.cells, copies) catch problem { :rejected(:unset(problem)) }
+  }
 }
 
 // It fails if any one of the labels can't be set, so a record never gets just some of them.

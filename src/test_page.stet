@@ -17,7 +17,12 @@ const tie = "~"
 fn length(micrometers: Int) -> Text { "{svg.millimeters(micrometers)}{tie}mm" }
 
 fn words_in(line: Str) -> typeset.Words {
-  typeset.words_of(line).map(word => word.replace(tie, " "))
+  var words = typeset.words_of(line)
+  for edit word in words {
+    if word.contains(tie) { word = word.replace(tie, " ") }
+  }
+
+  words
 }
 
 // A caption is left out if there's no room for it at any size, as on a label of under a millimeter.

@@ -58,6 +58,7 @@ proof fn first_block_suits_all(form: Form, cells: [Text], copies: Copies, block:
       form.is_best(block, text)
     }
   } by {
+    // The prover can do without this step, but it's the reason that the texts are the same.
     template.labels_are_alike(form.template, cells, first, Numbering { number, copies })
   }
 }
